@@ -1,0 +1,66 @@
+// The count of buses. Only this module can change an Allocation, so however the search moves buses,
+// it can't lose one or break a guarantee.
+
+pub data Fleet {
+  size: Size,
+  reserve: Size,  // These buses are part of `size`, and are never given to a route.
+}
+
+// Buses are taken from the spares, or from the route at this position.
+pub type Source = spares | route(Size)
+pub data Move { from: Source, to: Size, count: Size }
+
+pub data FleetTooSmall {}
+
+// `buses` and `minimums` have an item for each route.
+pub type Allocation {
+  pub readonly fleet: Fleet,
+  pub readonly minimums: List<Size>,
+  pub readonly buses: List<Size>,
+  pub readonly spares: Size,
+}
+  claim @buses.size == @minimums.size
+  claim @buses.sum() + @spares == @fleet.size
+  claim @spares >= @fleet.reserve
+  claim every route in 0..@buses.size { @buses[route] >= @minimums[route] }
+
+// Gives each route its minimum, and leaves the other buses spare.
+pub fn Allocation.new(fleet: Fleet, minimums: [Size]) -> Allocation {
+  claim fails == (minimums.sum() + fleet.reserve > fleet.size)
+  claim if succeeds {
+    result.fleet == fleet and result.minimums == minimums and result.buses == minimums
+  }
+
+  var spares = fleet.size
+  for minimum in minimums {
+    if minimum > spares { fail FleetTooSmall {} }
+    spares -= minimum
+  }
+
+  if spares < fleet.reserve { fail FleetTooSmall {} }
+  Allocation { fleet, minimums, buses: minimums, spares }
+}
+
+// How many buses the source can give up.
+pub fn Allocation.surplus(self, source: Source) -> Int {
+  match source {
+    :spares => @spares - @fleet.reserve
+    :route(route) => @buses[route] - @minimums[route]
+  }
+}
+
+// Returns none if the source can't give up that many buses.
+pub fn Allocation.after(self, move: Move) -> Allocation? {
+  claim (result is none) == (move.count > @surplus(move.from))
+  claim if result is some(moved) { moved.fleet == @fleet and moved.minimums == @minimums }
+
+  if move.count > @surplus(move.from) { return none }
+  var buses = @buses, spares = @spares
+  match move.from {
+    :spares => spares -= move.count
+    :route(route) => buses[route] -= move.count
+  }
+
+  buses[move.to] += move.count
+  Allocation { fleet: @fleet, minimums: @minimums, buses, spares }
+}

@@ -1,0 +1,17 @@
+test "a fleet has to cover the minimums and the reserve" {
+  expect Allocation(Fleet { size: 6, reserve: 1 }, [2, 3]).spares == 1
+  expect Allocation(Fleet { size: 5, reserve: 1 }, [2, 3]) fails FleetTooSmall {}
+  expect Allocation(Fleet { size: 4, reserve: 0 }, [2, 3]) fails FleetTooSmall {}
+}
+
+test "buses move, but not out of the reserve or a route's minimum" {
+  start = Allocation(Fleet { size: 8, reserve: 1 }, [2, 3])
+  expect start.after(Move { from: :spares, to: 0, count: 3 }) is none
+
+  deployed = start.after(Move { from: :spares, to: 0, count: 2 }) else panic("two are free")
+  expect deployed.buses == [4, 3] and deployed.spares == 1
+  expect deployed.after(Move { from: :route(1), to: 0, count: 1 }) is none
+
+  moved = deployed.after(Move { from: :route(0), to: 1, count: 2 }) else panic("two are free")
+  expect moved.buses == [2, 5] and moved.spares == 1
+}
