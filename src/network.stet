@@ -1,0 +1,100 @@
+// Stops, routes and the service that each route is guaranteed.
+
+// Times are exact as they're entered, so that rounding can't decide whether a guarantee is met.
+// The limit, of nearly two years, is only there to keep sums of them accurate.
+pub type Minutes = Decimal(3)
+pub type Layover = Minutes where 0 <= it <= 1_000_000, "must be from 0 to 1,000,000"
+pub type Span = Minutes where 0 < it <= 1_000_000, "must be above 0, and at most 1,000,000"
+pub type RoundTrip = Minutes where it > 0
+pub type Capacity = Int where it >= 1, "must be at least 1"
+
+pub type StopId = index of Network.stops
+pub type SegmentId = index of Network.segments
+
+pub data Stop { name: Text, arrivals: List<SegmentId> = [] }
+
+// What the planner says about a route, apart from where it goes.
+pub data Service { name: Text, max_headway: Span, layover: Layover, capacity: Capacity }
+
+pub data Route { service: Service, round_trip: RoundTrip }
+
+// A bus's run from one stop to the next, as it's entered.
+pub data Leg { from: StopId, to: StopId, minutes: Span }
+
+// A leg in its place on a route. Each route's segments form a ring, which is one round trip.
+pub data Segment {
+  route: Size,
+  from: StopId,
+  to: StopId,
+  minutes: F64,
+  layover: F64,  // how long the bus stands at `from`, which only delays those already aboard
+  previous: SegmentId,
+  next: SegmentId,
+  // How many segments a rider who boards here can ride without coming back to `from`.
+  longest_ride: Size,
+}
+
+pub type Network {
+  pub readonly stops: List<Stop>,
+  pub readonly routes: List<Route> = [],
+  pub readonly segments: List<Segment> = [],
+}
+
+pub fn Network.new(stop_names: [Text]) -> Network {
+  Network { stops: stop_names.map(name => Stop { name }) }
+}
+
+// Each leg has to start where the one before it ended.
+pub fn Network.add_route(edit self, take service: Service, legs: [Leg]) {
+  require not legs.is_empty()
+
+  ring = round_trip_legs(legs)
+  first = @segments.size
+  for at, leg in ring {
+    @stops[leg.to].arrivals.push(SegmentId(first + at))
+    @segments.push(Segment {
+      route: @routes.size,
+      from: leg.from,
+      to: leg.to,
+      minutes: F64(leg.minutes),
+      layover: if at == 0 { F64(service.layover) } else { 0.0 },
+      previous: SegmentId(first + (at - 1).floor_mod(ring.size)),
+      next: SegmentId(first + (at + 1) % ring.size),
+      longest_ride: legs_before_return(ring, at),
+    })
+  }
+
+  round_trip = ring.sum(leg => leg.minutes) + service.layover
+  @routes.push(Route { service, round_trip })
+}
+
+// Legs that end where they began are a whole round trip. Otherwise the bus returns the same way.
+fn round_trip_legs(legs: [Leg]) -> List<Leg> {
+  var ring = copy legs
+  if legs[legs.size - 1].to != legs[0].from {
+    for leg in reverse legs { ring.push(Leg { ..leg, from: leg.to, to: leg.from }) }
+  }
+
+  ring
+}
+
+fn legs_before_return(ring: [Leg], start: Size) -> Size {
+  var count = 0
+  while ring[(start + count) % ring.size].to != ring[start].from { count += 1 }
+  count
+}
+
+// The headway is the round trip divided by the buses. This says the same without dividing.
+pub spec fn Route.is_guarantee_met(self, buses: Int) -> Bool {
+  @round_trip.units <= buses * @service.max_headway.units
+}
+
+pub fn Route.minimum_buses(self) -> Size {
+  claim result >= 1
+  claim @is_guarantee_met(result) and not @is_guarantee_met(result - 1)
+
+  @round_trip.units.ceil_div(@service.max_headway.units)
+}
+
+// How many buses pass any point of the route in a minute, in each direction.
+pub fn Route.frequency(self, buses: Size) -> F64 { F64(buses) / F64(@round_trip) }
