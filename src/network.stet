@@ -96,5 +96,7 @@ pub fn Route.minimum_buses(self) -> Size {
   @round_trip.units.ceil_div(@service.max_headway.units)
 }
 
-// How many buses pass any point of the route in a minute, in each direction.
-pub fn Route.frequency(self, buses: Size) -> F64 { F64(buses) / F64(@round_trip) }
+// For each route, how many buses run each of its segments in a minute.
+pub fn Network.frequencies(self, buses: [Size]) -> List<F64> {
+  List.filled_by(@routes.size, route => F64(buses[route]) / F64(@routes[route].round_trip))
+}

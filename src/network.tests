@@ -15,7 +15,7 @@ test "a route that ends where it began runs as it's written" {
   city = network_of([Line { path: "ABCA", minutes: [4, 6, 3], layover: 2 }])
   expect city.segment_names() == "AB BC CA"
   expect city.routes[0].round_trip == 15
-  expect city.routes[0].frequency(3) == 0.2
+  expect city.frequencies([3]) == [0.2]
 }
 
 test "a guarantee that's met exactly takes no extra bus, and the least bit more does" {

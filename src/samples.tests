@@ -1,5 +1,6 @@
 // Small networks for the other tests.
-import ./network { Layover, Leg, Network, Service, Span, StopId }
+import random
+import ./network { Layover, Leg, Minutes, Network, Service, Span, StopId }
 
 pub const stop_names: List<Text> = ["A", "B", "C", "D", "E", "F"]
 
@@ -27,3 +28,30 @@ pub fn network_of(lines: [Line]) -> Network {
 
   built
 }
+
+// Up to five routes, which may be loops, pass a stop twice or leave stops out. The times are small
+// whole numbers, so that ties are common.
+pub fn random_lines(edit rng: random.Rng) -> List<Line> {
+  var lines = List<Line>()
+  for _ in 0..rng.below(6) {
+    var at = rng.below(stop_names.size)
+    var line = Line {
+      path: stop_names[at],
+      minutes: [],
+      layover: Minutes(rng.below(8)),
+      max_headway: Minutes(rng.between(10, 60)),
+    }
+
+    for _ in 0..rng.between(1, 4) {
+      at = (at + rng.between(1, stop_names.size - 1)) % stop_names.size
+      line.path += stop_names[at]
+      line.minutes.push(Minutes(rng.between(1, 12)))
+    }
+
+    lines.push(line)
+  }
+
+  lines
+}
+
+pub fn is_near(a: F64, b: F64) -> Bool { a == b or (a - b).abs() < 1e-6 }

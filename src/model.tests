@@ -1,0 +1,71 @@
+// A slow model of the riders, which shares no code with the program. It tries every set of buses
+// that a rider could accept at each stop, and every place to get off.
+import ./samples { Line, stop_names }
+
+// One call of a bus at a stop, and the minutes until it reaches the next.
+data Call { stop: Int, minutes: F64 }
+data Choice { frequency: F64, minutes: F64 }
+
+fn calls(line: Line) -> List<Call> {
+  stops = line.path.bytes.map(letter => Int(letter - 'A'))
+  var all = List<Call>()
+  for at, minutes in line.minutes { all.push(Call { stop: stops[at], minutes: F64(minutes) }) }
+  if stops.first() != stops.last() {
+    for at, minutes in reverse line.minutes {
+      all.push(Call { stop: stops[at + 1], minutes: F64(minutes) })
+    }
+  }
+
+  all
+}
+
+fn choices_at(stop: Int, lines: [Line], buses: [Size], onward: [F64]) -> List<Choice> {
+  var choices = List<Choice>()
+  for route, line in lines {
+    trip = calls(line)
+    frequency = F64(buses[route]) / (trip.sum(call => call.minutes) + F64(line.layover))
+    for start, call in trip {
+      if call.stop != stop { continue }
+      var aboard = 0.0, best = F64.infinity()
+      for at in start..start + trip.size {
+        if at == trip.size { aboard += F64(line.layover) }
+        aboard += trip[at % trip.size].minutes
+        reached = trip[(at + 1) % trip.size].stop
+        if reached == stop { break }
+        best = min(best, aboard + onward[reached])
+      }
+
+      if frequency > 0.0 { choices.push(Choice { frequency, minutes: best }) }
+    }
+  }
+
+  choices
+}
+
+fn best_of_all_sets(choices: [Choice], frequency: F64 = 0.0, weighted: F64 = 0.0) -> F64 {
+  next = choices.first() else {
+    return if frequency == 0.0 { F64.infinity() } else { 1.0 / frequency + weighted / frequency }
+  }
+
+  min(
+    best_of_all_sets(choices[1..], frequency, weighted),
+    best_of_all_sets(
+      choices[1..],
+      frequency + next.frequency,
+      weighted + next.frequency * next.minutes,
+    ),
+  )
+}
+
+// The least expected time from each stop, which is infinite if there's no path.
+pub fn minutes_to(destination: Int, lines: [Line], buses: [Size]) -> List<F64> {
+  var minutes = List.filled(stop_names.size, F64.infinity())
+  minutes[destination] = 0.0
+  for _ in stop_names {
+    for stop in 0..minutes.size {
+      minutes[stop] = min(minutes[stop], best_of_all_sets(choices_at(stop, lines, buses, minutes)))
+    }
+  }
+
+  minutes
+}
