@@ -1,5 +1,6 @@
 // A slow model of the riders, which shares no code with the program. It tries every set of buses
 // that a rider could accept at each stop, and every place to get off.
+import ./demand { Trip }
 import ./samples { Line, stop_names }
 
 // One call of a bus at a stop, and the minutes until it reaches the next.
@@ -68,4 +69,13 @@ pub fn minutes_to(destination: Int, lines: [Line], buses: [Size]) -> List<F64> {
   }
 
   minutes
+}
+
+pub fn trip_minutes(trip: Trip, lines: [Line], buses: [Size]) -> F64? {
+  minutes = minutes_to(Int(trip.to), lines, buses)[Int(trip.from)]
+  if minutes == F64.infinity() { none } else { minutes }
+}
+
+pub fn total_minutes(trips: [Trip], lines: [Line], buses: [Size]) -> F64 {
+  trips.sum(trip => trip.per_hour * (trip_minutes(trip, lines, buses) else 0.0))
 }

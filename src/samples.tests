@@ -1,5 +1,6 @@
 // Small networks for the other tests.
 import random
+import ./demand { Trip }
 import ./network { Layover, Leg, Minutes, Network, Service, Span, StopId }
 
 pub const stop_names: List<Text> = ["A", "B", "C", "D", "E", "F"]
@@ -55,3 +56,19 @@ pub fn random_lines(edit rng: random.Rng) -> List<Line> {
 }
 
 pub fn is_near(a: F64, b: F64) -> Bool { a == b or (a - b).abs() < 1e-6 }
+
+pub fn trip(pair: Str, per_hour: F64) -> Trip {
+  Trip { from: stop(pair[0]), to: stop(pair[1]), per_hour }
+}
+
+// A pair of stops may come up twice, or have no riders.
+pub fn random_trips(edit rng: random.Rng) -> List<Trip> {
+  var trips = List<Trip>()
+  for _ in 0..rng.below(15) {
+    from = rng.below(stop_names.size)
+    to = (from + rng.between(1, stop_names.size - 1)) % stop_names.size
+    trips.push(Trip { from: StopId(from), to: StopId(to), per_hour: F64(rng.below(20)) * 7.5 })
+  }
+
+  trips
+}

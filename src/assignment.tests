@@ -1,0 +1,90 @@
+import random
+import ./model
+import ./samples { Line, is_near, network_of, random_lines, random_trips, stop, trip }
+
+// Their stops A, X, Y and B are A, B, C and D here. They wait half of a headway, so these routes
+// come twice as often as theirs: every 6, 6, 15 and 3 minutes.
+test "the worked example of Spiess and Florian" {
+  city = network_of([
+    Line { path: "AD", minutes: [25], layover: 10 },
+    Line { path: "ABC", minutes: [7, 6], layover: 4 },
+    Line { path: "BCD", minutes: [4, 4], layover: 14 },
+    Line { path: "CD", minutes: [10], layover: 10 },
+  ])
+  flows = assign(city, demand.by_destination([trip("AD", 120.0)]), [10, 5, 2, 10])
+
+  expect is_near(flows.total_minutes / flows.trips, 27.75)
+  for route, boardings in [60.0, 60.0, 10.0, 50.0] {
+    expect is_near(flows.routes[route].boardings, boardings)
+  }
+
+  expect is_near(flows.direct_trips, 60.0) and is_near(flows.transfers[stop('C')], 60.0)
+  expect is_near(flows.waiting_minutes(), 120.0 * 3.0 + 60.0 * 2.5)
+}
+
+test "boardings are split by frequency, and not by buses or by speed" {
+  city = network_of([
+    Line { path: "AB", minutes: [10], layover: 40 },
+    Line { path: "AB", minutes: [15] },
+  ])
+  flows = assign(city, demand.by_destination([trip("AB", 90.0)]), [2, 2])
+  expect is_near(flows.routes[0].boardings, 30.0) and is_near(flows.routes[1].boardings, 60.0)
+}
+
+test "a trip with no path is listed once, and changes nothing else" {
+  city = network_of([Line { path: "AB", minutes: [10] }, Line { path: "CD", minutes: [5] }])
+  trips = [trip("AB", 60.0), trip("CB", 7.0), trip("CB", 2.0), trip("AF", 0.0)]
+  flows = assign(city, demand.by_destination(trips), [2, 1])
+  expect flows.no_path == [NoPath { from: stop('C'), to: stop('B'), per_hour: 9.0 }]
+  expect Assignment { ..flows, no_path: [] }
+    == assign(city, demand.by_destination(trips[..1]), [2, 1])
+}
+
+test "every rider either arrives or is listed" (seed: u64) {
+  var rng = random.new(seed)
+  lines = random_lines(edit rng)
+  trips = random_trips(edit rng)
+  buses: List<Size> = lines.map(_ => rng.below(8))
+  city = network_of(lines)
+  flows = assign(city, demand.by_destination(trips), buses)
+
+  served = trips.filter(wanted => model.trip_minutes(wanted, lines, buses) is not none)
+  for wanted in trips.filter(wanted => wanted.per_hour > 0.0) {
+    is_listed = flows.no_path.any(listed => listed.from == wanted.from and listed.to == wanted.to)
+    expect is_listed != served.has(wanted)
+  }
+
+  expect flows.trips == served.sum(wanted => wanted.per_hour)
+  expect flows.trips + flows.no_path.sum(listed => listed.per_hour)
+    == trips.sum(wanted => wanted.per_hour)
+  expect is_near(flows.total_minutes, model.total_minutes(trips, lines, buses))
+  expect is_near(
+    flows.routes.sum(route => route.boardings),
+    flows.trips + flows.transfers.items.sum(),
+  )
+
+  var left_at = SideTable<StopId, F64>.filled(city.stops, 0.0)
+  for wanted in served {
+    left_at[wanted.from] += wanted.per_hour
+    left_at[wanted.to] -= wanted.per_hour
+  }
+
+  for id: SegmentId, segment in city.segments {
+    left_at[segment.from] -= flows.loads[id]
+    left_at[segment.to] += flows.loads[id]
+  }
+
+  expect left_at.items.all(riders => is_near(riders, 0.0))
+}
+
+test "without layovers, the total is the waits plus the time on each segment" (seed: u64) {
+  var rng = random.new(seed)
+  lines = random_lines(edit rng).map(line => Line { ..line, layover: 0 })
+  buses: List<Size> = lines.map(_ => rng.below(8))
+  city = network_of(lines)
+  flows = assign(city, demand.by_destination(random_trips(edit rng)), buses)
+
+  var riding = 0.0
+  for id: SegmentId, segment in city.segments { riding += flows.loads[id] * segment.minutes }
+  expect is_near(flows.total_minutes, flows.waiting_minutes() + riding)
+}
