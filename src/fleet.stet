@@ -49,10 +49,14 @@ pub fn Allocation.surplus(self, source: Source) -> Int {
   }
 }
 
+pub spec fn Allocation.has_rules_of(self, other: Allocation) -> Bool {
+  @fleet == other.fleet and @minimums == other.minimums
+}
+
 // Returns none if the source can't give up that many buses.
-pub fn Allocation.after(self, move: Move) -> Allocation? {
-  claim (result is none) == (move.count > @surplus(move.from))
-  claim if result is some(moved) { moved.fleet == @fleet and moved.minimums == @minimums }
+pub fn Allocation.after(take self, move: Move) -> Allocation? {
+  claim (result is none) == (move.count > (old self).surplus(move.from))
+  claim if result is some(moved) { moved.has_rules_of(old self) }
 
   if move.count > @surplus(move.from) { return none }
   var buses = @buses, spares = @spares

@@ -1,0 +1,122 @@
+// Moves buses between routes to lower the riders' total travel time.
+//
+// A cheap estimate only chooses which move to try next. Each is judged by a whole new assignment,
+// in which riders choose their routes again. Buses move in large batches first and one at a time at
+// the end, so a large fleet takes little longer than a small one.
+import ./assignment { Assignment, assign }
+import ./demand { Destination }
+import ./fleet { Allocation, Fleet, Move, Source }
+import ./network { Network }
+
+// A saving of less than this share of the total may be only rounding.
+const least_saving = 1e-10
+
+pub data Study {
+  city: Network,
+  destinations: List<Destination>,
+  buses_today: List<Size>? = none,  // for each route
+}
+
+pub data Plan { allocation: Allocation, flows: Assignment }
+
+// Stops once `tries` moves of a single bus in a row have failed to help, or there are no more.
+pub fn best_plan(study: Study, available: Fleet, tries: Size) -> Plan {
+  // It refuses exactly when the guarantees and the reserve take more buses than there are.
+  claim fails == (minimums(study.city).sum() + available.reserve > available.size)
+
+  claim if succeeds {
+    result.allocation.buses.size == study.city.routes.size
+      and result.allocation.buses.sum() + result.allocation.spares == available.size
+      and result.allocation.spares >= available.reserve
+  }
+
+  // No route is left without a bus, or with a longer headway than it was promised.
+  claim if succeeds {
+    every at, route in study.city.routes {
+      result.allocation.buses[at] >= 1 and route.is_guarantee_met(result.allocation.buses[at])
+    }
+  }
+
+  start = starting_point(Allocation(available, minimums(study.city)), study.buses_today)
+  var plan = study.evaluate(start)
+  var batch = (available.size - available.reserve - start.minimums.sum()) / max(start.buses.size, 1)
+  loop {
+    invariant plan.allocation.has_rules_of(start)
+
+    batch = max(batch / 2, 1)
+    while plan.improved(study, batch, tries) is some(better) {
+      invariant plan.allocation.has_rules_of(start)
+
+      plan = better
+    }
+
+    if batch == 1 { return plan }
+  }
+}
+
+fn minimums(city: Network) -> List<Size> { city.routes.map(route => route.minimum_buses()) }
+
+// Gives each route the buses that it has today, as far as the spares go. So if today's service
+// keeps the rules, the search starts from it, and can only improve on it.
+fn starting_point(take least: Allocation, buses_today: List<Size>?) -> Allocation {
+  claim result.has_rules_of(old least)
+
+  today = buses_today else return least
+  var start = least
+  for route, buses in today {
+    count = min(buses - start.buses[route], start.surplus(:spares))
+    if count <= 0 { continue }
+    start = start.after(Move { from: :spares, to: route, count }) else panic("the spares cover it")
+  }
+
+  start
+}
+
+fn Study.evaluate(self, take allocation: Allocation) -> Plan {
+  flows = assign(@city, @destinations, allocation.buses)
+  Plan { allocation, flows }
+}
+
+// Returns the plan after the first move of `batch` buses that helps.
+fn Plan.improved(self, study: Study, batch: Size, tries: Size) -> Plan? {
+  claim if result is some(moved) { moved.allocation.has_rules_of(@allocation) }
+
+  moves = @possible_moves(batch).sorted_by(move => -@estimated_saving(move))
+  for move in moves.first_items(tries) {
+    // Long shots are left until buses move one at a time.
+    if batch > 1 and @estimated_saving(move) <= 0.0 { break }
+    moved = study.evaluate((copy @allocation).after(move) else panic("the move is possible"))
+    if moved.flows.total_minutes < @flows.total_minutes * (1.0 - least_saving) { return moved }
+  }
+
+  none
+}
+
+pub fn Plan.possible_moves(self, count: Size) -> List<Move> {
+  route_count = @allocation.buses.size
+  var sources: List<Source> = [:spares], moves = List<Move>()
+  for route in 0..route_count { sources.push(:route(route)) }
+  for from in sources {
+    if @allocation.surplus(from) < count { continue }
+    for to in 0..route_count {
+      if from != :route(to) { moves.push(Move { from, to, count }) }
+    }
+  }
+
+  moves
+}
+
+fn Plan.estimated_saving(self, move: Move) -> F64 {
+  gain = @estimated_saving_on(move.to, move.count)
+  match move.from {
+    :spares => gain
+    :route(route) => gain + @estimated_saving_on(route, -move.count)
+  }
+}
+
+// Supposes that the minutes at stake on a route vary inversely with its buses, as they do if its
+// riders have no other choice.
+fn Plan.estimated_saving_on(self, route: Size, added_buses: Int) -> F64 {
+  at_stake = @flows.routes[route].minutes_at_stake
+  at_stake * F64(added_buses) / F64(@allocation.buses[route] + added_buses)
+}

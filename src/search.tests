@@ -1,0 +1,82 @@
+import random
+import ./model
+import ./samples { Line, is_near, network_of, random_lines, random_trips, trip }
+
+fn Study.allocate(self, size: Size, reserve: Size = 0) -> Allocation {
+  best_plan(self, Fleet { size, reserve }, 100).allocation
+}
+
+// Two routes that don't meet, each with a round trip of an hour.
+fn separate_routes(busy_trips: F64, quiet_trips: F64) -> Study {
+  Study {
+    city: network_of([
+      Line { path: "AB", minutes: [30] },
+      Line { path: "CD", minutes: [30], max_headway: 20 },
+    ]),
+    destinations: demand.by_destination([trip("AB", busy_trips), trip("CD", quiet_trips)]),
+  }
+}
+
+test "separate routes share buses by the square root of their demand" {
+  expect separate_routes(900.0, 100.0).allocate(40).buses == [30, 10]
+  expect separate_routes(900.0, 100.0).allocate(4_000).buses == [3_000, 1_000]
+}
+
+// Near the best split of these fleets, moving a bus saves less than the search can tell from
+// rounding.
+test "a huge fleet is shared quickly, for the least total time" {
+  size = each(40_000, 4_000_000_000_000)
+  plan = best_plan(separate_routes(900.0, 100.0), Fleet { size, reserve: 0 }, 100)
+  waiting = 900.0 * 60.0 / (0.75 * F64(size)) + 100.0 * 60.0 / (0.25 * F64(size))
+  expect is_near(plan.flows.total_minutes, 1000.0 * 30.0 + waiting)
+}
+
+test "a route that nobody rides keeps its guarantee, and the reserve is kept" {
+  allocation = separate_routes(1e9, 0.0).allocate(12, reserve: 2)
+  expect allocation.buses == [7, 3] and allocation.spares == 2
+}
+
+test "buses that would help nobody stay spare" {
+  expect separate_routes(0.0, 0.0).allocate(12).spares == 8
+}
+
+test "a fleet that's one bus short is refused" {
+  expect separate_routes(9.0, 1.0).allocate(5, reserve: 1).buses == [1, 3]
+  expect separate_routes(9.0, 1.0).allocate(4, reserve: 1) fails fleet.FleetTooSmall {}
+}
+
+test "today's service may break a guarantee, or use more or fewer buses than the fleet" {
+  today: List<Size> = [each(0, 1, 40, 99), each(0, 39, 99)]
+  expect Study { ..separate_routes(900.0, 100.0), buses_today: today }.allocate(40).buses
+    == [30, 10]
+}
+
+test "by the model, no move of one bus improves the plan, and today's isn't better" (seed: u64) {
+  var rng = random.new(seed)
+  lines = random_lines(edit rng)
+  trips = random_trips(edit rng)
+  city = network_of(lines)
+  today: List<Size> = minimums(city).map(least => least + rng.below(8))
+  reserve = rng.below(3)
+  study = Study { city, destinations: demand.by_destination(trips), buses_today: today }
+  plan = best_plan(study, Fleet { size: today.sum() + reserve + rng.below(3), reserve }, 100)
+
+  total = model.total_minutes(trips, lines, plan.allocation.buses)
+  expect is_near(plan.flows.total_minutes, total)
+
+  var rivals: List<List<Size>> = [today]
+  for to in 0..lines.size {
+    var added = plan.allocation.buses
+    added[to] += 1
+    if plan.allocation.spares > reserve { rivals.push(added) }
+    for from, least in minimums(city) {
+      var moved = added
+      moved[from] -= 1
+      if moved[from] >= least { rivals.push(moved) }
+    }
+  }
+
+  for rival in rivals {
+    expect model.total_minutes(trips, lines, rival) >= total * (1.0 - 1e-9)
+  }
+}
