@@ -1,0 +1,148 @@
+// Reads a study from the planner's four CSV files, and says where the first mistake is.
+import csv
+import unicode
+import ./demand { Trip, TripRate }
+import ./network { Capacity, Layover, Leg, Network, Service, Span, StopId }
+import ./search { Study }
+
+pub type Sheet = stops | routes | running_times | demand
+
+pub data Sheets { stops: Text, routes: Text, running_times: Text, demand: Text }
+
+pub data BadInput { sheet: Sheet, problem: Text }
+
+pub BadInput is Shown {
+  fn text(self) -> Text { "{@sheet.name}.csv: {@problem}" }
+}
+
+data StopRow is csv.Csv { stop: Text }
+data LegRow is csv.Csv { route: Text, from: Text, to: Text, minutes: Span }
+data TripRow is csv.Csv { from: Text, to: Text, trips_per_hour: TripRate }
+
+data RouteRow is csv.Csv {
+  route: Text,
+  max_headway: Span,
+  layover: Layover,
+  capacity: Capacity,
+  buses_today: Size?,
+}
+
+pub fn read_study(sheets: Sheets) -> Study {
+  var stops = Names { sheet: :stops }, routes = Names { sheet: :routes }
+  for (place, row) in rows<StopRow>(:stops, sheets.stops) { stops.add(row.stop, place) }
+
+  route_rows = rows<RouteRow>(:routes, sheets.routes)
+  for (place, row) in route_rows { routes.add(row.route, place) }
+
+  legs = read_legs(sheets.running_times, stops, routes)
+  var city = Network(stops.spellings)
+  for at, (place, row) in route_rows {
+    name = routes.spellings[at]
+    if legs[at].is_empty() {
+      fail place.mistake("\"{name}\" has no rows in running_times.csv")
+    }
+
+    service = Service {
+      name,
+      max_headway: row.max_headway,
+      layover: row.layover,
+      capacity: row.capacity,
+    }
+
+    city.add_route(service, legs[at])
+  }
+
+  Study {
+    city,
+    buses_today: read_buses_today(route_rows),
+    destinations: demand.by_destination(read_trips(sheets.demand, stops)),
+  }
+}
+
+// Returns each route's legs, in the order of their rows.
+fn read_legs(text: Str, stops: Names, routes: Names) -> List<List<Leg>> {
+  var by_route = List.filled(routes.spellings.size, List<Leg>())
+  for (place, row) in rows<LegRow>(:running_times, text) {
+    edit legs = by_route[routes.find(row.route, place)]
+    from = StopId(stops.find(row.from, place))
+    to = StopId(stops.find(row.to, place))
+    if from == to { fail place.mistake("from and to are the same stop") }
+    if legs.last() is some(before) and before.to != from {
+      expected = stops.spellings[Int(before.to)]
+      fail place.mistake("must start at \"{expected}\", where the route's previous row ends")
+    }
+
+    legs.push(Leg { from, to, minutes: row.minutes })
+  }
+
+  by_route
+}
+
+fn read_buses_today(route_rows: [(Place, RouteRow)]) -> List<Size>? {
+  if route_rows.all(((_, row)) => row.buses_today is none) { return none }
+  route_rows.map(((place, row)) => {
+    row.buses_today else fail place.mistake("give buses_today for every route, or for none")
+  })
+}
+
+fn read_trips(text: Str, stops: Names) -> List<Trip> {
+  var trips = List<Trip>()
+  for (place, row) in rows<TripRow>(:demand, text) {
+    from = StopId(stops.find(row.from, place))
+    to = StopId(stops.find(row.to, place))
+    if from != to {
+      trips.push(Trip { from, to, per_hour: row.trips_per_hour })
+    } else if row.trips_per_hour > 0.0 {  // A whole matrix has zeros on its diagonal.
+      fail place.mistake("from and to are the same stop")
+    }
+  }
+
+  trips
+}
+
+data Place { sheet: Sheet, line: Size }
+
+fn Place.mistake(self, problem: Str) -> BadInput {
+  BadInput { sheet: @sheet, problem: "line {@line}: {problem}" }
+}
+
+fn rows<T: csv.Csv + Owned>(sheet: Sheet, text: Str) -> List<(Place, T)> {
+  options = csv.RecordOptions { allow_missing: ["buses_today"], trim_cells: true }
+  var found = List<(Place, T)>()
+  {
+    var reader = csv.named_reader(text, ',')
+    reader.rename_columns(name => name.trim().lower_ascii())
+    while reader.next() {
+      // Spreadsheets save a row that's been cleared as a line of commas.
+      if reader.row.all(cell => cell.is_blank()) { continue }
+      found.push((Place { sheet, line: reader.line }, reader.decode<T>(options)))
+    }
+  } catch e {
+    fail match e {
+      csv.ParseError(bad) => Place { sheet, line: bad.line }.mistake("{bad.kind.message()}")
+      csv.RecordError(bad) => Place { sheet, line: bad.line }.mistake("{bad.column}: {bad.message}")
+    }
+  }
+
+  if found.is_empty() {
+    fail BadInput { sheet, problem: "needs a header and at least one row" }
+  }
+
+  found
+}
+
+// The names that a sheet declares. Case and surrounding spaces don't matter, but accents do.
+type Names { sheet: Sheet, spellings: List<Text> = [], positions: Map<Text, Size> = Map() }
+
+fn Names.add(edit self, name: Str, place: Place) {
+  key = unicode.name_key(name)
+  if key.is_empty() { fail place.mistake("the name is blank") }
+  if @positions.has(key) { fail place.mistake("\"{name}\" is listed twice") }
+  @positions[key] = @spellings.size
+  @spellings.push(unicode.trim(name))
+}
+
+fn Names.find(self, name: Str, place: Place) -> Size {
+  @positions.get(unicode.name_key(name))
+    else fail place.mistake("\"{name}\" isn't in {@sheet.name}.csv")
+}
