@@ -11,6 +11,8 @@ import ./network { Network }
 // A saving of less than this share of the total may be only rounding.
 const least_saving = 1e-10
 
+pub type Tries = Int where it >= 1
+
 pub data Study {
   city: Network,
   destinations: List<Destination>,
@@ -20,7 +22,7 @@ pub data Study {
 pub data Plan { allocation: Allocation, flows: Assignment }
 
 // Stops once `tries` moves of a single bus in a row have failed to help, or there are no more.
-pub fn best_plan(study: Study, available: Fleet, tries: Size) -> Plan {
+pub fn best_plan(study: Study, available: Fleet, tries: Tries) -> Plan {
   // It refuses exactly when the guarantees and the reserve take more buses than there are.
   claim fails == (minimums(study.city).sum() + available.reserve > available.size)
 
@@ -78,7 +80,7 @@ fn Study.evaluate(self, take allocation: Allocation) -> Plan {
 }
 
 // Returns the plan after the first move of `batch` buses that helps.
-fn Plan.improved(self, study: Study, batch: Size, tries: Size) -> Plan? {
+fn Plan.improved(self, study: Study, batch: Size, tries: Tries) -> Plan? {
   claim if result is some(moved) { moved.allocation.has_rules_of(@allocation) }
 
   moves = @possible_moves(batch).sorted_by(move => -@estimated_saving(move))

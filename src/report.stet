@@ -1,0 +1,136 @@
+// Writes a plan out for the planner.
+import unicode
+import ./assignment { Assignment }
+import ./fleet { Allocation, Fleet }
+import ./network { Network }
+import ./search { Plan, Study, Tries }
+
+pub fn plan_report(study: Study, plan: Plan, tries: Tries) -> Text {
+  sections = [
+    fleet_line(plan.allocation) + search_line(plan, tries),
+    routes_section(study, plan),
+    riders_section(study, plan),
+    no_path_section(study.city, plan.flows),
+  ]
+  sections.join("\n")
+}
+
+// Says why a fleet is too small.
+pub fn shortfall_report(city: Network, available: Fleet) -> Text {
+  needed = city.routes.sum(route => route.minimum_buses())
+  rows: List<List<Text>> = city.routes.map(route => {
+    [
+      route.service.name,
+      exact(route.round_trip),
+      exact(route.service.max_headway),
+      "{route.minimum_buses()}",
+    ]
+  })
+
+  title = "the fleet is {bus_count(needed + available.reserve - available.size)} short: "
+    + "it has {available.size}, the guarantees need {needed}, and the reserve is {available.reserve}"
+  section(title, ["Route"], ["Round trip", "Max headway", "Min buses"], rows)
+}
+
+fn fleet_line(allocation: Allocation) -> Text {
+  line = "Fleet of {allocation.fleet.size}: {allocation.buses.sum()} on routes, {allocation.spares} spare."
+  unused = allocation.surplus(:spares)
+  if unused == 0 { return "{line}\n" }
+  "{line} No use was found for {bus_count(unused)} beyond the reserve.\n"
+}
+
+fn search_line(plan: Plan, tries: Tries) -> Text {
+  possible = plan.possible_moves(1).size
+  if possible <= tries {
+    return "No move of a single bus would lower total travel time.\n"
+  }
+
+  "The search stopped after trying {tries} of the {possible} possible moves. --tries sets how many.\n"
+}
+
+fn routes_section(study: Study, plan: Plan) -> Text {
+  var headings: List<Text> = [
+    "Buses", "Min buses", "Headway", "Max headway", "Avg wait", "Boardings/h",
+  ]
+  if study.buses_today is not none { headings.insert(0, "Today") }
+
+  var rows = List<List<Text>>()
+  for at, route in study.city.routes {
+    buses = plan.allocation.buses[at]
+    usage = plan.flows.routes[at]
+    var row: List<Text> = [
+      route.service.name,
+      "{buses}",
+      "{plan.allocation.minimums[at]}",
+      average(F64(route.round_trip), F64(buses)),
+      amount(F64(route.service.max_headway)),
+      average(usage.waiting_minutes, usage.boardings),
+      amount(usage.boardings),
+    ]
+    if study.buses_today is some(today) { row.insert(1, "{today[at]}") }
+    rows.push(row)
+  }
+
+  section("Routes (times in minutes)", ["Route"], headings, rows)
+}
+
+table Measure     | label: Str {
+  trips           | "Trips served/h"
+  no_path         | "Trips with no path/h"
+  total_hours     | "Total travel time (hours)"
+  trip_minutes    | "Average trip (minutes)"
+  waiting_minutes | "  waiting"
+  riding_minutes  | "  on the bus"
+  transfers       | "Transfers/h"
+  direct_percent  | "Trips with no transfer (%)"
+}
+
+fn Measure.text_for(self, flows: Assignment) -> Text {
+  match self {
+    :trips => amount(flows.trips)
+    :no_path => amount(flows.no_path.sum(trip => trip.per_hour))
+    :total_hours => amount(flows.total_minutes / 60.0)
+    :trip_minutes => average(flows.total_minutes, flows.trips)
+    :waiting_minutes => average(flows.waiting_minutes(), flows.trips)
+    :riding_minutes => average(flows.total_minutes - flows.waiting_minutes(), flows.trips)
+    :transfers => amount(flows.transfers.items.sum())
+    :direct_percent => average(100.0 * flows.direct_trips, flows.trips)
+  }
+}
+
+fn riders_section(study: Study, plan: Plan) -> Text {
+  var headings: List<Text> = ["Plan"]
+  var rows: List<List<Text>> =
+    Measure.all.map(measure => [measure.label, measure.text_for(plan.flows)])
+  if study.buses_today is some(buses) {
+    today = assignment.assign(study.city, study.destinations, buses)
+    headings.insert(0, "Today")
+    for at, measure in Measure.all { rows[at].insert(1, measure.text_for(today)) }
+  }
+
+  section("Riders", [""], headings, rows)
+}
+
+fn no_path_section(city: Network, flows: Assignment) -> Text {
+  trips = flows.no_path.sorted_by(trip => (-trip.per_hour, trip.from, trip.to))
+  rows: List<List<Text>> = trips.map(trip => [trip.from.name, trip.to.name, amount(trip.per_hour)])
+  section("Trips with no path (left out of the averages)", ["From", "To"], ["Trips/h"], rows)
+}
+
+// A table under a title. Its columns of words come first, and then its columns of numbers.
+fn section(title: Str, words: [Text], numbers: [Text], take rows: List<List<Text>>) -> Text {
+  if rows.is_empty() { return "{title}\nNone.\n" }
+  rows.insert(0, words + numbers)
+  alignments =
+    List.filled(words.size, unicode.Align.left) + List.filled(numbers.size, unicode.Align.right)
+  "{title}\n{unicode.format_table(rows, alignments)}"
+}
+
+fn amount(value: F64) -> Text { value.to_fixed(1) }
+
+fn average(total: F64, count: F64) -> Text {
+  if count == 0.0 { "-" } else { amount(total / count) }
+}
+
+fn exact(minutes: network.Minutes) -> Text { minutes.text().without_trailing_zeros() }
+fn bus_count(count: Int) -> Text { count.with_noun("bus", "buses") }
