@@ -13,6 +13,7 @@ data Options {
   fleet: Size,                // how many buses there are, with the spares
   reserve: Size = 0,          // keep at least N buses as spares
   tries: search.Tries = 400,  // stop after N moves in a row that don't help
+  top: report.RowLimit = 10,  // list up to N transfer stops and crowded segments
 }
 
 Options is cli.Cli { folder as "FOLDER" }
@@ -44,7 +45,7 @@ fn main() -> u8 {
     return 1
   }
 
-  text = report.plan_report(study, plan, options.tries)
+  text = report.plan_report(study, plan, options.tries, options.top)
   io.with_stdout(add => add(text)) catch e { return io.report(3, "buses: output was lost: {e}") }
 
   0

@@ -41,6 +41,16 @@ test "the whole report" with scenarios {
     Transfers/h                  30.0
     Trips with no transfer (%)   90.0
 
+    Busiest transfer stops
+    Stop  Transfers/h
+    B            30.0
+
+    Most crowded segments
+    Route   From  To  Riders/h  Per bus  % full
+    Trunk   A     B      300.0     50.0   125.0
+    Feeder  B     C       30.0      7.5    37.5
+    Warning: buses are over capacity on 1 segment, so real waits will be longer.
+
     Trips with no path (left out of the averages)
     From  To  Trips/h
     Isla  A       5.0
@@ -61,6 +71,23 @@ test "today's service is shown beside the plan, even if a route has no buses yet
     expect lines.has("Trunk 3 6 2 10.0 30.0 10.0 300.0")
     expect lines.has("Trips with no path/h 35.0 5.0")
     expect lines.has("Average trip (minutes) 40.0 32.5")
+  })
+}
+
+test "crowding goes by how full a bus is, and an exactly full one gets no warning" with scenarios {
+  with_town(() => {
+    write_file("town/demand.csv", "from,to,trips_per_hour\nA,B,70\nC,B,80\n")
+    lines = printed("town --fleet 4 --top 1")
+    expect lines.has("Feeder C B 80.0 20.0 100.0")
+    expect not lines.any(line => line.starts_with("Trunk A B") or line.starts_with("Warning"))
+  })
+}
+
+test "--top never hides a trip with no path" with scenarios {
+  with_town(() => {
+    write_file("town/demand.csv", "from,to,trips_per_hour\nA,Isla,5\nIsla,B,7\nIsla,C,0.004\n")
+    expect printed("town --fleet 9 --top 1").last_items(3).join("; ")
+      == "Isla B 7.0; A Isla 5.0; Isla C <0.1"
   })
 }
 

@@ -2,14 +2,19 @@
 import unicode
 import ./assignment { Assignment }
 import ./fleet { Allocation, Fleet }
-import ./network { Network }
+import ./network { Network, Segment, SegmentId, StopId }
 import ./search { Plan, Study, Tries }
 
-pub fn plan_report(study: Study, plan: Plan, tries: Tries) -> Text {
+pub type RowLimit = Int where it >= 1
+
+// `top` limits the transfer stops and the crowded segments, but never the trips with no path.
+pub fn plan_report(study: Study, plan: Plan, tries: Tries, top: RowLimit) -> Text {
   sections = [
     fleet_line(plan.allocation) + search_line(plan, tries),
     routes_section(study, plan),
     riders_section(study, plan),
+    transfers_section(study.city, plan.flows, top),
+    crowding_section(study.city, plan, top),
     no_path_section(study.city, plan.flows),
   ]
   sections.join("\n")
@@ -111,6 +116,60 @@ fn riders_section(study: Study, plan: Plan) -> Text {
   section("Riders", [""], headings, rows)
 }
 
+fn transfers_section(city: Network, flows: Assignment, top: RowLimit) -> Text {
+  var stops = List<StopId>()
+  for stop: StopId, _ in city.stops {
+    if flows.transfers[stop] > 0.0 { stops.push(stop) }
+  }
+
+  stops.sort_by(stop => -flows.transfers[stop])
+  rows: List<List<Text>> =
+    stops.first_items(top).map(stop => [stop.name, amount(flows.transfers[stop])])
+  section("Busiest transfer stops", ["Stop"], ["Transfers/h"], rows)
+}
+
+data Crowding { segment: Segment, riders: F64, per_bus: F64, percent_full: F64 }
+
+// The segments that have riders, with the fullest buses first.
+fn crowding(city: Network, plan: Plan) -> List<Crowding> {
+  frequencies = city.frequencies(plan.allocation.buses)
+  var used = List<Crowding>()
+  for id: SegmentId, segment in city.segments {
+    riders = plan.flows.loads[id]
+    if riders == 0.0 { continue }
+    per_bus = riders / (60.0 * frequencies[segment.route])
+    percent_full = 100.0 * per_bus / F64(city.routes[segment.route].service.capacity)
+    used.push(Crowding { segment, riders, per_bus, percent_full })
+  }
+
+  used.sorted_by(item => -item.percent_full)
+}
+
+// A bus that's exactly full mustn't count because of rounding.
+fn Crowding.is_over_capacity(self) -> Bool { @percent_full > 100.0 + 1e-6 }
+
+fn crowding_section(city: Network, plan: Plan, top: RowLimit) -> Text {
+  used = crowding(city, plan)
+  rows: List<List<Text>> = used.first_items(top).map(item => [
+    city.routes[item.segment.route].service.name,
+    item.segment.from.name,
+    item.segment.to.name,
+    amount(item.riders),
+    amount(item.per_bus),
+    amount(item.percent_full),
+  ])
+  text = section(
+    "Most crowded segments",
+    ["Route", "From", "To"],
+    ["Riders/h", "Per bus", "% full"],
+    rows,
+  )
+  overloaded = used.count(item => item.is_over_capacity())
+  if overloaded == 0 { return text }
+  "{text}Warning: buses are over capacity on {overloaded.with_noun("segment", "segments")}, "
+    + "so real waits will be longer.\n"
+}
+
 fn no_path_section(city: Network, flows: Assignment) -> Text {
   trips = flows.no_path.sorted_by(trip => (-trip.per_hour, trip.from, trip.to))
   rows: List<List<Text>> = trips.map(trip => [trip.from.name, trip.to.name, amount(trip.per_hour)])
@@ -126,7 +185,9 @@ fn section(title: Str, words: [Text], numbers: [Text], take rows: List<List<Text
   "{title}\n{unicode.format_table(rows, alignments)}"
 }
 
-fn amount(value: F64) -> Text { value.to_fixed(1) }
+fn amount(value: F64) -> Text {
+  if 0.0 < value < 0.05 { "<0.1" } else { value.to_fixed(1) }
+}
 
 fn average(total: F64, count: F64) -> Text {
   if count == 0.0 { "-" } else { amount(total / count) }
