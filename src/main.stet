@@ -4,6 +4,7 @@ import io
 import system
 import ./fleet { Fleet, FleetTooSmall }
 import ./input { Sheet, Sheets }
+import ./network { StopId }
 import ./report
 import ./search
 
@@ -14,9 +15,10 @@ data Options {
   reserve: Size = 0,          // keep at least N buses as spares
   tries: search.Tries = 100,  // stop after N moves in a row that don't help
   top: report.RowLimit = 10,  // list up to N transfer stops and crowded segments
+  riders_to: Text?,           // also list the routes that riders to STOP accept at each stop
 }
 
-Options is cli.Cli { folder as "FOLDER" }
+Options is cli.Cli { folder as "FOLDER", riders_to as "--riders-to STOP" }
 
 fn read_sheet(folder: Path, sheet: Sheet) -> Text {
   io.read_text("{folder}/{sheet.name}.csv") catch io.Error { reason: :not_utf8, .. } {
@@ -39,13 +41,25 @@ fn main() -> u8 {
     return io.report(2, "buses: {system.unquoted_line("{e}")}")
   }
 
+  var destination: StopId? = none
+  if options.riders_to is some(name) {
+    destination = study.city.find_stop(name)
+    if destination is none {
+      return cli.report(cli.invalid("buses", "--riders-to must name a stop in stops.csv"))
+    }
+  }
+
   available = Fleet { size: options.fleet, reserve: options.reserve }
   plan = search.best_plan(study, available, options.tries) catch FleetTooSmall(_) {
     io.print_error("buses: {report.shortfall_report(study.city, available).trim_end()}")
     return 1
   }
 
-  text = report.plan_report(study, plan, options.tries, options.top)
+  var text = report.plan_report(study, plan, options.tries, options.top)
+  if destination is some(stop) {
+    text += "\n{report.choices_report(study.city, plan.allocation, stop)}"
+  }
+
   io.with_stdout(add => add(text)) catch e { return io.report(3, "buses: output was lost: {e}") }
 
   0

@@ -101,6 +101,23 @@ test "if no trip has a path, there are no averages" with scenarios {
   })
 }
 
+test "--riders-to lists the acceptable routes at each stop" with scenarios {
+  with_town(() => {
+    write_file(
+      "town/running_times.csv",
+      "route,from,to,minutes\nTrunk,A,B,12\nTrunk,B,C,8\nFeeder,B,C,9.5\n",
+    )
+    expect printed("town --fleet 4 --riders-to c").last_items(5) == [
+      "Acceptable routes to C (times in minutes)",
+      "At Board Get off at % of riders Avg wait Avg trip",
+      "A Trunk C 100.0 30.0 50.0",
+      "B Trunk C 32.6 9.8 18.8",
+      "B Feeder C 67.4 9.8 18.8",
+    ]
+    expect run_command("town --fleet 4 --riders-to Z").exit_code == 2
+  })
+}
+
 test "a search that was cut short says so" with scenarios {
   with_town(() => {
     write_file("town/demand.csv", "from,to,trips_per_hour\nA,C,100\n")

@@ -1,4 +1,5 @@
 // Stops, routes and the service that each route is guaranteed.
+import unicode
 
 // Times are exact as they're entered, so that rounding can't decide whether a guarantee is met.
 // The limit, of nearly two years, is only there to keep sums of them accurate.
@@ -42,6 +43,11 @@ pub type Network {
 
 pub fn Network.new(stop_names: [Text]) -> Network {
   Network { stops: stop_names.map(name => Stop { name }) }
+}
+
+pub fn Network.find_stop(self, name: Str) -> StopId? {
+  key = unicode.name_key(name)
+  StopId(try @stops.find_where(stop => unicode.name_key(stop.name) == key))
 }
 
 // Each leg has to start where the one before it ended.

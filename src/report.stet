@@ -1,9 +1,11 @@
 // Writes a plan out for the planner.
+import printf
 import unicode
 import ./assignment { Assignment }
 import ./fleet { Allocation, Fleet }
 import ./network { Network, Segment, SegmentId, StopId }
 import ./search { Plan, Study, Tries }
+import ./strategy
 
 pub type RowLimit = Int where it >= 1
 
@@ -18,6 +20,27 @@ pub fn plan_report(study: Study, plan: Plan, tries: Tries, top: RowLimit) -> Tex
     no_path_section(study.city, plan.flows),
   ]
   sections.join("\n")
+}
+
+// Lists the routes that riders accept at each stop, on their way to one destination.
+pub fn choices_report(city: Network, allocation: Allocation, destination: StopId) -> Text {
+  frequencies = city.frequencies(allocation.buses)
+  best = strategy.best_strategy(city, frequencies, destination)
+  var rows = List<List<Text>>()
+  for ride in best.rides.sorted_by(ride => ride.first.from) {
+    stop = ride.first.from
+    rows.push([
+      stop.name,
+      city.routes[ride.first.route].service.name,
+      ride.last.to.name,
+      amount(100.0 * frequencies[ride.first.route] / best.frequency[stop]),
+      amount(1.0 / best.frequency[stop]),
+      amount(best.minutes[stop]),
+    ])
+  }
+
+  title = "Acceptable routes to {printf.replace_control_chars(destination.name)} (times in minutes)"
+  section(title, ["At", "Board", "Get off at"], ["% of riders", "Avg wait", "Avg trip"], rows)
 }
 
 // Says why a fleet is too small.
