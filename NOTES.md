@@ -5,6 +5,7 @@
 - **What if the fleet can't cover the guarantees?** No plan is made. The command says how many buses are missing and what each route needs, since choosing which promise to break is the planner's job.
 - **What are the spares?** Taken as a reserve that the planner sets, plus any bus that would save nobody any time.
 - **Do full buses leave riders behind?** Taken as no. Crowding is reported, but it changes neither the riders' choices nor the plan.
+- **How regular are the buses, and how much do riders mind changing?** Taken as arriving at random, with no cost to a transfer but its wait. On a dense network, that predicts more transfers than people really make.
 
 ## Rules that must always hold
 1. Each route gets a whole number of buses, and with the spares they add up exactly to the fleet.
@@ -12,3 +13,16 @@
 3. Every trip with no possible path is listed and kept out of the averages. Every other trip reaches its destination.
 4. At each stop, riders accept the set of routes that gets them there soonest on average, and they board those routes in proportion to their frequencies.
 5. Buses are moved only if that lowers total travel time once riders have chosen their routes again.
+
+## Other rules
+- Names match whatever their case and surrounding spaces, but accents count.
+- Rows of demand for the same two stops add up, and a row of zero trips is ignored. Any other trip from a stop to itself is refused.
+- Each file needs at least one row, and each route needs running times. The first mistake is reported with its file and line.
+- Running times and headways must be above 0. To keep the arithmetic sound, no time may be over 1,000,000 minutes, and no row of demand over 1,000,000,000 trips.
+- `buses_today` is given for every route or for none. It may be 0, break a guarantee or differ from the fleet in total. Today's figures leave out the trips that have no path today.
+- A route's layover is at its first stop, and riders who stay aboard there sit through it.
+- Nobody boards a bus to ride past the same stop again, so a bus that turns around and comes back isn't counted twice.
+- In a tie, a rider stays aboard and doesn't change, and lets a bus go that saves no time.
+- A move that saves less than a ten-billionth of the total time counts as no help.
+- Segments are ranked by riders per bus as a share of capacity, in each direction.
+- An amount that's above 0 but would round to 0.0 prints as `<0.1`, and an average over nobody as `-`.
