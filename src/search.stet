@@ -46,11 +46,7 @@ pub fn best_plan(study: Study, available: Fleet, tries: Tries) -> Plan {
     invariant plan.allocation.has_rules_of(start)
 
     batch = max(batch / 2, 1)
-    while plan.improved(study, batch, tries) is some(better) {
-      invariant plan.allocation.has_rules_of(start)
-
-      plan = better
-    }
+    while plan.improved(study, batch, tries) is some(better) { plan = better }
 
     if batch == 1 { return plan }
   }
