@@ -20,6 +20,31 @@ fn printed(arguments: Str) -> List<Text> {
   run.stdout.lines().map(line => line.words().list().join(" "))
 }
 
+// The rows of the table under a title, without its headings.
+fn rows_under(title: Str, lines: [Text]) -> List<Text> {
+  start = lines.find_where(line => line.starts_with(title)) else panic("the report has it")
+  rest = lines[start + 2..]
+  copy rest[..rest.find_where(line => line.is_empty()) else rest.size]
+}
+
+// Four routes in a row, from A to E. With a fleet of 4, each has one bus that comes every 20
+// minutes.
+fn with_chain(demand: Str, scene: fn()) {
+  with_town(() => {
+    write_file("town/stops.csv", "stop\nA\nB\nC\nD\nE\n")
+    write_file(
+      "town/routes.csv",
+      "route,max_headway,layover,capacity\nR1,20,0,10\nR2,20,0,10\nR3,20,0,40\nR4,20,0,10\n",
+    )
+    write_file(
+      "town/running_times.csv",
+      "route,from,to,minutes\nR1,A,B,10\nR2,B,C,10\nR3,C,D,10\nR4,D,E,10\n",
+    )
+    write_file("town/demand.csv", "from,to,trips_per_hour\n{demand}")
+    scene()
+  })
+}
+
 test "the whole report" with scenarios {
   expected = """
     Fleet of 9: 8 on routes, 1 spare.
@@ -80,6 +105,47 @@ test "crowding goes by how full a bus is, and an exactly full one gets no warnin
     lines = printed("town --fleet 4 --top 1")
     expect lines.has("Feeder C B 80.0 20.0 100.0")
     expect not lines.any(line => line.starts_with("Trunk A B") or line.starts_with("Warning"))
+  })
+}
+
+// At B the two routes bring a bus every 10 minutes, and the trunk gets a third of the riders. So 20
+// of its riders wait 10 minutes there, and 20 wait its whole headway at A.
+test "a route's wait is shorter than its headway if its riders would take another" with scenarios {
+  with_town(() => {
+    write_file(
+      "town/running_times.csv",
+      "route,from,to,minutes\nTrunk,A,B,12\nTrunk,B,C,8\nFeeder,B,C,10\n",
+    )
+    write_file("town/demand.csv", "from,to,trips_per_hour\nA,C,20\nB,C,60\n")
+    expect rows_under("Routes", printed("town --fleet 4"))
+      == ["Trunk 2 2 30.0 30.0 20.0 40.0", "Feeder 2 2 15.0 15.0 10.0 40.0"]
+  })
+}
+
+test "transfer stops are listed with the busiest first, up to --top" with scenarios {
+  busiest: List<Text> = ["C 30.0", "D 20.0", "B 10.0"]
+  with_chain("A,C,10\nB,D,30\nC,E,20\n", () => {
+    for top in 1..=4 {
+      expect rows_under("Busiest transfer stops", printed("town --fleet 4 --top {top}"))
+        == busiest.first_items(top)
+    }
+  })
+}
+
+// The segment with the most riders has the largest buses, and is the only one with room.
+test "the warning counts every segment over capacity, even those that --top hides" with scenarios {
+  fullest: List<Text> = [
+    "R2 C B 60.0 20.0 200.0",
+    "R4 D E 45.0 15.0 150.0",
+    "R2 B C 30.3 10.1 101.0",
+    "R3 C D 90.0 30.0 75.0",
+  ]
+  warning = "Warning: buses are over capacity on 3 segments, so real waits will be longer."
+  with_chain("B,C,30.3\nC,B,60\nC,D,90\nD,E,45\n", () => {
+    for top in 1..=5 {
+      expect rows_under("Most crowded segments", printed("town --fleet 4 --top {top}"))
+        == fullest.first_items(top) + [warning]
+    }
   })
 }
 

@@ -30,5 +30,8 @@ expect_text err 'the fleet is 8 buses short'
 expect_exit 2 "$PROGRAM" missing --fleet 36
 expect_text err 'no such file or folder'
 
+expect_exit 3 sh -c '"$@" > /dev/full' sh "$PROGRAM" "$example" --fleet 36
+expect_text err 'output was lost'
+
 expect_exit 0 "$PROGRAM" --help
 expect_text out usage
