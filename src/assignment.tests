@@ -88,3 +88,39 @@ test "without layovers, the total is the waits plus the time on each segment" (s
   for id: SegmentId, segment in city.segments { riding += flows.loads[id] * segment.minutes }
   expect is_near(flows.total_minutes, flows.waiting_minutes() + riding)
 }
+
+// Every amount in an assignment. The pattern names each field, so a new one can't be left out.
+fn Assignment.amounts(self) -> List<F64> {
+  Assignment { no_path: _, trips, direct_trips, total_minutes, routes, transfers, loads } = self
+  var all: List<F64> = [trips, direct_trips, total_minutes]
+  for route in routes {
+    RouteUse { boardings, waiting_minutes, minutes_at_stake } = route
+    all.extend([boardings, waiting_minutes, minutes_at_stake])
+  }
+
+  all + transfers.items + loads.items
+}
+
+// The samples have only six stops, so each is a destination several times over.
+test "with several destinations in each parallel part, the riders to all of them add up" (
+  seed: u64,
+) {
+  var rng = random.new(seed)
+  lines = random_lines(edit rng)
+  buses: List<Size> = lines.map(_ => rng.below(8))
+  city = network_of(lines)
+  var trips = List<demand.Trip>(), destinations = List<Destination>()
+  while destinations.size < 3 * parallel_parts {
+    more = random_trips(edit rng)
+    trips.extend(more)
+    destinations.append(demand.by_destination(more))
+  }
+
+  together = assign(city, destinations, buses)
+  alone = destinations.map(destination => assign(city, [destination], buses))
+  expect is_near(together.total_minutes, model.total_minutes(trips, lines, buses))
+  expect together.no_path == alone.flat_map(flows => flows.no_path)
+
+  parts = alone.map(flows => flows.amounts())
+  for at, amount in together.amounts() { expect is_near(amount, parts.sum(part => part[at])) }
+}

@@ -1,10 +1,12 @@
 #!/usr/bin/env python3
-"""Plans a made-up city with the built program, and checks the report against the input.
+"""Plans a made-up city with the built program, and checks the report against a model.
 
     city.py [SIDE ROUTES ZONES]
 
 The stops form a SIDE by SIDE grid, and there are trips between every two of ZONES of them.
 """
+import itertools
+import math
 import os
 import random
 import subprocess
@@ -35,22 +37,60 @@ def crosstown_path():
     return [y * side + x if is_turned else x * side + y for x, y in points]
 
 
-routes, legs, minimums, served = [], [], [], set()
+def calls(path, minutes):
+    """Returns the stops and the times of a bus's calls in two round trips, without the layover's."""
+    stops = 2 * (path + path[-2:0:-1])
+    runs = minutes + minutes[::-1]
+    return stops, [0, *itertools.accumulate(2 * runs)]
+
+
+def best_wait_and_ride(choices):
+    """Takes (minutes to go, buses a minute) for each bus, and tries the quickest 1, 2, 3..."""
+    best, frequency, weighted = math.inf, 0, 1
+    for minutes, more in sorted(choices):
+        frequency += more
+        weighted += more * minutes
+        best = min(best, weighted / frequency)
+    return best
+
+
+def minutes_to(destination, buses):
+    """Models the riders: improves each stop's expected time until none changes."""
+    expected = dict.fromkeys(served, math.inf) | {destination: 0}
+    while True:
+        choices = {stop: [] for stop in served}
+        for count, (stops, times) in zip(buses, timetables):
+            ring = len(stops) // 2
+            frequency = count / (times[ring] + layover)
+            arrivals = [time + layover * (at > ring) + expected[stop]
+                        for at, (stop, time) in enumerate(zip(stops, times))]
+            for at, stop in enumerate(stops[:ring]):
+                ride = min(arrivals[at + 1:stops.index(stop, at + 1)]) - times[at]
+                choices[stop].append((ride, frequency))
+        better = {stop: min(expected[stop], best_wait_and_ride(choices[stop])) for stop in served}
+        if all(better[stop] >= expected[stop] - 1e-9 for stop in served):
+            return better
+        expected = better
+
+
+layover = 10
+routes, legs, timetables, minimums, served = [], [], [], [], set()
 for route in range(route_count):
     path = crosstown_path()
     minutes = [rng.randint(1, 2) for _ in path[1:]]
     headway = rng.choice([20, 30])
-    routes.append((f"R{route}", headway, 10, 60))
+    routes.append((f"R{route}", headway, layover, 60))
     legs += [(f"R{route}", *leg) for leg in zip(path, path[1:], minutes)]
-    minimums.append(-(-(2 * sum(minutes) + 10) // headway))
+    timetables.append(calls(path, minutes))
+    minimums.append(-(-(2 * sum(minutes) + layover) // headway))
     served.update(path)
 
 zones = rng.sample(sorted(served), zone_count) + ["Isla"]
 write("stops", "stop", [(stop,) for stop in [*range(side * side), "Isla"]])
 write("routes", "route,max_headway,layover,capacity", routes)
 write("running_times", "route,from,to,minutes", legs)
-write("demand", "from,to,trips_per_hour",
-      [(a, b, rng.randint(1, 20) / 10) for a in zones for b in zones if a != b])
+demand = [(a, b, rng.randint(1, 20) / 10) for a in zones for b in zones if a != b]
+write("demand", "from,to,trips_per_hour", demand)
 
 fleet = 2 * sum(minimums)
 command = [os.environ["PROGRAM"], ".", "--fleet", str(fleet), "--reserve", "10"]
@@ -62,3 +102,16 @@ assert len(buses) == route_count and sum(buses) + 10 == fleet, buses
 assert all(given >= least for given, least in zip(buses, minimums)), buses
 no_path = sections[-1][2:]
 assert len(no_path) == 2 * zone_count and all("Isla" in row for row in no_path), no_path
+
+minutes = {zone: minutes_to(zone, buses) for zone in zones if zone != "Isla"}
+trips = [(count, minutes[b][a]) for a, b, count in demand if "Isla" not in (a, b)]
+trip_count = sum(count for count, _ in trips)
+total = sum(count * each for count, each in trips)
+printed = dict(row.rsplit(maxsplit=1) for row in sections[2][2:])
+for label, expected in [
+    ("Trips served/h", trip_count),
+    ("Trips with no path/h", sum(count for _, _, count in demand) - trip_count),
+    ("Total travel time (hours)", total / 60),
+    ("Average trip (minutes)", total / trip_count),
+]:
+    assert printed[label] == f"{expected:.1f}", (label, printed[label], expected)
