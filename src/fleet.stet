@@ -53,10 +53,27 @@ pub spec fn Allocation.has_rules_of(self, other: Allocation) -> Bool {
   @fleet == other.fleet and @minimums == other.minimums
 }
 
+// Whether the spares beyond the reserve can bring every route up to these buses.
+pub spec fn Allocation.can_grow_to(self, buses: [Size]) -> Bool {
+  buses.size == @buses.size
+    and buses.sum() + @fleet.reserve <= @fleet.size
+    and every route in 0..buses.size { buses[route] >= @buses[route] }
+}
+
+// How many buses the route gains by this move, or loses if it's negative.
+pub spec fn Move.change_to(self, route: Int) -> Int {
+  gained = if route == @to { @count } else { 0 }
+  lost = if @from is :route(source) and source == route { @count } else { 0 }
+  gained - lost
+}
+
 // Returns none if the source can't give up that many buses.
 pub fn Allocation.after(take self, move: Move) -> Allocation? {
   claim (result is none) == (move.count > (old self).surplus(move.from))
   claim if result is some(moved) { moved.has_rules_of(old self) }
+  claim if result is some(moved) {
+    every route, buses in old @buses { moved.buses[route] == buses + move.change_to(route) }
+  }
 
   if move.count > @surplus(move.from) { return none }
   var buses = @buses, spares = @spares

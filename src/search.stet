@@ -21,6 +21,25 @@ pub data Study {
 
 pub data Plan { allocation: Allocation, flows: Assignment }
 
+// The riders' total travel time, once they've chosen their routes for these buses.
+spec fn Study.total_minutes(self, buses: [Size]) -> F64 {
+  assign(@city, @destinations, buses).total_minutes
+}
+
+spec fn Plan.is_worked_out_for(self, study: Study) -> Bool {
+  identical(@flows, assign(study.city, study.destinations, @allocation.buses))
+}
+
+spec fn Study.is_same_or_quicker(self, buses: [Size], rival: [Size]) -> Bool {
+  buses == rival or @total_minutes(buses) < @total_minutes(rival)
+}
+
+spec fn keeps_rules(buses: [Size], city: Network, available: Fleet) -> Bool {
+  buses.size == city.routes.size
+    and buses.sum() + available.reserve <= available.size
+    and every at, route in city.routes { route.is_guarantee_met(buses[at]) }
+}
+
 // Stops once `tries` moves of a single bus in a row have failed to help, or there are no more.
 pub fn best_plan(study: Study, available: Fleet, tries: Tries) -> Plan {
   // It refuses exactly when the guarantees and the reserve take more buses than there are.
@@ -39,11 +58,27 @@ pub fn best_plan(study: Study, available: Fleet, tries: Tries) -> Plan {
     }
   }
 
+  // The riders' figures are for the buses in the plan, and not for an earlier or a rejected one.
+  claim if succeeds { result.is_worked_out_for(study) }
+
+  // If today's service keeps the rules, it's only changed for one with a lower total travel time.
+  claim if succeeds
+      and study.buses_today is some(today)
+      and keeps_rules(today, study.city, available) {
+    study.is_same_or_quicker(result.allocation.buses, today)
+  }
+
+  // Without today's service, the same goes for running only what's guaranteed.
+  claim if succeeds and study.buses_today is none {
+    study.is_same_or_quicker(result.allocation.buses, minimums(study.city))
+  }
+
   start = starting_point(Allocation(available, minimums(study.city)), study.buses_today)
   var plan = study.evaluate(start)
   var batch = (available.size - available.reserve - start.minimums.sum()) / max(start.buses.size, 1)
   loop {
-    invariant plan.allocation.has_rules_of(start)
+    invariant plan.allocation.has_rules_of(start) and plan.is_worked_out_for(study)
+    invariant study.is_same_or_quicker(plan.allocation.buses, start.buses)
 
     batch = max(batch / 2, 1)
     while plan.improved(study, batch, tries) is some(better) { plan = better }
@@ -58,10 +93,17 @@ fn minimums(city: Network) -> List<Size> { city.routes.map(route => route.minimu
 // keeps the rules, the search starts from it, and can only improve on it.
 fn starting_point(take least: Allocation, buses_today: List<Size>?) -> Allocation {
   claim result.has_rules_of(old least)
+  claim if buses_today is none { result == old least }
+  claim if buses_today is some(today) and (old least).can_grow_to(today) { result.buses == today }
 
   today = buses_today else return least
   var start = least
   for route, buses in today {
+    invariant start.has_rules_of(old least)
+    invariant if (old least).can_grow_to(today) {
+      start.buses == today[..route] + (old least).buses[route..]
+    }
+
     count = min(buses - start.buses[route], start.surplus(:spares))
     if count <= 0 { continue }
     start = start.after(Move { from: :spares, to: route, count }) else panic("the spares cover it")
@@ -79,15 +121,24 @@ fn Study.evaluate(self, take allocation: Allocation) -> Plan {
 fn Plan.improved(self, study: Study, batch: Size, tries: Tries) -> Plan? {
   claim if result is some(moved) { moved.allocation.has_rules_of(@allocation) }
 
+  // A move is made only if total travel time falls, once riders have chosen their routes again.
+  claim if result is some(moved) {
+    moved.is_worked_out_for(study) and moved.flows.total_minutes < @flows.total_minutes
+  }
+
   moves = @possible_moves(batch).sorted_by(move => -@estimated_saving(move))
   for move in moves.first_items(tries) {
     // Long shots are left until buses move one at a time.
     if batch > 1 and @estimated_saving(move) <= 0.0 { break }
     moved = study.evaluate((copy @allocation).after(move) else panic("the move is possible"))
-    if moved.flows.total_minutes < @flows.total_minutes * (1.0 - least_saving) { return moved }
+    if is_real_saving(@flows.total_minutes, moved.flows.total_minutes) { return moved }
   }
 
   none
+}
+
+fn is_real_saving(before: F64, after: F64) -> Bool {
+  after < before and after < before * (1.0 - least_saving)
 }
 
 pub fn Plan.possible_moves(self, count: Size) -> List<Move> {

@@ -51,6 +51,38 @@ test "today's service may break a guarantee, or use more or fewer buses than the
     == [30, 10]
 }
 
+// The way through C is quicker only if both of its routes come often, which no single move can do.
+test "the search starts from today's buses, so it keeps a service that it wouldn't have found" {
+  study = Study {
+    city: network_of([
+      Line { path: "AB", minutes: [30] },
+      Line { path: "AC", minutes: [5], layover: 50 },
+      Line { path: "CB", minutes: [5], layover: 50 },
+    ]),
+    destinations: demand.by_destination([trip("AB", 100.0)]),
+  }
+
+  today: List<Size> = [1, 6, 6]
+  expect is_near(assign(study.city, study.destinations, today).total_minutes, 100.0 * 30.0)
+  expect best_plan(study, Fleet { size: 13, reserve: 0 }, 100).flows.total_minutes > 100.0 * 35.0
+  expect Study { ..study, buses_today: today }.allocate(13).buses == today
+}
+
+test "a move that saves nothing isn't made" {
+  expect Study { ..separate_routes(0.0, 0.0), buses_today: [4, 5] }.allocate(12).buses == [4, 5]
+
+  // A bus is as useful on either of these routes, though rounding may say otherwise.
+  twins = Study {
+    city: network_of([Line { path: "AB", minutes: [7] }, Line { path: "AB", minutes: [7] }]),
+    destinations: demand.by_destination([trip("AB", 100.0)]),
+  }
+
+  for first in 1..20 {
+    today: List<Size> = [first, 20 - first]
+    expect Study { ..twins, buses_today: today }.allocate(20).buses == today
+  }
+}
+
 test "by the model, no move of one bus improves the plan, and today's isn't better" (seed: u64) {
   var rng = random.new(seed)
   lines = random_lines(edit rng)
