@@ -60,6 +60,15 @@ pub spec fn Allocation.can_grow_to(self, buses: [Size]) -> Bool {
     and every route in 0..buses.size { buses[route] >= @buses[route] }
 }
 
+// Whether the move takes buses that can be given up, and puts them on another route.
+pub spec fn Allocation.allows(self, move: Move) -> Bool {
+  move.to < @buses.size and match move.from {
+    :spares => @spares - move.count >= @fleet.reserve
+    :route(route) =>
+      route < @buses.size and route != move.to and @buses[route] - move.count >= @minimums[route]
+  }
+}
+
 // How many buses the route gains by this move, or loses if it's negative.
 pub spec fn Move.change_to(self, route: Int) -> Int {
   gained = if route == @to { @count } else { 0 }
@@ -70,6 +79,7 @@ pub spec fn Move.change_to(self, route: Int) -> Int {
 // Returns none if the source can't give up that many buses.
 pub fn Allocation.after(take self, move: Move) -> Allocation? {
   claim (result is none) == (move.count > (old self).surplus(move.from))
+  claim if (old self).allows(move) { result is not none }
   claim if result is some(moved) { moved.has_rules_of(old self) }
   claim if result is some(moved) {
     every route, buses in old @buses { moved.buses[route] == buses + move.change_to(route) }

@@ -68,11 +68,11 @@ fn fleet_line(allocation: Allocation) -> Text {
 }
 
 fn search_line(plan: Plan, tries: Tries) -> Text {
-  possible = plan.possible_moves(1).size
-  if possible <= tries {
+  if plan.is_fully_searched(tries) {
     return "No move of a single bus would lower total travel time.\n"
   }
 
+  possible = plan.possible_moves(1).size
   "The search stopped after trying {tries} of the {possible} possible moves. --tries sets how many.\n"
 }
 

@@ -34,6 +34,18 @@ spec fn Study.is_same_or_quicker(self, buses: [Size], rival: [Size]) -> Bool {
   buses == rival or @total_minutes(buses) < @total_minutes(rival)
 }
 
+spec fn Plan.is_helped_by(self, move: Move, study: Study) -> Bool {
+  @allocation.after(move) is some(moved)
+    and study.total_minutes(moved.buses) < @flows.total_minutes
+    and study.total_minutes(moved.buses) < @flows.total_minutes * (1.0 - 1e-10)
+}
+
+spec fn Plan.is_best_of_single_moves(self, study: Study) -> Bool {
+  every move: Move {
+    if move.count == 1 and @allocation.allows(move) { not @is_helped_by(move, study) }
+  }
+}
+
 spec fn keeps_rules(buses: [Size], city: Network, available: Fleet) -> Bool {
   buses.size == city.routes.size
     and buses.sum() + available.reserve <= available.size
@@ -72,6 +84,9 @@ pub fn best_plan(study: Study, available: Fleet, tries: Tries) -> Plan {
   claim if succeeds and study.buses_today is none {
     study.is_same_or_quicker(result.allocation.buses, minimums(study.city))
   }
+
+  // When the report says that no move of a single bus would help, none would.
+  claim if succeeds and result.is_fully_searched(tries) { result.is_best_of_single_moves(study) }
 
   start = starting_point(Allocation(available, minimums(study.city)), study.buses_today)
   var plan = study.evaluate(start)
@@ -126,6 +141,10 @@ fn Plan.improved(self, study: Study, batch: Size, tries: Tries) -> Plan? {
     moved.is_worked_out_for(study) and moved.flows.total_minutes < @flows.total_minutes
   }
 
+  claim if result is none and batch == 1 and @is_fully_searched(tries) {
+    @is_best_of_single_moves(study)
+  }
+
   moves = @possible_moves(batch).sorted_by(move => -@estimated_saving(move))
   for move in moves.first_items(tries) {
     // Long shots are left until buses move one at a time.
@@ -141,13 +160,43 @@ fn is_real_saving(before: F64, after: F64) -> Bool {
   after < before and after < before * (1.0 - least_saving)
 }
 
+pub fn Plan.is_fully_searched(self, tries: Tries) -> Bool { @possible_moves(1).size <= tries }
+
 pub fn Plan.possible_moves(self, count: Size) -> List<Move> {
+  claim every move in result { move.count == count and @allocation.allows(move) }
+  claim every move: Move {
+    if move.count == count and @allocation.allows(move) { result.has(move) }
+  }
+
   route_count = @allocation.buses.size
   var sources: List<Source> = [:spares], moves = List<Move>()
-  for route in 0..route_count { sources.push(:route(route)) }
-  for from in sources {
+  for route in 0..route_count {
+    invariant every from: Source {
+      sources.has(from) == not (from is :route(at) and at >= route)
+    }
+
+    sources.push(:route(route))
+  }
+
+  for done, from in sources {
+    invariant every move in moves { move.count == count and @allocation.allows(move) }
+    invariant every move: Move {
+      if move.count == count and @allocation.allows(move) and sources[..done].has(move.from) {
+        moves.has(move)
+      }
+    }
+
     if @allocation.surplus(from) < count { continue }
+    spec earlier = moves
     for to in 0..route_count {
+      invariant every move in moves { move.count == count and @allocation.allows(move) }
+      invariant every move in earlier { moves.has(move) }
+      invariant every move: Move {
+        if move.count == count and move.from == from and move.to < to and from != :route(move.to) {
+          moves.has(move)
+        }
+      }
+
       if from != :route(to) { moves.push(Move { from, to, count }) }
     }
   }
