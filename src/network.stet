@@ -50,9 +50,25 @@ pub fn Network.find_stop(self, name: Str) -> StopId? {
   StopId(try @stops.find_where(stop => unicode.name_key(stop.name) == key))
 }
 
+// Whether the legs as they're entered end where they began.
+pub spec fn is_loop(legs: [Leg]) -> Bool {
+  legs.size > 0 and legs[legs.size - 1].to == legs[0].from
+}
+
+// In thousandths of a minute. A bus runs a loop once, and any other route there and back.
+pub spec fn round_trip_units(legs: [Leg], layover: Layover) -> Int {
+  one_way = legs.sum(leg => leg.minutes.units)
+  layover.units + if is_loop(legs) { one_way } else { 2 * one_way }
+}
+
 // Each leg has to start where the one before it ended.
 pub fn Network.add_route(edit self, take service: Service, legs: [Leg]) {
   require not legs.is_empty()
+
+  // The route keeps the guarantee that it was given, and the other routes are left alone.
+  claim @routes.size == old @routes.size + 1 and (old @routes).is_prefix_of(@routes)
+  claim @routes[old @routes.size].service == old service
+  claim @routes[old @routes.size].round_trip.units == round_trip_units(legs, (old service).layover)
 
   ring = round_trip_legs(legs)
   first = @segments.size

@@ -1,4 +1,5 @@
-import ./samples { Line, network_of }
+import random
+import ./samples { Line, network_of, random_lines }
 
 fn Network.segment_names(self) -> Text {
   @segments.map(segment => "{@stops[segment.from].name}{@stops[segment.to].name}").join(" ")
@@ -25,4 +26,13 @@ test "a guarantee that's met exactly takes no extra bus, and the least bit more 
     Line { path: "AB", minutes: [1], max_headway: 1_000_000 },
   ])
   expect city.routes.map(route => route.minimum_buses()) == [2, 3, 1]
+}
+
+test "the round trip behind a guarantee is the one that riders' buses run" (seed: u64) {
+  var rng = random.new(seed)
+  city = network_of(random_lines(edit rng))
+  for at, route in city.routes {
+    ring = city.segments.filter(segment => segment.route == at)
+    expect ring.sum(segment => segment.layover + segment.minutes) == F64(route.round_trip)
+  }
 }

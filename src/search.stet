@@ -56,6 +56,9 @@ spec fn keeps_rules(buses: [Size], city: Network, available: Fleet) -> Bool {
 pub fn best_plan(study: Study, available: Fleet, tries: Tries) -> Plan {
   // It refuses exactly when the guarantees and the reserve take more buses than there are.
   claim fails == (minimums(study.city).sum() + available.reserve > available.size)
+  claim every buses: List<Size> {
+    if keeps_rules(buses, study.city, available) { succeeds }
+  }
 
   claim if succeeds {
     result.allocation.buses.size == study.city.routes.size
