@@ -20,7 +20,7 @@ pub data Service { name: Text, max_headway: Span, layover: Layover, capacity: Ca
 pub data Route { service: Service, round_trip: RoundTrip }
 
 // A bus's run from one stop to the next, as it's entered.
-pub data Leg { from: StopId, to: StopId, minutes: Span }
+pub data Leg { from: StopId, to: StopId, minutes: Span } where from != to
 
 // A leg in its place on a route. Each route's segments form a ring, which is one round trip.
 pub data Segment {
@@ -40,6 +40,25 @@ pub type Network {
   pub readonly routes: List<Route> = [],
   pub readonly segments: List<Segment> = [],
 }
+  // A bus goes from each segment to one on its own route, which starts where that one ended.
+  claim every at in 0..@segments.size { is_linked(@segments, at) }
+
+  claim every segment in @segments {
+    segment.route < @routes.size and Int(segment.to) < @stops.size and segment.longest_ride >= 1
+  }
+
+  // A stop's arrivals are exactly the segments that end there.
+  claim every at, stop in @stops {
+    every id: SegmentId {
+      stop.arrivals.has(id) == (Int(id) < @segments.size and Int(@segments[id].to) == at)
+    }
+  }
+
+pub spec fn is_linked(segments: [Segment], at: Int) -> Bool {
+  segment = segments.get(at) else return false
+  before = segments.get(Int(segment.previous)) else return false
+  before.route == segment.route and before.to == segment.from and Int(before.next) == at
+}
 
 pub fn Network.new(stop_names: [Text]) -> Network {
   Network { stops: stop_names.map(name => Stop { name }) }
@@ -55,20 +74,31 @@ pub spec fn is_loop(legs: [Leg]) -> Bool {
   legs.size > 0 and legs[legs.size - 1].to == legs[0].from
 }
 
+pub spec fn has_leg(legs: [Leg], from: StopId, to: StopId) -> Bool {
+  legs.any(leg => leg.from == from and leg.to == to)
+}
+
 // In thousandths of a minute. A bus runs a loop once, and any other route there and back.
 pub spec fn round_trip_units(legs: [Leg], layover: Layover) -> Int {
   one_way = legs.sum(leg => leg.minutes.units)
   layover.units + if is_loop(legs) { one_way } else { 2 * one_way }
 }
 
-// Each leg has to start where the one before it ended.
 pub fn Network.add_route(edit self, take service: Service, legs: [Leg]) {
-  require not legs.is_empty()
+  require not legs.is_empty(), every at in 1..legs.size { legs[at].from == legs[at - 1].to }
 
   // The route keeps the guarantee that it was given, and the other routes are left alone.
   claim @routes.size == old @routes.size + 1 and (old @routes).is_prefix_of(@routes)
   claim @routes[old @routes.size].service == old service
   claim @routes[old @routes.size].round_trip.units == round_trip_units(legs, (old service).layover)
+
+  // Its buses run exactly the legs that were entered, and their reverse unless it's a loop.
+  claim (old @segments).is_prefix_of(@segments)
+  claim every segment in @segments[old @segments.size..] { segment.route == old @routes.size }
+  claim every from: StopId, to: StopId {
+    @segments[old @segments.size..].any(segment => segment.from == from and segment.to == to)
+      == (has_leg(legs, from, to) or not is_loop(legs) and has_leg(legs, to, from))
+  }
 
   ring = round_trip_legs(legs)
   first = @segments.size
@@ -92,6 +122,20 @@ pub fn Network.add_route(edit self, take service: Service, legs: [Leg]) {
 
 // Legs that end where they began are a whole round trip. Otherwise the bus returns the same way.
 fn round_trip_legs(legs: [Leg]) -> List<Leg> {
+  claim result.size == if is_loop(legs) { legs.size } else { 2 * legs.size }
+  claim legs.is_prefix_of(result)
+  claim every at in legs.size..result.size {
+    result[at].from == legs[result.size - 1 - at].to
+      and result[at].to == legs[result.size - 1 - at].from
+  }
+
+  claim every from: StopId, to: StopId {
+    has_leg(result, from, to)
+      == (has_leg(legs, from, to) or not is_loop(legs) and has_leg(legs, to, from))
+  }
+
+  claim result.sum(leg => leg.minutes.units) == round_trip_units(legs, 0)
+
   var ring = copy legs
   if legs[legs.size - 1].to != legs[0].from {
     for leg in reverse legs { ring.push(Leg { ..leg, from: leg.to, to: leg.from }) }
@@ -101,6 +145,8 @@ fn round_trip_legs(legs: [Leg]) -> List<Leg> {
 }
 
 fn legs_before_return(ring: [Leg], start: Size) -> Size {
+  claim if start < ring.size { result >= 1 }
+
   var count = 0
   while ring[(start + count) % ring.size].to != ring[start].from { count += 1 }
   count
