@@ -1,8 +1,11 @@
 // Sends the riders through the network by their best strategies, and adds up what happens to them.
 // Every amount is for one hour.
+part proofs/assignment
+
 import parallel
 import ./demand { Destination }
 import ./network { Network, SegmentId, StopId }
+import ./paths
 import ./strategy { Ride, Strategy }
 
 // This is fixed, so that sums are rounded alike however many cores there are.
@@ -30,21 +33,69 @@ pub data Assignment {
 
 pub fn Assignment.waiting_minutes(self) -> F64 { @routes.sum(route => route.waiting_minutes) }
 
+// Whether a trip is listed exactly when somebody wants to make it, and it has no path.
+pub spec fn lists_the_stranded(
+  listed: [NoPath],
+  city: Network,
+  running: [Bool],
+  destinations: [Destination],
+) -> Bool {
+  every from: StopId, to: StopId {
+    listed.any(trip => trip.from == from and trip.to == to)
+      == (demand.has_demand(destinations, from, to) and not paths.has_path(city, running, from, to))
+  }
+}
+
 pub fn assign(city: Network, destinations: [Destination], buses: [Size]) -> Assignment {
+  require buses.size == city.routes.size
+
+  claim lists_the_stranded(result.no_path, city, paths.routes_running(buses), destinations)
+
+  // Each is listed once, with the number of people who want to make it.
+  claim identical(result.no_path, all_stranded(city, paths.routes_running(buses), destinations))
+
   frequencies = city.frequencies(buses)
-  empty = Assignment {
+  spec running = paths.routes_running(buses)
+  prove strategy.running_at(frequencies) == running
+
+  count = destinations.size
+  parts = parallel.filled_by(parallel_parts, at => {
+    assign_part(city, frequencies, destinations[part_start(count, at)..part_start(count, at + 1)])
+  })
+
+  var sum = Assignment.empty(city)
+  for at, part in parts {
+    invariant identical(
+      sum.no_path,
+      all_stranded(city, running, destinations[..part_start(count, at)]),
+    )
+
+    sum.merge(part)
+  }
+
+  proof all_stranded_is_exact(city, running, destinations)
+  sum
+}
+
+fn part_start(count: Size, part: Int) -> Int { count * part / parallel_parts }
+
+fn Assignment.empty(city: Network) -> Assignment {
+  Assignment {
     routes: List.filled(city.routes.size, RouteUse {}),
     transfers: SideTable.filled(city.stops, 0.0),
     loads: SideTable.filled(city.segments, 0.0),
   }
+}
 
-  parallel.fold(
-    destinations.size,
-    parallel_parts,
-    empty,
-    (edit sum, at) => sum.add_destination(city, frequencies, destinations[at]),
-    (edit sum, take later) => sum.merge(later),
+fn assign_part(city: Network, frequencies: [F64], destinations: [Destination]) -> Assignment {
+  claim identical(
+    result.no_path,
+    all_stranded(city, strategy.running_at(frequencies), destinations),
   )
+
+  var sum = Assignment.empty(city)
+  for destination in destinations { sum.add_destination(city, frequencies, destination) }
+  sum
 }
 
 fn Assignment.add_destination(
@@ -53,6 +104,11 @@ fn Assignment.add_destination(
   frequencies: [F64],
   destination: Destination,
 ) {
+  claim identical(
+    @no_path,
+    old @no_path + stranded(city, strategy.running_at(frequencies), destination),
+  )
+
   best = strategy.best_strategy(city, frequencies, destination.stop)
   starting = @start_trips(city, best, destination)
   var changing = SideTable<StopId, F64>.filled(city.stops, 0.0)
@@ -82,6 +138,9 @@ fn Assignment.start_trips(
   best: Strategy,
   destination: Destination,
 ) -> SideTable<StopId, F64> {
+  claim every origin, _ in destination.origins { Int(origin) < best.minutes.size }
+  claim identical(@no_path, old @no_path + without_a_time(best, destination))
+
   var starting = SideTable<StopId, F64>.filled(city.stops, 0.0)
   for origin, per_hour in destination.origins {
     if best.has_path_from(origin) {
@@ -111,6 +170,8 @@ fn Assignment.carry(edit self, city: Network, best: Strategy, ride: Ride, riders
 }
 
 fn Assignment.merge(edit self, other: Assignment) {
+  claim identical(@no_path, old @no_path + other.no_path)
+
   @no_path.extend(other.no_path)
   @trips += other.trips
   @direct_trips += other.direct_trips

@@ -166,5 +166,18 @@ pub fn Route.minimum_buses(self) -> Size {
 
 // For each route, how many buses run each of its segments in a minute.
 pub fn Network.frequencies(self, buses: [Size]) -> List<F64> {
-  List.filled_by(@routes.size, route => F64(buses[route]) / F64(@routes[route].round_trip))
+  claim result.size == @routes.size
+  claim every route in 0..result.size {
+    route < buses.size and (result[route] != 0.0) == (buses[route] > 0)
+  }
+
+  List.filled_by(@routes.size, route => @routes[route].frequency(buses[route]))
+}
+
+fn Route.frequency(self, buses: Size) -> F64 {
+  claim (result != 0.0) == (buses > 0)
+
+  // This equals F64(@round_trip), but the prover can see that it's above 0.
+  minutes = F64(@round_trip.units) / F64(Minutes(1).units)
+  F64(buses) / minutes
 }

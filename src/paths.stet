@@ -1,7 +1,9 @@
 // What it means for a trip to have a path, whatever its times and waits. Only claims use this.
 import ./network { Network, Segment, StopId }
 
-// `running` says for each route whether it has any buses.
+// For each route, whether it has any buses.
+pub spec fn routes_running(buses: [Size]) -> [Bool] { buses.map(count => count > 0) }
+
 pub spec fn is_served(segment: Segment, running: [Bool]) -> Bool {
   running.get(segment.route) else false
 }

@@ -7,6 +7,7 @@ import ./assignment { Assignment, assign }
 import ./demand { Destination }
 import ./fleet { Allocation, Fleet, Move, Source }
 import ./network { Network }
+import ./paths
 
 // A saving of less than this share of the total may be only rounding.
 const least_saving = 1e-10
@@ -28,6 +29,11 @@ spec fn Study.total_minutes(self, buses: [Size]) -> F64 {
 
 spec fn Plan.is_worked_out_for(self, study: Study) -> Bool {
   identical(@flows, assign(study.city, study.destinations, @allocation.buses))
+    and @lists_the_stranded(study, paths.routes_running(@allocation.buses))
+}
+
+spec fn Plan.lists_the_stranded(self, study: Study, running: [Bool]) -> Bool {
+  assignment.lists_the_stranded(@flows.no_path, study.city, running, study.destinations)
 }
 
 spec fn Study.is_same_or_quicker(self, buses: [Size], rival: [Size]) -> Bool {
@@ -76,6 +82,12 @@ pub fn best_plan(study: Study, available: Fleet, tries: Tries) -> Plan {
   // The riders' figures are for the buses in the plan, and not for an earlier or a rejected one.
   claim if succeeds { result.is_worked_out_for(study) }
 
+  // A trip is listed exactly when it would have no path even with buses on every route. So the
+  // search can't lower its total by stranding riders.
+  claim if succeeds {
+    result.lists_the_stranded(study, study.city.routes.map(_ => true))
+  }
+
   // If today's service keeps the rules, it's only changed for one with a lower total travel time.
   claim if succeeds
       and study.buses_today is some(today)
@@ -101,6 +113,7 @@ pub fn best_plan(study: Study, available: Fleet, tries: Tries) -> Plan {
     batch = max(batch / 2, 1)
     while plan.improved(study, batch, tries) is some(better) { plan = better }
 
+    prove paths.routes_running(plan.allocation.buses) == study.city.routes.map(_ => true)
     if batch == 1 { return plan }
   }
 }

@@ -35,6 +35,10 @@ pub data Strategy {
 
 pub fn Strategy.has_path_from(self, stop: StopId) -> Bool { @minutes[stop] < F64.infinity() }
 
+pub spec fn Strategy.has_time_at(self, stop: StopId) -> Bool {
+  @minutes.items.get(Int(stop)) is some(minutes) and minutes < F64.infinity()
+}
+
 pub spec fn running_at(frequencies: [F64]) -> [Bool] {
   frequencies.map(frequency => frequency != 0.0)
 }

@@ -8,9 +8,7 @@ spec fn Search.has_path(self, city: Network, from: StopId) -> Bool {
   paths.has_path(city, @goal.running, from, @goal.destination)
 }
 
-spec fn Search.is_reached(self, stop: StopId) -> Bool {
-  @found.minutes.items.get(Int(stop)) is some(minutes) and minutes < F64.infinity()
-}
+spec fn Search.is_reached(self, stop: StopId) -> Bool { @found.has_time_at(stop) }
 
 spec fn Search.has_settled(self, stop: StopId) -> Bool { @is_settled.items.get(Int(stop)) == true }
 
