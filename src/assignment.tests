@@ -77,6 +77,47 @@ test "every rider either arrives or is listed" (seed: u64) {
   expect left_at.items.all(riders => is_near(riders, 0.0))
 }
 
+// Tenths of a minute are rounded as floats, which mustn't decide a tie. Thousandths are as close as
+// two different times can be.
+type TimeScale = whole | tenths | thousandths
+
+fn scaled(line: Line, scale: TimeScale) -> Line {
+  divisor = match scale {
+    :whole => 1
+    :tenths => 10
+    :thousandths => 1000
+  }
+
+  Line {
+    ..line,
+    minutes: line.minutes.map(minutes => minutes.div(divisor, :down)),
+    layover: line.layover.div(divisor, :down),
+  }
+}
+
+test "boardings, waits, transfers and loads match the model's, even in ties" (
+  seed: u64,
+  scale: TimeScale,
+) {
+  var rng = random.new(seed)
+  lines = random_lines(edit rng).map(line => scaled(line, scale))
+  buses: List<Size> = lines.map(_ => rng.below(8))
+  trips = random_trips(edit rng) + [trip("AF", 0.001)]
+  flows = assign(network_of(lines), demand.by_destination(trips), buses)
+  expected = model.flows(trips, lines, buses)
+
+  expect is_near(flows.direct_trips, expected.direct_trips)
+  for at, route in flows.routes {
+    expect is_near(route.boardings, expected.boardings[at])
+    expect is_near(route.waiting_minutes, expected.waiting_minutes[at])
+  }
+
+  for at, riders in expected.transfers { expect is_near(flows.transfers.items[at], riders) }
+  for at, riders in expected.loads.flat_map(loads => loads) {
+    expect is_near(flows.loads.items[at], riders)
+  }
+}
+
 test "without layovers, the total is the waits plus the time on each segment" (seed: u64) {
   var rng = random.new(seed)
   lines = random_lines(edit rng).map(line => Line { ..line, layover: 0 })

@@ -5,7 +5,12 @@ import ./samples { Line, stop_names }
 
 // One call of a bus at a stop, and the minutes until it reaches the next.
 data Call { stop: Int, minutes: F64 }
-data Choice { frequency: F64, minutes: F64 }
+
+// A bus that a rider could board. They'd stay on for `runs` runs from its call number `start`.
+data Choice { route: Int, frequency: F64, minutes: F64, start: Int, runs: Int }
+
+// The samples' times are at least a thousandth of a minute, so a gap this small is only rounding.
+const rounding = 1e-9
 
 fn calls(line: Line) -> List<Call> {
   stops = line.path.bytes.map(letter => Int(letter - 'A'))
@@ -27,16 +32,19 @@ fn choices_at(stop: Int, lines: [Line], buses: [Size], onward: [F64]) -> List<Ch
     frequency = F64(buses[route]) / (trip.sum(call => call.minutes) + F64(line.layover))
     for start, call in trip {
       if call.stop != stop { continue }
-      var aboard = 0.0, best = F64.infinity()
+      var aboard = 0.0, best = F64.infinity(), runs = 0
       for at in start..start + trip.size {
         if at == trip.size { aboard += F64(line.layover) }
         aboard += trip[at % trip.size].minutes
         reached = trip[(at + 1) % trip.size].stop
         if reached == stop { break }
         best = min(best, aboard + onward[reached])
+        if aboard + onward[reached] <= best + rounding { runs = at + 1 - start }
       }
 
-      if frequency > 0.0 { choices.push(Choice { frequency, minutes: best }) }
+      if frequency > 0.0 {
+        choices.push(Choice { route, frequency, minutes: best, start, runs })
+      }
     }
   }
 
@@ -78,4 +86,52 @@ pub fn trip_minutes(trip: Trip, lines: [Line], buses: [Size]) -> F64? {
 
 pub fn total_minutes(trips: [Trip], lines: [Line], buses: [Size]) -> F64 {
   trips.sum(trip => trip.per_hour * (trip_minutes(trip, lines, buses) else 0.0))
+}
+
+// What happens to the riders in an hour. `loads` has a list for each route, with its runs in order.
+pub data Flows {
+  direct_trips: F64 = 0.0,
+  boardings: List<F64>,
+  waiting_minutes: List<F64>,
+  transfers: List<F64>,
+  loads: List<List<F64>>,
+}
+
+// Follows every trip through every bus that its riders may catch.
+pub fn flows(trips: [Trip], lines: [Line], buses: [Size]) -> Flows {
+  var sum = Flows {
+    boardings: lines.map(_ => 0.0),
+    waiting_minutes: lines.map(_ => 0.0),
+    transfers: stop_names.map(_ => 0.0),
+    loads: lines.map(line => calls(line).map(_ => 0.0)),
+  }
+
+  for trip in trips {
+    onward = minutes_to(Int(trip.to), lines, buses)
+    var waiting: List<(Int, F64)> = [(Int(trip.from), trip.per_hour)]
+    while waiting.pop() is some((stop, riders)) {
+      accepted = choices_at(stop, lines, buses, onward)
+        .filter(choice => choice.minutes < onward[stop] - rounding)
+      frequency = accepted.sum(choice => choice.frequency)
+      for choice in accepted {
+        boarding = riders * choice.frequency / frequency
+        sum.boardings[choice.route] += boarding
+        sum.waiting_minutes[choice.route] += boarding / frequency
+
+        ring = calls(lines[choice.route])
+        end = choice.start + choice.runs
+        for at in choice.start..end { sum.loads[choice.route][at % ring.size] += boarding }
+
+        reached = ring[end % ring.size].stop
+        if reached != Int(trip.to) {
+          sum.transfers[reached] += boarding
+          waiting.push((reached, boarding))
+        } else if stop == Int(trip.from) {
+          sum.direct_trips += boarding
+        }
+      }
+    }
+  }
+
+  sum
 }

@@ -25,6 +25,35 @@ test "riders give up a slow route when the quick one comes more often" {
   expect best_strategy(city, [0.2, 0.1], stop('B')).rides.size == 1
 }
 
+// As floats, some of these sums come out a little above the slower time, and some a little below.
+test "a bus that saves no time is let go, however the times are rounded" {
+  for tenths in 1..100 {
+    quick = network.Minutes(tenths).div(10, :down)
+    city = network_of([
+      Line { path: "AB", minutes: [quick] },
+      Line { path: "AB", minutes: [quick + 10] },
+    ])
+    expect best_strategy(city, [0.1, 0.1], stop('B')).rides.size == 1
+  }
+}
+
+// From B, the other route takes 10 minutes of waiting and `other` of riding.
+test "a rider stays aboard in a tie, and changes to save a thousandth of a minute" {
+  cases: List<(network.Minutes, StopId)> = [(0, stop('C')), (0.001, stop('B'))]
+  for tenths in 1..100 {
+    other = network.Minutes(tenths).div(10, :down)
+    for (extra, off_at) in cases {
+      city = network_of([
+        Line { path: "ABC", minutes: [0.7, other + 10 + extra] },
+        Line { path: "BC", minutes: [other] },
+      ])
+      rides = best_strategy(city, [0.1, 0.1], stop('C')).rides
+        .filter(ride => city.segments[ride.first].from == stop('A'))
+      expect rides.size == 1 and city.segments[rides[0].last].to == off_at
+    }
+  }
+}
+
 test "a bus that's about to turn around and come back isn't counted twice" {
   city = network_of([Line { path: "ABC", minutes: [10, 1] }])
   expect is_near(best_strategy(city, [0.05], stop('A')).minutes[stop('B')], 20.0 + 10.0)
