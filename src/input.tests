@@ -63,14 +63,15 @@ test "a mistake in the names or the order is reported with its line" {
   expect complaint(:running_times, "R2,Mercado", "R2,Zócalo")
     == "running_times.csv: line 3: from and to are the same stop"
   expect complaint(:demand, "Zócalo", "Zocalo") == `demand.csv: line 2: "Zocalo" isn't in stops.csv`
-  expect complaint(:demand, ",0", ",1") == "demand.csv: line 3: from and to are the same stop"
+  expect complaint(:demand, ",0", each(",1", ",0.01"))
+    == "demand.csv: line 3: from and to are the same stop"
   expect complaint(:demand, valid().demand, "") == "demand.csv: needs a header and at least one row"
 }
 
 test "a bad number is reported with its line and column" {
   expect complaint(:routes, "R1,20", "R1,{each("0", "-1", "1000001")}")
     == "routes.csv: line 2: max_headway: must be above 0, and at most 1,000,000"
-  expect complaint(:routes, "20,5", "20,-1")
+  expect complaint(:routes, "20,5", "20,{each("-1", "1000000.001")}")
     == "routes.csv: line 2: layover: must be from 0 to 1,000,000"
   expect complaint(:routes, "5,60", "5,0") == "routes.csv: line 2: capacity: must be at least 1"
   expect complaint(:routes, "60,3", "60,-3").starts_with("routes.csv: line 2: buses_today: must")
@@ -78,7 +79,7 @@ test "a bad number is reported with its line and column" {
     == "routes.csv: line 2: layover: there's no column with this name"
   expect complaint(:running_times, "4.5", "4.33333")
     == "running_times.csv: line 2: minutes: must be a number with at most 3 decimal places"
-  expect complaint(:demand, "12.25", each("-1", "1e300", "NaN", "inf", ""))
+  expect complaint(:demand, "12.25", each("-1", "1000000001", "1e300", "NaN", "inf", ""))
     .starts_with("demand.csv: line 2: trips_per_hour: ")
 }
 

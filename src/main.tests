@@ -93,7 +93,10 @@ test "today's service is shown beside the plan, even if a route has no buses yet
       "route,max_headway,layover,capacity,buses_today\nTrunk,30,20,40,3\nFeeder,15,10,20,0\n",
     )
     lines = printed("town --fleet 8")
+    expect lines.has("Route Today Buses Min buses Headway Max headway Avg wait Boardings/h")
     expect lines.has("Trunk 3 6 2 10.0 30.0 10.0 300.0")
+    expect lines.has("Feeder 0 2 2 15.0 15.0 15.0 30.0")
+    expect lines.has("Today Plan")
     expect lines.has("Trips with no path/h 35.0 5.0")
     expect lines.has("Average trip (minutes) 40.0 32.5")
   })
@@ -149,6 +152,38 @@ test "the warning counts every segment over capacity, even those that --top hide
   })
 }
 
+test "the warning starts just above capacity, and rounding doesn't set it off" with scenarios {
+  with_town(() => {
+    write_file("town/running_times.csv", "route,from,to,minutes\nTrunk,A,B,5\nFeeder,B,C,1\n")
+
+    // The trunk has every bus but one, and each carries 40 riders twice an hour.
+    for buses in 1..=25 {
+      for (extra, is_over) in [("", false), (".01", true)] {
+        write_file("town/demand.csv", "from,to,trips_per_hour\nA,B,{80 * buses}{extra}\n")
+        lines = printed("town --fleet {buses + 1}")
+        expect lines.any(line => line.starts_with("Warning")) == is_over
+      }
+    }
+  })
+}
+
+test "a trip that changes twice counts as two transfers" with scenarios {
+  with_chain("A,D,10\nD,E,30\n", () => {
+    lines = printed("town --fleet 4")
+    expect lines.has("Transfers/h 20.0") and lines.has("Trips with no transfer (%) 75.0")
+  })
+}
+
+test "a few riders still show in the lists and the averages" with scenarios {
+  with_chain("A,C,0.04\nD,E,0.06\n", () => {
+    lines = printed("town --fleet 4")
+    expect lines.has("R1 1 1 20.0 20.0 20.0 <0.1") and lines.has("R3 1 1 20.0 20.0 - 0.0")
+    expect lines.has("R4 1 1 20.0 20.0 20.0 0.1") and lines.has("Average trip (minutes) 42.0")
+    expect rows_under("Busiest transfer stops", lines) == ["B <0.1"]
+    expect rows_under("Most crowded segments", lines).size == 3
+  })
+}
+
 test "--top never hides a trip with no path" with scenarios {
   with_town(() => {
     write_file("town/demand.csv", "from,to,trips_per_hour\nA,Isla,5\nIsla,B,7\nIsla,C,0.004\n")
@@ -184,6 +219,42 @@ test "--riders-to lists the acceptable routes at each stop" with scenarios {
   })
 }
 
+// With 8 buses, the trunk comes every 10 minutes and the feeder every 15.
+test "--riders-to uses the plan's buses, and says where to change" with scenarios {
+  with_town(() => {
+    expect rows_under("Acceptable routes to C", printed("town --fleet 8 --riders-to C"))
+      == ["A Trunk B 100.0 10.0 55.0", "B Feeder C 100.0 15.0 25.0"]
+  })
+}
+
+test "a name is matched whatever its case, and can't send codes to the terminal" with scenarios {
+  with_town(() => {
+    write_file("town/stops.csv", "stop\nA\nB\nC\nIsla\nÁ\u{1b}c\n")
+    write_file(
+      "town/running_times.csv",
+      "route,from,to,minutes\nTrunk,A,B,20\nFeeder,B,Á\u{1b}c,10\n",
+    )
+    write_file("town/demand.csv", "from,to,trips_per_hour\nA,Á\u{1b}c,5\n")
+    lines = printed("town --fleet 4 --riders-to á\u{1b}C")
+    expect rows_under("Acceptable routes to Á", lines).size == 2
+    expect not lines.any(line => line.contains("\u{1b}"))
+  })
+}
+
+// With one try, the search stops while most of the buses are on the slow way, through C.
+test "--tries limits the search, and --top doesn't" with scenarios {
+  with_town(() => {
+    write_file(
+      "town/routes.csv",
+      "route,max_headway,layover,capacity\nR1,60,0,40\nR2,60,0,40\nR3,60,20,40\n",
+    )
+    write_file("town/running_times.csv", "route,from,to,minutes\nR1,A,B,30\nR2,A,C,10\nR3,C,B,30\n")
+    write_file("town/demand.csv", "from,to,trips_per_hour\nA,B,100\nA,C,50\n")
+    expect printed("town --fleet 7 --tries 1").has("Total travel time (hours) 123.8")
+    expect printed("town --fleet 7 --top 1").has("Total travel time (hours) 100.0")
+  })
+}
+
 test "a search that was cut short says so" with scenarios {
   with_town(() => {
     write_file("town/demand.csv", "from,to,trips_per_hour\nA,C,100\n")
@@ -203,6 +274,42 @@ test "a fleet that's too small gets no plan" with scenarios {
   with_town(() => {
     expect run_command("town --fleet 4 --reserve 1")
       == CommandResult { exit_code: 1, stderr: expected }
+  })
+}
+
+test "a guarantee that's missed by a thousandth of a minute takes another bus" with scenarios {
+  with_town(() => {
+    write_file(
+      "town/routes.csv",
+      "route,max_headway,layover,capacity\nTrunk,29.999,20,40\nFeeder,15,10.001,20\n",
+    )
+    expect run_command("town --fleet 4").stderr == """
+      buses: the fleet is 2 buses short: it has 4, the guarantees need 6, and the reserve is 0
+      Route   Round trip  Max headway  Min buses
+      Trunk           60       29.999          3
+      Feeder      30.001           15          3
+
+      """
+  })
+}
+
+test "the largest and smallest numbers that are allowed give a plan" with scenarios {
+  minutes = each("0.001", "1000000")
+  fleet = each("6", "72057594037927936")
+  with_town(() => {
+    write_file(
+      "town/routes.csv",
+      "route,max_headway,layover,capacity\nTrunk,1000000,1000000,1\nFeeder,1000000,0,1\n",
+    )
+    write_file(
+      "town/running_times.csv",
+      "route,from,to,minutes\nTrunk,A,B,1000000\nFeeder,B,C,{minutes}\n",
+    )
+    write_file("town/demand.csv", "from,to,trips_per_hour\nA,C,1000000000\nC,B,1e-300\nIsla,A,5\n")
+    lines = printed("town --fleet {fleet}")
+    expect lines.has("Trips served/h 1000000000.0") and lines.has("Transfers/h 1000000000.0")
+    expect rows_under("Trips with no path (", lines) == ["Isla A 5.0"]
+    expect not lines.any(line => line.contains("NaN") or line.contains("inf"))
   })
 }
 

@@ -103,6 +103,12 @@ assert all(given >= least for given, least in zip(buses, minimums)), buses
 no_path = sections[-1][2:]
 assert len(no_path) == 2 * zone_count and all("Isla" in row for row in no_path), no_path
 
+# These are the defaults of --tries and --top.
+assert sections[0][1].startswith("The search stopped after trying 100 of"), sections[0]
+for ranking in sections[3:5]:
+    figures = [float(row.split()[-1]) for row in ranking[2:] if not row.startswith("Warning")]
+    assert len(figures) == 10 and figures == sorted(figures, reverse=True), ranking
+
 minutes = {zone: minutes_to(zone, buses) for zone in zones if zone != "Isla"}
 trips = [(count, minutes[b][a]) for a, b, count in demand if "Isla" not in (a, b)]
 trip_count = sum(count for count, _ in trips)
