@@ -30,8 +30,6 @@ pub spec fn has_path(city: Network, running: [Bool], from: StopId, to: StopId) -
 
 pub proof fn path_to_itself(city: Network, running: [Bool], stop: StopId) {
   claim has_path(city, running, stop, stop)
-
-  path_of(city, running, stop, stop, Steps { count: 0 })
 }
 
 pub proof fn path_by_way_of(city: Network, running: [Bool], at: Int, to: StopId) {

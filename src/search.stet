@@ -162,7 +162,16 @@ fn Plan.improved(self, study: Study, batch: Size, tries: Tries) -> Plan? {
   }
 
   moves = @possible_moves(batch).sorted_by(move => -@estimated_saving(move))
-  for move in moves.first_items(tries) {
+
+  // Sorting loses no move.
+  prove every move: Move {
+    if move.count == batch and @allocation.allows(move) { moves.has(move) }
+  }
+
+  for done, move in moves.first_items(tries) {
+    // No move that has been tried helps.
+    invariant every tried in moves[..done] { not @is_helped_by(tried, study) }
+
     // Long shots are left until buses move one at a time.
     if batch > 1 and @estimated_saving(move) <= 0.0 { break }
     moved = study.evaluate((copy @allocation).after(move) else panic("the move is possible"))
@@ -203,10 +212,7 @@ pub fn Plan.possible_moves(self, count: Size) -> List<Move> {
     }
 
     if @allocation.surplus(from) < count { continue }
-    spec earlier = moves
     for to in 0..route_count {
-      invariant every move in moves { move.count == count and @allocation.allows(move) }
-      invariant every move in earlier { moves.has(move) }
       invariant every move: Move {
         if move.count == count and move.from == from and move.to < to and from != :route(move.to) {
           moves.has(move)

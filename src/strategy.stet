@@ -68,7 +68,6 @@ pub fn best_strategy(city: Network, frequencies: [F64], destination: StopId) -> 
   proof paths.path_to_itself(city, running_at(frequencies), destination)
 
   while search.queue.pop(is_sooner) is some(event) {
-    invariant search.goal == Goal { running: running_at(frequencies), destination }
     invariant search.stops_are_sound(city)
     invariant search.offers_are_sound(city)
     invariant search.has_followed_all(city)
@@ -132,7 +131,6 @@ fn Search.settle(edit self, city: Network, stop: StopId) {
   spec settled = self
   for done, last in stop.arrivals {
     invariant @only_adds_offers_to(settled)
-    invariant @offers_are_sound(city)
     invariant every id in city.stops[stop].arrivals[..done] { @has_followed(city, Int(id)) }
 
     @offer_rides_ending(city, last)

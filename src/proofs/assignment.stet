@@ -38,9 +38,5 @@ proof fn all_stranded_is_exact(city: Network, running: [Bool], destinations: [De
     earlier = destinations[..destinations.size - 1]
     all_stranded_is_exact(city, running, earlier)
     stranded_is_exact(city, running, last)
-    prove identical(
-      all_stranded(city, running, destinations),
-      all_stranded(city, running, earlier) + stranded(city, running, last),
-    )
   }
 }
