@@ -154,12 +154,13 @@ test "the warning counts every segment over capacity, even those that --top hide
 
 test "the warning starts just above capacity, and rounding doesn't set it off" with scenarios {
   with_town(() => {
-    write_file("town/running_times.csv", "route,from,to,minutes\nTrunk,A,B,5\nFeeder,B,C,1\n")
+    write_file("town/running_times.csv", "route,from,to,minutes\nTrunk,A,B,15\nFeeder,B,C,1\n")
 
-    // The trunk has every bus but one, and each carries 40 riders twice an hour.
-    for buses in 1..=25 {
+    // The trunk has every bus but one, and each carries 40 riders every 50 minutes. With 6 or 9 of
+    // them, an exactly full bus comes to a little over 100% in floats.
+    for buses in 2..=25 {
       for (extra, is_over) in [("", false), (".01", true)] {
-        write_file("town/demand.csv", "from,to,trips_per_hour\nA,B,{80 * buses}{extra}\n")
+        write_file("town/demand.csv", "from,to,trips_per_hour\nA,B,{48 * buses}{extra}\n")
         lines = printed("town --fleet {buses + 1}")
         expect lines.any(line => line.starts_with("Warning")) == is_over
       }
