@@ -3,7 +3,7 @@
 ## Open questions about the spec
 - **What is a route's guaranteed service?** Taken as the longest allowed average gap between its buses. Every route has one, so the plan never closes a route. To try closing one, the planner removes it from the input.
 - **What if the fleet can't cover the guarantees?** No plan is made. The command says how many buses are missing and what each route needs, since choosing which promise to break is the planner's job.
-- **What are the spares?** Taken as a reserve that the planner sets, plus any bus that would save nobody any time.
+- **What are the spares?** Taken as a reserve that the planner sets, plus any bus that would save nobody any time. But a bus that's on a route today stays there until another route can use it, since rule 5 moves none for nothing.
 - **Do full buses leave riders behind?** Taken as no. Crowding is reported, but it changes neither the riders' choices nor the plan.
 - **How regular are the buses, and how much do riders mind changing?** Taken as arriving at random, with no cost to a transfer but its wait. On a dense network, that predicts more transfers than people really make.
 
@@ -20,6 +20,7 @@
 - Each file needs at least one row, and each route needs running times. The first mistake is reported with its file and line.
 - Running times and headways must be above 0. To keep the arithmetic sound, no time may be over 1,000,000 minutes, and no row of demand over 1,000,000,000 trips.
 - `buses_today` is given for every route or for none. It may be 0, break a guarantee or differ from the fleet in total. Today's figures leave out the trips that have no path today.
+- If today's service breaks a guarantee or doesn't fit the fleet, rules 1 and 2 come before rule 5. The search then starts with each route's minimum, and restores today's buses in the order of routes.csv as far as the fleet goes.
 - A route's layover is at its first stop, and riders who stay aboard there sit through it.
 - Nobody boards a bus to ride past the same stop again, so a bus that turns around and comes back isn't counted twice.
 - In a tie, a rider stays aboard and doesn't change, and lets a bus go that saves no time.

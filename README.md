@@ -53,14 +53,21 @@ On four cores, 30 routes with 6,000 pairs of stops in demand.csv take 2 seconds.
 
 ## What's proved, and what's tested
 
-Proved, of every plan that the search returns:
-- Each route has a whole number of buses, and with the spares they add up exactly to the fleet. The spares cover the reserve.
-- Each route has at least one bus, and a headway no longer than its guarantee. Adding up its round trip is only tested.
-- A fleet is refused exactly when it's too small for the guarantees and the reserve.
+The proofs begin with the stops, routes and trips once they've been read, and end with the plan before it's printed. They cover every run that finishes, but don't show that it does.
+
+Proved:
+- **The fleet.** Each route has a whole number of buses, and with the spares they add up exactly to the fleet. The spares cover the reserve.
+- **The guarantees.** Each route has at least one bus, and a headway no longer than its guarantee. Its round trip is its layover plus its running times, which count twice unless it's a loop. A fleet is refused exactly when no way of sharing it meets the guarantees and the reserve.
+- **Trips with no path.** A trip that somebody wants to make is listed exactly when no chain of the routes' runs leads to its destination. Those are the runs that were entered, and their reverse on a route that isn't a loop. So the search can't lower its total by stranding riders. Keeping those trips out of the averages is only tested.
+- **Moving buses.** The search keeps a move only if total travel time falls once riders have chosen again, and the plan's figures are for the plan's own buses. If today's service keeps the guarantees and fits the fleet and the reserve, the plan is either that service or one with a lower total. If `--tries` covers every move of a single bus, none of them would save over a ten-billionth of the total. All of this is about the total that the program works out. That it's the right total is only tested.
 
 Only tested:
-- Riders' choices, travel times and the trips with no path match a slow model that tries every set of routes, on small random networks. Every other trip reaches its destination. Boardings and transfers match Spiess and Florian's worked example.
-- On those networks, no move of a single bus improves the plan, and it's no worse than today's service if that keeps the rules.
-- Reading the files and writing the report.
+- Riders' choices, travel times, boardings, waits, transfers and loads match a slow model that tries every set of routes, on small random networks with many ties. Every trip that has a path reaches its destination. Boardings and transfers also match Spiess and Florian's worked example.
+- On those networks, the model agrees that no move of a single bus improves the plan, and that it's no worse than today's service.
+- The riders to many destinations add up, as do rows of demand for the same two stops. On a made-up city of 400 stops and 30 routes, the printed trips and total travel time match a second model, in test/city.py.
+- Reading the options and the files, and writing the report, on examples. That includes printing the whole list of trips with no path, and choosing which sentence to print about the search.
 
-Indexes and arithmetic that aren't proved safe are checked at run time.
+Checked at run time, where a failure would stop the program:
+- A travel time never overflows, which could make a trip seem to have no path.
+- Each of a route's runs starts where the one before it ended. The reader refuses other input first.
+- Indexes and arithmetic that aren't proved safe.
