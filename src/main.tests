@@ -102,6 +102,24 @@ test "today's service is shown beside the plan, even if a route has no buses yet
   })
 }
 
+// Today every rider changes to the express at B. It's only worth taking if it comes often, so the
+// search can't bring it back once it's been cut to its minimum.
+test "with fewer buses than today, the plan is the same whichever route is first" with scenarios {
+  local = "Local,30,16,40,15\n"
+  express = "Express,30,19,40,12\n"
+  rows = each(express + local, local + express)
+  with_town(() => {
+    write_file("town/routes.csv", "route,max_headway,layover,capacity,buses_today\n{rows}")
+    write_file(
+      "town/running_times.csv",
+      "route,from,to,minutes\nLocal,A,B,8\nLocal,B,C,18\nExpress,B,C,9\n",
+    )
+    write_file("town/demand.csv", "from,to,trips_per_hour\nA,C,138\n")
+    expect rows_under("Routes", printed("town --fleet 19")).sorted()
+      == ["Express 12 8 2 4.6 30.0 4.6 138.0", "Local 15 11 3 6.2 30.0 6.2 138.0"]
+  })
+}
+
 test "crowding goes by how full a bus is, and an exactly full one gets no warning" with scenarios {
   with_town(() => {
     write_file("town/demand.csv", "from,to,trips_per_hour\nA,B,70\nC,B,80\n")
