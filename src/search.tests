@@ -68,6 +68,28 @@ test "the search starts from today's buses, so it keeps a service that it wouldn
   expect Study { ..study, buses_today: today }.allocate(13).buses == today
 }
 
+// Today's service may be above or below each minimum, and the fleet larger or smaller than today's.
+test "a route starts with the same buses wherever it's listed" (seed: u64) {
+  var rng = random.new(seed)
+  least: List<Size> = List.filled_by(rng.between(1, 8), _ => rng.between(1, 5))
+  today: List<Size> = least.map(_ => rng.below(20))
+  available = Fleet { size: least.sum() + 2 + rng.below(60), reserve: rng.below(3) }
+  start = starting_point(Allocation(available, least), today)
+
+  var order = List.filled_by(least.size, route => route)
+  rng.shuffle(edit order)
+  shuffled = Allocation(available, order.map(route => least[route]))
+  expect starting_point(shuffled, order.map(route => today[route])).buses
+    == order.map(route => start.buses[route])
+
+  // No route starts with more than it has or needs, and only rounding leaves one short of buses
+  // that the spares could give it.
+  for route, buses in start.buses {
+    wanted = max(today[route], least[route])
+    expect buses == wanted or buses < wanted and start.surplus(:spares) < least.size
+  }
+}
+
 test "a move that saves nothing isn't made" {
   expect Study { ..separate_routes(0.0, 0.0), buses_today: [4, 5] }.allocate(12).buses == [4, 5]
 
