@@ -20,7 +20,8 @@
 - Each file needs at least one row, and each route needs running times. The first mistake is reported with its file and line.
 - Running times and headways must be above 0. To keep the arithmetic sound, no time may be over 1,000,000 minutes, and no row of demand over 1,000,000,000 trips.
 - `buses_today` is given for every route or for none. It may be 0, break a guarantee or differ from the fleet in total. Today's figures leave out the trips that have no path today.
-- If today's service breaks a guarantee or doesn't fit the fleet, rules 1 and 2 come before rule 5. The search then starts with each route's minimum, and restores today's buses in the order of routes.csv as far as the fleet goes.
+- If today's service breaks a guarantee or doesn't fit the fleet, rules 1 and 2 come before rule 5. The search then starts with each route's minimum and today's buses above it. If there aren't enough, every route keeps the same share of those, rounded down.
+- Moves that look equally good are tried in the order of routes.csv, so in such a tie that order can change the plan.
 - A route's layover is at its first stop, and riders who stay aboard there sit through it.
 - Nobody boards a bus to ride past the same stop again, so a bus that turns around and comes back isn't counted twice.
 - In a tie, a rider stays aboard and doesn't change, and lets a bus go that saves no time.

@@ -120,23 +120,27 @@ pub fn best_plan(study: Study, available: Fleet, tries: Tries) -> Plan {
 
 fn minimums(city: Network) -> List<Size> { city.routes.map(route => route.minimum_buses()) }
 
-// Gives each route the buses that it has today, as far as the spares go. So if today's service
-// keeps the rules, the search starts from it, and can only improve on it.
+// Gives each route the buses that it has today. So if today's service keeps the rules, the search
+// starts from it, and can only improve on it. If there are too few buses, every route keeps the
+// same share of those above its minimum, rounded down, and the search places the rest.
 fn starting_point(take least: Allocation, buses_today: List<Size>?) -> Allocation {
   claim result.has_rules_of(old least)
   claim if buses_today is none { result == old least }
   claim if buses_today is some(today) and (old least).can_grow_to(today) { result.buses == today }
 
   today = buses_today else return least
+  extras = List.filled_by(today.size, route => max(today[route] - least.buses[route], 0))
+  wanted = extras.sum(extra => i128(extra))
+  room = i128(least.surplus(:spares))
+
   var start = least
-  for route, buses in today {
+  for route, extra in extras {
     invariant start.has_rules_of(old least)
     invariant if (old least).can_grow_to(today) {
       start.buses == today[..route] + (old least).buses[route..]
     }
 
-    count = min(buses - start.buses[route], start.surplus(:spares))
-    if count <= 0 { continue }
+    count = if wanted <= room { extra } else { Int(i128(extra) * room / wanted) }
     start = start.after(Move { from: :spares, to: route, count }) else panic("the spares cover it")
   }
 
