@@ -76,11 +76,18 @@ test "a bad number is reported with its line and column" {
   expect complaint(:routes, "5,60", "5,0") == "routes.csv: line 2: capacity: must be at least 1"
   expect complaint(:routes, "60,3", "60,-3").starts_with("routes.csv: line 2: buses_today: must")
   expect complaint(:routes, "layover", "rest")
-    == "routes.csv: line 2: layover: there's no column with this name"
+    == "routes.csv: line 1: layover: there's no column with this name"
   expect complaint(:running_times, "4.5", "4.33333")
     == "running_times.csv: line 2: minutes: must be a number with at most 3 decimal places"
   expect complaint(:demand, "12.25", each("-1", "1000000001", "1e300", "NaN", "inf", ""))
     .starts_with("demand.csv: line 2: trips_per_hour: ")
+}
+
+test "a mistake isn't passed over for one that comes after it" {
+  expect complaint(:demand, "Mercado,12.25\nMercado,Mercado,0", "Isla,1\nMercado,Zócalo,x")
+    == `demand.csv: line 2: "Isla" isn't in stops.csv`
+  expect complaint(:routes, "40,0\n", "40,\nR3,30,0,40,1\n")
+    == "routes.csv: line 3: give buses_today for every route, or for none"
 }
 
 test "a damaged sheet is refused or read, with no panic" (sheet: Sheet, position: u8, byte: u8) {
