@@ -90,6 +90,53 @@ test "a mistake isn't passed over for one that comes after it" {
     == "routes.csv: line 3: give buses_today for every route, or for none"
 }
 
+// Each of these is wrong when it's added to its valid sheet, whatever is added after it.
+const wrong_rows: List<(Sheet, Text)> = [
+  (:stops, "MERCADO"),
+  (:stops, "Plaza,Sur"),
+  (:stops, `Pla"za`),
+  (:routes, "r1,20,5,60,3"),
+  (:routes, ",20,5,60,3"),
+  (:routes, "R3,20,5,60,"),
+  (:routes, "R4,0,5,60,3"),
+  (:routes, "R5,20"),
+  (:running_times, "R9,Zócalo,Mercado,1"),
+  (:running_times, "R2,Zócalo,Isla,1"),
+  (:running_times, "R2,Zócalo,Zócalo,1"),
+  (:running_times, "R1,Zócalo,Mercado,1"),
+  (:running_times, "R2,Zócalo,Mercado,x"),
+  (:running_times, "R2,Zócalo"),
+  (:demand, "Isla,Mercado,1"),
+  (:demand, "Mercado,Mercado,1"),
+  (:demand, "Zócalo,Mercado,-1"),
+  (:demand, `Zócalo,"Mercado"x,1`),
+]
+
+fn complaint_with(added: [(Sheet, Text)]) -> Text {
+  var sheets = valid()
+  for (sheet, row) in added {
+    edit text = sheets.text_of(sheet)
+    text = "{text.trim_end()}\n{row}\n"
+  }
+
+  _ = read_study(sheets) catch e { return "{e}" }
+  "accepted"
+}
+
+test "of any two mistakes, the one in the earlier file or row is reported" {
+  for first in wrong_rows {
+    alone = complaint_with([first])
+    expect alone.starts_with(
+      "{first.0.name}.csv: line {valid().text_of(first.0).lines().size + 1}: "
+    )
+
+    for second in wrong_rows {
+      if Int(second.0) < Int(first.0) { continue }
+      expect complaint_with([first, second]) == alone
+    }
+  }
+}
+
 test "a damaged sheet is refused or read, with no panic" (sheet: Sheet, position: u8, byte: u8) {
   var sheets = valid()
   edit text = sheets.text_of(sheet)
