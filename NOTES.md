@@ -17,7 +17,7 @@
 ## Other rules
 - Names match whatever their case and surrounding spaces, but accents count.
 - Rows of demand for the same two stops add up, and a row of zero trips is ignored. Any other trip from a stop to itself is refused.
-- Each file needs at least one row, and each route needs running times. The first mistake is reported with its file and line.
+- Each file needs at least one row, and each route needs running times. The first mistake is reported with its file and line. Once all four files have been opened as UTF-8, they're checked in the order that README.md lists them.
 - Running times and headways must be above 0. To keep the arithmetic sound, no time may be over 1,000,000 minutes, and no row of demand over 1,000,000,000 trips.
 - `buses_today` is given for every route or for none. It may be 0, break a guarantee or differ from the fleet in total. Today's figures leave out the trips that have no path today.
 - If today's service breaks a guarantee or doesn't fit the fleet, rules 1 and 2 come before rule 5. The search then starts with each route's minimum and today's buses above it. If there aren't enough, every route keeps the same share of those, rounded down.

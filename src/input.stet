@@ -27,13 +27,13 @@ data RouteRow is csv.Csv {
   buses_today: Size?,
 }
 
+const optional_columns: [Str] = ["buses_today"]
+
 pub fn read_study(sheets: Sheets) -> Study {
   var stops = Names { sheet: :stops }, routes = Names { sheet: :routes }
-  for (place, row) in rows<StopRow>(:stops, sheets.stops) { stops.add(row.stop, place) }
+  each_row<StopRow>(:stops, sheets.stops, (place, row) => stops.add(row.stop, place))
 
-  route_rows = rows<RouteRow>(:routes, sheets.routes)
-  for (place, row) in route_rows { routes.add(row.route, place) }
-
+  route_rows = read_routes(sheets.routes, edit routes)
   legs = read_legs(sheets.running_times, stops, routes)
   var city = Network(stops.spellings)
   for at, (place, row) in route_rows {
@@ -52,17 +52,34 @@ pub fn read_study(sheets: Sheets) -> Study {
     city.add_route(service, legs[at])
   }
 
+  today = route_rows.filter_map(((_, row)) => row.buses_today)
   Study {
     city,
-    buses_today: read_buses_today(route_rows),
+    buses_today: if today.is_empty() { none } else { today },
     destinations: demand.by_destination(read_trips(sheets.demand, stops)),
   }
+}
+
+// Returns the rows, and adds their names to `routes`.
+fn read_routes(text: Str, edit routes: Names) -> List<(Place, RouteRow)> {
+  var found = List<(Place, RouteRow)>()
+  each_row<RouteRow>(:routes, text, (place, row) => {
+    routes.add(row.route, place)
+    if found.first() is some((_, first))
+        and (first.buses_today is none) != (row.buses_today is none) {
+      fail place.mistake("give buses_today for every route, or for none")
+    }
+
+    found.push((place, row))
+  })
+
+  found
 }
 
 // Returns each route's legs, in the order of their rows.
 fn read_legs(text: Str, stops: Names, routes: Names) -> List<List<Leg>> {
   var by_route = List.filled(routes.spellings.size, List<Leg>())
-  for (place, row) in rows<LegRow>(:running_times, text) {
+  each_row<LegRow>(:running_times, text, (place, row) => {
     edit legs = by_route[routes.find(row.route, place)]
     from = StopId(stops.find(row.from, place))
     to = StopId(stops.find(row.to, place))
@@ -73,21 +90,14 @@ fn read_legs(text: Str, stops: Names, routes: Names) -> List<List<Leg>> {
     }
 
     legs.push(Leg { from, to, minutes: row.minutes })
-  }
+  })
 
   by_route
 }
 
-fn read_buses_today(route_rows: [(Place, RouteRow)]) -> List<Size>? {
-  if route_rows.all(((_, row)) => row.buses_today is none) { return none }
-  route_rows.map(((place, row)) => {
-    row.buses_today else fail place.mistake("give buses_today for every route, or for none")
-  })
-}
-
 fn read_trips(text: Str, stops: Names) -> List<Trip> {
   var trips = List<Trip>()
-  for (place, row) in rows<TripRow>(:demand, text) {
+  each_row<TripRow>(:demand, text, (place, row) => {
     from = StopId(stops.find(row.from, place))
     to = StopId(stops.find(row.to, place))
     if from != to {
@@ -95,7 +105,7 @@ fn read_trips(text: Str, stops: Names) -> List<Trip> {
     } else if row.trips_per_hour > 0.0 {  // A whole matrix has zeros on its diagonal.
       fail place.mistake("from and to are the same stop")
     }
-  }
+  })
 
   trips
 }
@@ -106,29 +116,42 @@ fn Place.mistake(self, problem: Str) -> BadInput {
   BadInput { sheet: @sheet, problem: "line {@line}: {problem}" }
 }
 
-fn rows<T: csv.Csv + Owned>(sheet: Sheet, text: Str) -> List<(Place, T)> {
-  options = csv.RecordOptions { allow_missing: ["buses_today"], trim_cells: true }
-  var found = List<(Place, T)>()
+// Each row is handled before the next is parsed, so a later mistake can't hide an earlier one.
+fn each_row<T: csv.Csv + Owned>(sheet: Sheet, text: Str, handle: fn(Place, T) fails BadInput) {
+  options = csv.RecordOptions { allow_missing: optional_columns, trim_cells: true }
+  var has_rows = false
   {
     var reader = csv.named_reader(text, ',')
     reader.rename_columns(name => name.trim().lower_ascii())
+    if not reader.names.is_empty() {
+      check_header<T>(reader.names, Place { sheet, line: reader.line })
+    }
+
     while reader.next() {
       // Spreadsheets save a row that's been cleared as a line of commas.
       if reader.row.all(cell => cell.is_blank()) { continue }
-      found.push((Place { sheet, line: reader.line }, reader.decode<T>(options)))
+      handle(Place { sheet, line: reader.line }, reader.decode<T>(options))
+      has_rows = true
     }
   } catch e {
     fail match e {
+      BadInput(bad) => bad
       csv.ParseError(bad) => Place { sheet, line: bad.line }.mistake("{bad.kind.message()}")
       csv.RecordError(bad) => Place { sheet, line: bad.line }.mistake("{bad.column}: {bad.message}")
     }
   }
 
-  if found.is_empty() {
+  if not has_rows {
     fail BadInput { sheet, problem: "needs a header and at least one row" }
   }
+}
 
-  found
+fn check_header<T: csv.Csv>(names: [Text], place: Place) {
+  for column in csv.column_names<T>() {
+    if not names.has(column) and not optional_columns.has(column) {
+      fail place.mistake("{column}: there's no column with this name")
+    }
+  }
 }
 
 // The names that a sheet declares. Case and surrounding spaces don't matter, but accents do.
