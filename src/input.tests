@@ -49,6 +49,13 @@ test "accepts what spreadsheets and people write" {
   expect study.destinations[0].origins.get(StopId(0)) == 1.0
 }
 
+test "other columns may share a heading, but one that's read may not" {
+  demand = "from,barrio,to,{each("barrio", "Barrio")},trips_per_hour\nZócalo,x,Mercado,y,12.25\n"
+  expect read_study(Sheets { ..valid(), demand }) == read_study(valid())
+  expect complaint(:demand, "trips_per_hour", "trips_per_hour,{each("to", " TO")}")
+    == "demand.csv: line 1: two columns have the same name"
+}
+
 test "a mistake in the names or the order is reported with its line" {
   expect complaint(:stops, "Mercado", "ZÓCALO") == `stops.csv: line 3: "ZÓCALO" is listed twice`
   expect complaint(:routes, "R2", "") == "routes.csv: line 3: the name is blank"
