@@ -1,3 +1,5 @@
+import random
+
 fn valid() -> Sheets {
   Sheets {
     stops: "stop\nZócalo\nMercado\n\"Hospital, Norte\"\n",
@@ -54,6 +56,34 @@ test "other columns may share a heading, but one that's read may not" {
   expect read_study(Sheets { ..valid(), demand }) == read_study(valid())
   expect complaint(:demand, "trips_per_hour", "trips_per_hour,{each("to", " TO")}")
     == "demand.csv: line 1: two columns have the same name"
+}
+
+const other_cells: List<Text> = ["nota", "Nota ", "", " ", "1", "año", "a,\"b\"", "a\nb", "a\r\n"]
+
+test "other columns change nothing, and a mistake's line still counts every line" (
+  seed: u64,
+  sheet: Sheet,
+) {
+  var rng = random.new(seed), sheets = valid()
+  edit text = sheets.text_of(sheet)
+  var rows = csv.rows(text, ',')
+  for _ in 0..rng.below(6) {
+    column = rng.below(rows[0].size + 1)
+    for edit row in rows { row.insert(column, other_cells[rng.below(other_cells.size)]) }
+  }
+
+  var writer =
+    csv.Writer.for_programs(',', line_ending: if rng.below(2) == 0 { :lf } else { :crlf })
+  for row in rows { writer.write_row(row) }
+  text = "\u{feff}".repeat(rng.below(2)) + "\n".repeat(rng.below(3)) + writer.take_text()
+  next_line = text.lines().size + 1
+  expect read_study(sheets) == read_study(valid())
+
+  sheets.text_of(sheet).add("a\"b")
+  expect read_study(sheets) fails BadInput {
+    sheet,
+    problem: "line {next_line}: an unquoted cell contains a quote",
+  }
 }
 
 test "a mistake in the names or the order is reported with its line" {
