@@ -121,12 +121,8 @@ fn each_row<T: csv.Csv + Owned>(sheet: Sheet, text: Str, handle: fn(Place, T) fa
   options = csv.RecordOptions { allow_missing: optional_columns, trim_cells: true }
   var has_rows = false
   {
-    var reader = csv.named_reader(text, ',')
-    reader.rename_columns(name => name.trim().lower_ascii())
-    if not reader.names.is_empty() {
-      check_header<T>(reader.names, Place { sheet, line: reader.line })
-    }
-
+    tidied = with_tidy_header<T>(sheet, text)
+    var reader = csv.named_reader(tidied, ',')
     while reader.next() {
       // Spreadsheets save a row that's been cleared as a line of commas.
       if reader.row.all(cell => cell.is_blank()) { continue }
@@ -146,12 +142,28 @@ fn each_row<T: csv.Csv + Owned>(sheet: Sheet, text: Str, handle: fn(Place, T) fa
   }
 }
 
-fn check_header<T: csv.Csv>(names: [Text], place: Place) {
-  for column in csv.column_names<T>() {
-    if not names.has(column) and not optional_columns.has(column) {
-      fail place.mistake("{column}: there's no column with this name")
+// Returns the text with T's headings in lower case and the others blank, since csv refuses any
+// other heading that's repeated. Every row stays on its line.
+fn with_tidy_header<T: csv.Csv>(sheet: Sheet, text: Str) -> Text {
+  var header = csv.reader(text, ',')
+  if not header.next() { return "" }
+
+  columns = csv.column_names<T>()
+  headings = header.row.map(cell => cell.trim().lower_ascii())
+  for column in columns {
+    if not headings.has(column) and not optional_columns.has(column) {
+      fail Place { sheet, line: header.line }.mistake("{column}: there's no column with this name")
     }
   }
+
+  kept: List<Text> = headings.map(heading => if columns.has(heading) { heading } else { "" })
+  first = header.line - 1
+  last = first + header.row.sum(cell => cell.count("\n"))
+  var lines = text.split('\n').list()
+  for at in first..=last { lines[at] = "" }
+  tidy = kept.join(",")
+  lines[first] = tidy
+  lines.join("\n")
 }
 
 // The names that a sheet declares. Case and surrounding spaces don't matter, but accents do.
