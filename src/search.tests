@@ -51,6 +51,12 @@ test "today's service may break a guarantee, or use more or fewer buses than the
     == [30, 10]
 }
 
+test "the largest counts that are allowed are cut without overflow" {
+  most = 1 << 56
+  least = Allocation(Fleet { size: most, reserve: 0 }, List.filled(256, 1))
+  expect starting_point(least, List.filled(256, most)).buses == List.filled(256, most / 256)
+}
+
 // The way through C is quicker only if both of its routes come often, which no single move can do.
 test "the search starts from today's buses, so it keeps a service that it wouldn't have found" {
   study = Study {
