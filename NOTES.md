@@ -1,11 +1,15 @@
 # Notes
 
 ## Open questions about the spec
+- **Is a plan that no single move improves good enough?** Taken as yes, but it can miss a route that's only useful when it comes often. Take a local A-B-C (8 and 18 minutes, layover 16) and an express B-C (9, layover 19), both guaranteed every 30, with 138 trips from A to C. With 40 buses, the plan leaves the express empty, for 63.9 hours, where 23 and 17 buses give 50.9. On small random towns, 2% of plans weren't the best, and in 1% one more bus sometimes gave a worse plan. Searching from a second start too, such as an even share, should find more of them, in about twice the time.
+- **Are minutes too long for a city of 100 routes?** Taken as no. Every move is judged by sending all the riders again, so even `--tries 1` only halves the time. Moving buses among many routes at once would need fewer of those passes, and would change some plans.
 - **What is a route's guaranteed service?** Taken as the longest allowed average gap between its buses. Every route has one, so the plan never closes a route. To try closing one, the planner removes it from the input.
 - **What if the fleet can't cover the guarantees?** No plan is made. The command says how many buses are missing and what each route needs, since choosing which promise to break is the planner's job.
-- **What are the spares?** Taken as a reserve that the planner sets, plus any bus that would save nobody any time. But a bus that's on a route today stays there until another route can use it, since rule 5 moves none for nothing.
+- **What are the spares?** Taken as a reserve that the planner sets, plus any bus that would save nobody any time. If no route can use another bus, as when no trip has a path, today's buses stay where they are, since rule 5 moves none for nothing.
 - **Do full buses leave riders behind?** Taken as no. Crowding is reported, but it changes neither the riders' choices nor the plan.
-- **How regular are the buses, and how much do riders mind changing?** Taken as arriving at random, with no cost to a transfer but its wait. On a dense network, that predicts more transfers than people really make.
+- **How regular are the buses, and how much do riders mind changing?** Taken as arriving at random, with no cost to a transfer but its wait. On a dense network, that predicts more transfers than people really make. A route's two directions also count as independent. So one minute from the end of a line, a rider who can use the bus either way is given half the wait, though it's the same bus two minutes later.
+- **Should a loop that's entered twice be refused?** Taken as no, since a route may pass its first stop again. It's read as one round trip of two laps, so it needs about twice the buses, and riders see it twice in each headway.
+- **May studies share a file by a link?** Taken as no. The command only reads inside the folder that it's given, so a link that leads out of it is refused. The folder itself may be a link.
 
 ## Rules that must always hold
 1. Each route gets a whole number of buses, and with the spares they add up exactly to the fleet.
@@ -23,7 +27,7 @@
 - If today's service breaks a guarantee or doesn't fit the fleet, rules 1 and 2 come before rule 5. The search then starts with each route's minimum and today's buses above it. If there aren't enough, every route keeps the same share of those, rounded down.
 - Moves that look equally good are tried in the order of routes.csv, so in such a tie that order can change the plan.
 - A route's layover is at its first stop, and riders who stay aboard there sit through it.
-- Nobody boards a bus to ride past the same stop again, so a bus that turns around and comes back isn't counted twice.
+- Nobody boards a bus to ride past the same stop again, so nobody takes a bus just to turn around and come back on it.
 - In a tie, a rider stays aboard and doesn't change, and lets a bus go that saves no time.
 - A move that saves less than a ten-billionth of the total time counts as no help.
 - Segments are ranked by riders per bus as a share of capacity, in each direction.
