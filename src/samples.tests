@@ -55,6 +55,25 @@ pub fn random_lines(edit rng: random.Rng) -> List<Line> {
   lines
 }
 
+// A local that calls at every stop, and then up to three quicker routes along parts of it.
+pub fn random_corridor(edit rng: random.Rng) -> List<Line> {
+  runs: List<Span> = List.filled_by(stop_names.size - 1, _ => Minutes(rng.between(4, 20)))
+  var lines: List<Line> = [Line { path: stop_names.join(""), minutes: runs }]
+  for _ in 0..rng.between(1, 3) {
+    from = rng.below(runs.size)
+    to = rng.between(from + 1, runs.size)
+    minutes = Minutes(rng.between(2, 6) * (to - from))
+    lines.push(Line { path: stop_names[from] + stop_names[to], minutes: [minutes] })
+  }
+
+  for edit line in lines {
+    line.layover = Minutes(rng.below(20))
+    line.max_headway = Minutes(rng.between(30, 60))
+  }
+
+  lines
+}
+
 pub fn is_near(a: F64, b: F64) -> Bool { a == b or (a - b).abs() < 1e-6 }
 
 pub fn trip(pair: Str, per_hour: F64) -> Trip {

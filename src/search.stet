@@ -40,10 +40,14 @@ spec fn Study.is_same_or_quicker(self, buses: [Size], rival: [Size]) -> Bool {
   buses == rival or @total_minutes(buses) < @total_minutes(rival)
 }
 
+// Whether these buses would save over a ten-billionth of the plan's total.
+spec fn Plan.is_beaten_by(self, buses: [Size], study: Study) -> Bool {
+  study.total_minutes(buses) < @flows.total_minutes
+    and study.total_minutes(buses) < @flows.total_minutes * (1.0 - 1e-10)
+}
+
 spec fn Plan.is_helped_by(self, move: Move, study: Study) -> Bool {
-  @allocation.after(move) is some(moved)
-    and study.total_minutes(moved.buses) < @flows.total_minutes
-    and study.total_minutes(moved.buses) < @flows.total_minutes * (1.0 - 1e-10)
+  @allocation.after(move) is some(moved) and @is_beaten_by(moved.buses, study)
 }
 
 spec fn Plan.is_best_of_single_moves(self, study: Study) -> Bool {
@@ -56,6 +60,13 @@ spec fn keeps_rules(buses: [Size], city: Network, available: Fleet) -> Bool {
   buses.size == city.routes.size
     and buses.sum() + available.reserve <= available.size
     and every at, route in city.routes { route.is_guarantee_met(buses[at]) }
+}
+
+// Each route has its minimum, and an equal part of the other buses, less the reserve, rounded down.
+spec fn is_even_share(buses: [Size], least: [Size], available: Fleet) -> Bool {
+  buses.size == least.size and every at in 0..buses.size {
+    buses[at] == least[at] + (available.size - available.reserve - least.sum()) / least.size
+  }
 }
 
 // Stops once `tries` moves of a single bus in a row have failed to help, or there are no more.
@@ -98,6 +109,13 @@ pub fn best_plan(study: Study, available: Fleet, tries: Tries) -> Plan {
   // Without today's service, the same goes for running only what's guaranteed.
   claim if succeeds and study.buses_today is none {
     study.is_same_or_quicker(result.allocation.buses, minimums(study.city))
+  }
+
+  // A planner couldn't do better by just sharing the buses evenly.
+  claim every buses: List<Size> {
+    if succeeds and is_even_share(buses, minimums(study.city), available) {
+      not result.is_beaten_by(buses, study)
+    }
   }
 
   // When the report says that no move of a single bus would help, none would.

@@ -1,6 +1,6 @@
 import random
 import ./model
-import ./samples { Line, is_near, network_of, random_lines, random_trips, trip }
+import ./samples { Line, is_near, network_of, random_corridor, random_lines, random_trips, trip }
 
 fn Study.allocate(self, size: Size, reserve: Size = 0) -> Allocation {
   best_plan(self, Fleet { size, reserve }, 100).allocation
@@ -137,6 +137,41 @@ test "by the model, no move of one bus improves the plan, and today's isn't bett
   }
 
   for rival in rivals {
+    expect model.total_minutes(trips, lines, rival) >= total * (1.0 - 1e-9)
+  }
+}
+
+// Deals the buses out a round at a time, for as long as every route can have another.
+fn dealt_evenly(city: Network, available: Fleet) -> List<Size> {
+  var buses = minimums(city)
+  while buses.sum() + buses.size + available.reserve <= available.size {
+    for edit count in buses { count += 1 }
+  }
+
+  buses
+}
+
+test "on a corridor, neither the even share nor a search from it beats the plan" (seed: u64) {
+  var rng = random.new(seed)
+  lines = random_corridor(edit rng)
+  trips = [trip("AF", 200.0), trip("BE", F64(rng.below(50)))]
+  city = network_of(lines)
+  today: List<Size> = lines.map(_ => rng.below(20))
+  study = Study {
+    city,
+    destinations: demand.by_destination(trips),
+    buses_today: each(none, some(today)),
+  }
+
+  available = Fleet { size: minimums(city).sum() + 5 + rng.below(50), reserve: rng.below(6) }
+  tries = each(1, 100)
+  plan = best_plan(study, available, tries)
+  total = model.total_minutes(trips, lines, plan.allocation.buses)
+  expect is_near(plan.flows.total_minutes, total)
+
+  even = dealt_evenly(city, available)
+  from_even = best_plan(Study { ..study, buses_today: even }, available, tries)
+  for rival in [even, from_even.allocation.buses] {
     expect model.total_minutes(trips, lines, rival) >= total * (1.0 - 1e-9)
   }
 }
