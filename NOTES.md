@@ -1,7 +1,6 @@
 # Notes
 
 ## Open questions about the spec
-- **Is a plan that no single move improves good enough?** Taken as yes, but it can miss a route that's only useful when it comes often. Take a local A-B-C (8 and 18 minutes, layover 16) and an express B-C (9, layover 19), both guaranteed every 30, with 138 trips from A to C. With 40 buses, the plan leaves the express empty, for 63.9 hours, where 23 and 17 buses give 50.9. On small random towns, 2% of plans weren't the best, and in 1% one more bus sometimes gave a worse plan. Searching from a second start too, such as an even share, should find more of them, in about twice the time.
 - **Are minutes too long for a city of 100 routes?** Taken as no. Every move is judged by sending all the riders again, so even `--tries 1` only halves the time. Moving buses among many routes at once would need fewer of those passes, and would change some plans.
 - **What is a route's guaranteed service?** Taken as the longest allowed average gap between its buses. Every route has one, so the plan never closes a route. To try closing one, the planner removes it from the input.
 - **What if the fleet can't cover the guarantees?** No plan is made. The command says how many buses are missing and what each route needs, since choosing which promise to break is the planner's job.
@@ -16,7 +15,9 @@
 2. No route drops below its guaranteed service to help a busier one, and the reserve is never put on the road.
 3. Every trip with no possible path is listed and kept out of the averages. Every other trip reaches its destination.
 4. At each stop, riders accept the set of routes that gets them there soonest on average, and they board those routes in proportion to their frequencies.
-5. Buses are moved only if that lowers total travel time once riders have chosen their routes again.
+5. Buses are moved only if that lowers total travel time once riders have chosen their routes again. So if today's service keeps the rules, it's changed only for one with a lower total.
+6. The plan's total travel time is never above that of the search from today's service, nor above that of the even share by over a ten-billionth.
+7. Whichever search it comes from, the plan's figures are for its own buses.
 
 ## Other rules
 - Names match whatever their case and surrounding spaces, but accents count.
@@ -24,7 +25,9 @@
 - Each file needs at least one row, and each route needs running times. The first mistake is reported with its file and line. Once all four files have been opened as UTF-8, they're checked in the order that README.md lists them.
 - Running times and headways must be above 0. To keep the arithmetic sound, no time may be over 1,000,000 minutes, and no row of demand over 1,000,000,000 trips.
 - `buses_today` is given for every route or for none. It may be 0, break a guarantee or differ from the fleet in total. Today's figures leave out the trips that have no path today.
-- If today's service breaks a guarantee or doesn't fit the fleet, rules 1 and 2 come before rule 5. The search then starts with each route's minimum and today's buses above it. If there aren't enough, every route keeps the same share of those, rounded down.
+- If today's service breaks a guarantee or doesn't fit the fleet, rules 1 and 2 come before rule 5. The first search then starts with each route's minimum and today's buses above it. If there aren't enough, every route keeps the same share of those, rounded down.
+- The report doesn't say which search the plan came from. Its Today columns show the real service, and its sentence on the search is about the plan that's printed.
+- A run may take as long as the two searches together, and no longer.
 - Moves that look equally good are tried in the order of routes.csv, so in such a tie that order can change the plan.
 - A route's layover is at its first stop, and riders who stay aboard there sit through it.
 - Nobody boards a bus to ride past the same stop again, so nobody takes a bus just to turn around and come back on it.

@@ -26,7 +26,7 @@ A route's *headway* is the average gap between its buses: its round trip divided
 | `--reserve N` | Keep at least N of them spare (0 by default). |
 | `--riders-to STOP` | Also list the routes that riders to STOP accept at each stop. |
 | `--top N` | List up to N transfer stops and crowded segments (10). |
-| `--tries N` | Stop the search after N moves in a row that don't help (100). |
+| `--tries N` | Stop each of the two searches after N moves in a row that don't help (100). |
 
 It exits with 1 if the fleet can't cover the guarantees and the reserve, with 2 for a mistake in the input, and with 3 if the report couldn't be written.
 
@@ -37,7 +37,7 @@ A study is a folder of four UTF-8 CSV files, like [example/](example). It descri
 | File | Columns |
 |-|-|
 | stops.csv | `stop`, its name. Riders can only change routes at a stop that both serve, so give stops that are a short walk apart one name. |
-| routes.csv | `route`; `max_headway`, its guaranteed service; `layover`, the rest in each round trip; `capacity`, in riders per bus; and optionally `buses_today`, which the search starts from and the plan is compared with. |
+| routes.csv | `route`; `max_headway`, its guaranteed service; `layover`, the rest in each round trip; `capacity`, in riders per bus; and optionally `buses_today`, which the first search starts from and the plan is compared with. |
 | running_times.csv | `route`, `from`, `to`, `minutes`: a row for each run between two stops, in order. |
 | demand.csv | `from`, `to`, `trips_per_hour`. |
 
@@ -47,9 +47,14 @@ If a route's rows end somewhere other than where they began, its buses come back
 
 Riders follow the *optimal strategies* of Spiess and Florian (1989). At each stop they accept every route that beats waiting on, and so board those routes in proportion to their frequencies. Buses are taken to arrive at random, so the wait for a single route is its whole headway. A minute of waiting counts the same as one of riding, and a transfer costs only its wait. Crowding is reported, but doesn't change the plan.
 
-Each route first gets the buses that its guarantee needs, and then the rest of today's. If the fleet is too small for that, the routes share the cut in proportion. The search then moves buses, and keeps a move only if total travel time falls once every rider has chosen again. The report says whether it tried every move of a single bus.
+A search moves buses, and keeps a move only if total travel time falls once every rider has chosen again. There are two searches, and both begin by giving each route the buses that its guarantee needs.
 
-Even then, a much better plan may exist, and a larger fleet can get a worse one. The search can miss a route that's only worth taking when it comes often, such as an express that riders must change to. If the plan leaves such a route empty, give it plenty of buses in `buses_today`, and compare the totals.
+1. The first adds the rest of today's buses, if the study has them. If the fleet is too small for that, the routes share the cut in proportion.
+2. The second starts from the *even share*, which divides the other buses, less the reserve, equally among the routes, rounded down. That can find a route that's only worth taking when it comes often, such as an express that riders must change to.
+
+The second plan is chosen only if it saves over a ten-billionth of the first one's total. So in a tie, today's buses stay where they are, and buses that help nobody stay spare. The report says whether every move of a single bus was tried on the plan that it prints.
+
+Even then, a much better plan may exist, and a larger fleet can get a worse one. Both searches can miss a route that needs more than its even share before it's worth taking. If the plan leaves such a route empty, give it plenty of buses in `buses_today`, and compare the totals.
 
 On four cores, 30 routes with 6,000 pairs of stops in demand.csv take 2 seconds. 100 routes of about 60 stops each, with 90,000 pairs, take about 6 minutes and 35 MB. A lower `--tries` is quicker.
 
@@ -61,12 +66,13 @@ Proved:
 - **The fleet.** Each route has a whole number of buses, and with the spares they add up exactly to the fleet. The spares cover the reserve.
 - **The guarantees.** Each route has at least one bus, and a headway no longer than its guarantee. Its round trip is its layover plus its running times, which count twice unless it's a loop. A fleet is refused exactly when no way of sharing it meets the guarantees and the reserve.
 - **Trips with no path.** A trip that somebody wants to make is listed exactly when no chain of the routes' runs leads to its destination. Those are the runs that were entered, and their reverse on a route that isn't a loop. So the search can't lower its total by stranding riders. Keeping those trips out of the averages is only tested.
-- **Moving buses.** The search keeps a move only if total travel time falls once riders have chosen again, and the plan's figures are for the plan's own buses. If today's service keeps the guarantees and fits the fleet and the reserve, the plan is either that service or one with a lower total. Otherwise it may be slower than today's. When the search finds that it has tried every move of a single bus, none of them would save over a ten-billionth of the total. All of this is about the total that the program works out. That it's the right total is only tested.
+- **Moving buses.** The search keeps a move only if total travel time falls once riders have chosen again, and the plan's figures are for the plan's own buses. If today's service keeps the guarantees and fits the fleet and the reserve, the plan is either that service or one with a lower total. Otherwise it may be slower than today's. The even share would never save over a ten-billionth of the plan's total. When the search finds that it has tried every move of a single bus, none of them would save over a ten-billionth of the total. All of this is about the total that the program works out. That it's the right total is only tested.
 
 Only tested:
 - Riders' choices, travel times, boardings, waits, transfers and loads match a slow model that tries every set of routes, on small random networks with many ties. Every trip that has a path reaches its destination. Boardings and transfers also match Spiess and Florian's worked example.
 - On those networks, the model agrees that no move of a single bus improves the plan, and that it's no worse than today's service.
-- Where the search starts doesn't depend on the order of the routes.
+- On random corridors with a local and some expresses, the model agrees that neither the even share nor a search from it beats the plan.
+- Where the first search starts doesn't depend on the order of the routes.
 - The riders to many destinations add up, as do rows of demand for the same two stops. On a made-up city of 400 stops and 30 routes, the printed trips and total travel time match a second model, in test/city.py.
 - Reading the options and the files, and writing the report, on examples. That includes printing the whole list of trips with no path, and choosing which sentence to print about the search.
 

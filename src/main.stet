@@ -13,7 +13,7 @@ data Options {
   folder: cli.File,           // holds stops.csv, routes.csv, running_times.csv and demand.csv
   fleet: Size,                // how many buses there are, with the spares
   reserve: Size = 0,          // keep at least N buses as spares
-  tries: search.Tries = 100,  // stop after N moves in a row that don't help
+  tries: search.Tries = 100,  // stop each search after N moves in a row that don't help
   top: report.RowLimit = 10,  // list up to N transfer stops and crowded segments
   riders_to: Text?,           // also list the routes that riders to STOP accept at each stop
 }

@@ -120,19 +120,21 @@ test "today's service is shown beside the plan, even if a route has no buses yet
 }
 
 // Today every rider changes to the express at B. It's only worth taking if it comes often, so the
-// search can't bring it back once it's been cut to its minimum.
+// search can't bring it back once it's been cut to its minimum. The ferries, which nobody rides,
+// make the even share too thin to bring it back either.
 test "with fewer buses than today, the plan is the same whichever route is first" with scenarios {
   local = "Local,30,16,40,15\n"
   express = "Express,30,19,40,12\n"
-  rows = each(express + local, local + express)
+  rows = each(express + local, local + express) + "F1,30,0,40,1\nF2,30,0,40,1\nF3,30,0,40,1\n"
   with_town(() => {
     write_file("town/routes.csv", "route,max_headway,layover,capacity,buses_today\n{rows}")
     write_file(
       "town/running_times.csv",
-      "route,from,to,minutes\nLocal,A,B,8\nLocal,B,C,18\nExpress,B,C,9\n",
+      "route,from,to,minutes\nLocal,A,B,8\nLocal,B,C,18\nExpress,B,C,9\n"
+        + "F1,C,Isla,5\nF2,C,Isla,5\nF3,C,Isla,5\n",
     )
     write_file("town/demand.csv", "from,to,trips_per_hour\nA,C,138\n")
-    expect rows_under("Routes", printed("town --fleet 19")).sorted()
+    expect rows_under("Routes", printed("town --fleet 22"))[..2].sorted()
       == ["Express 12 8 2 4.6 30.0 4.6 138.0", "Local 15 11 3 6.2 30.0 6.2 138.0"]
   })
 }
@@ -374,8 +376,8 @@ test "a name is matched whatever its case, and can't send codes to the terminal"
   })
 }
 
-// With one try, the search stops while most of the buses are on the slow way, through C.
-test "--tries limits the search, and --top doesn't" with scenarios {
+// With one try, each search stops while most of the buses are on the slow way, through C.
+test "--tries limits both searches, and --top doesn't" with scenarios {
   with_town(() => {
     write_file(
       "town/routes.csv",
@@ -383,8 +385,8 @@ test "--tries limits the search, and --top doesn't" with scenarios {
     )
     write_file("town/running_times.csv", "route,from,to,minutes\nR1,A,B,30\nR2,A,C,10\nR3,C,B,30\n")
     write_file("town/demand.csv", "from,to,trips_per_hour\nA,B,100\nA,C,50\n")
-    expect printed("town --fleet 7 --tries 1").has("Total travel time (hours) 123.8")
-    expect printed("town --fleet 7 --top 1").has("Total travel time (hours) 100.0")
+    expect printed("town --fleet 6 --tries 1").has("Total travel time (hours) 133.3")
+    expect printed("town --fleet 6 --top 1").has("Total travel time (hours) 108.3")
   })
 }
 

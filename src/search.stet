@@ -69,7 +69,9 @@ spec fn is_even_share(buses: [Size], least: [Size], available: Fleet) -> Bool {
   }
 }
 
-// Stops once `tries` moves of a single bus in a row have failed to help, or there are no more.
+// Searches from today's service and from an even share, and prefers the first in a tie. A route
+// that's only worth taking when it comes often gains nothing from one more bus, so a search has to
+// start with plenty there to find it.
 pub fn best_plan(study: Study, available: Fleet, tries: Tries) -> Plan {
   // It refuses exactly when the guarantees and the reserve take more buses than there are.
   claim fails == (minimums(study.city).sum() + available.reserve > available.size)
@@ -121,22 +123,45 @@ pub fn best_plan(study: Study, available: Fleet, tries: Tries) -> Plan {
   // When the report says that no move of a single bus would help, none would.
   claim if succeeds and result.is_fully_searched(tries) { result.is_best_of_single_moves(study) }
 
-  start = starting_point(Allocation(available, minimums(study.city)), study.buses_today)
-  var plan = study.evaluate(start)
-  var batch = (available.size - available.reserve - start.minimums.sum()) / max(start.buses.size, 1)
+  least = Allocation(available, minimums(study.city))
+  from_today = study.search_from(starting_point(least, study.buses_today), tries)
+  from_even = study.search_from(starting_point(least, even_share(least)), tries)
+  if is_real_saving(from_today.flows.total_minutes, from_even.flows.total_minutes) {
+    from_even
+  } else {
+    from_today
+  }
+}
+
+// Stops once `tries` moves of a single bus in a row have failed to help, or there are no more.
+fn Study.search_from(self, start: Allocation, tries: Tries) -> Plan {
+  claim result.allocation.has_rules_of(start) and result.is_worked_out_for(self)
+  claim @is_same_or_quicker(result.allocation.buses, start.buses)
+  claim if result.is_fully_searched(tries) { result.is_best_of_single_moves(self) }
+
+  var plan = @evaluate(start), batch = equal_part(start)
   loop {
-    invariant plan.allocation.has_rules_of(start) and plan.is_worked_out_for(study)
-    invariant study.is_same_or_quicker(plan.allocation.buses, start.buses)
+    invariant plan.allocation.has_rules_of(start) and plan.is_worked_out_for(self)
+    invariant @is_same_or_quicker(plan.allocation.buses, start.buses)
 
     batch = max(batch / 2, 1)
-    while plan.improved(study, batch, tries) is some(better) { plan = better }
-
-    prove paths.routes_running(plan.allocation.buses) == study.city.routes.map(_ => true)
+    while plan.improved(self, batch, tries) is some(better) { plan = better }
     if batch == 1 { return plan }
   }
 }
 
 fn minimums(city: Network) -> List<Size> { city.routes.map(route => route.minimum_buses()) }
+
+// How many buses each route could have above its minimum, if they all had the same.
+fn equal_part(allocation: Allocation) -> Size {
+  free = allocation.fleet.size - allocation.fleet.reserve - allocation.minimums.sum()
+  free / max(allocation.minimums.size, 1)
+}
+
+fn even_share(allocation: Allocation) -> List<Size> {
+  extra = equal_part(allocation)
+  allocation.minimums.map(minimum => minimum + extra)
+}
 
 // Gives each route the buses that it has today. So if today's service keeps the rules, the search
 // starts from it, and can only improve on it. If there are too few buses, every route keeps the

@@ -58,20 +58,23 @@ test "the largest counts that are allowed are cut without overflow" {
 }
 
 // The way through C is quicker only if both of its routes come often, which no single move can do.
+// With eight more routes that nobody rides, the even share is only each route's minimum.
 test "the search starts from today's buses, so it keeps a service that it wouldn't have found" {
+  ridden: List<Line> = [
+    Line { path: "AB", minutes: [30] },
+    Line { path: "AC", minutes: [5], layover: 50 },
+    Line { path: "CB", minutes: [5], layover: 50 },
+  ]
   study = Study {
-    city: network_of([
-      Line { path: "AB", minutes: [30] },
-      Line { path: "AC", minutes: [5], layover: 50 },
-      Line { path: "CB", minutes: [5], layover: 50 },
-    ]),
+    city: network_of(ridden + List.filled(8, Line { path: "DE", minutes: [5] })),
     destinations: demand.by_destination([trip("AB", 100.0)]),
   }
 
-  today: List<Size> = [1, 6, 6]
+  var today: List<Size> = [1, 6, 6]
+  today.grow_by(8, 1)
   expect is_near(assign(study.city, study.destinations, today).total_minutes, 100.0 * 30.0)
-  expect best_plan(study, Fleet { size: 13, reserve: 0 }, 100).flows.total_minutes > 100.0 * 35.0
-  expect Study { ..study, buses_today: today }.allocate(13).buses == today
+  expect best_plan(study, Fleet { size: 21, reserve: 0 }, 100).flows.total_minutes > 100.0 * 35.0
+  expect Study { ..study, buses_today: today }.allocate(21).buses == today
 }
 
 // Today's service may be above or below each minimum, and the fleet larger or smaller than today's.
