@@ -66,7 +66,8 @@ Proved:
 - **The fleet.** Each route has a whole number of buses, and with the spares they add up exactly to the fleet. The spares cover the reserve.
 - **The guarantees.** Each route has at least one bus, and a headway no longer than its guarantee. Its round trip is its layover plus its running times, which count twice unless it's a loop. A fleet is refused exactly when no way of sharing it meets the guarantees and the reserve.
 - **Trips with no path.** A trip that somebody wants to make is listed exactly when no chain of the routes' runs leads to its destination. Those are the runs that were entered, and their reverse on a route that isn't a loop. So the search can't lower its total by stranding riders. Keeping those trips out of the averages is only tested.
-- **Moving buses.** The search keeps a move only if total travel time falls once riders have chosen again, and the plan's figures are for the plan's own buses. If today's service keeps the guarantees and fits the fleet and the reserve, the plan is either that service or one with a lower total. Otherwise it may be slower than today's. The even share would never save over a ten-billionth of the plan's total. When the search finds that it has tried every move of a single bus, none of them would save over a ten-billionth of the total. All of this is about the total that the program works out. That it's the right total is only tested.
+- **Moving buses.** The search keeps a move only if total travel time falls once riders have chosen again, and the plan's figures are for the plan's own buses. If today's service keeps the guarantees and fits the fleet and the reserve, the plan is either that service or one with a lower total. Otherwise it may be slower than today's. When the search finds that it has tried every move of a single bus, none of them would save over a ten-billionth of the total.
+- **The two searches.** The plan is the first search's, or one that saves over a ten-billionth of that one's total. Neither the even share nor the search from it would save over a ten-billionth of the plan's total. This and the last point are about the total that the program works out. That it's the right total is only tested.
 
 Only tested:
 - Riders' choices, travel times, boardings, waits, transfers and loads match a slow model that tries every set of routes, on small random networks with many ties. Every trip that has a path reaches its destination. Boardings and transfers also match Spiess and Florian's worked example.

@@ -398,6 +398,15 @@ test "a search that was cut short says so" with scenarios {
   })
 }
 
+// The first search ends with the express at its minimum, where there's only one possible move.
+test "the sentence on the search is about the plan that's printed" with scenarios {
+  with_express("A,C,138\n", () => {
+    lines = printed("town --fleet 40 --tries 1")
+    expect lines.has("Total travel time (hours) 50.9")
+    expect lines[1].contains("1 of the 2 possible moves")
+  })
+}
+
 test "a fleet that's too small gets no plan" with scenarios {
   expected = """
     buses: the fleet is 1 bus short: it has 4, the guarantees need 4, and the reserve is 1

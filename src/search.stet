@@ -113,6 +113,12 @@ pub fn best_plan(study: Study, available: Fleet, tries: Tries) -> Plan {
     study.is_same_or_quicker(result.allocation.buses, minimums(study.city))
   }
 
+  // The plan from today's service is only given up for a real saving.
+  claim if succeeds {
+    first = study.plan_from(study.buses_today, available, tries)
+    identical(result, first) or first.is_beaten_by(result.allocation.buses, study)
+  }
+
   // A planner couldn't do better by just sharing the buses evenly.
   claim every buses: List<Size> {
     if succeeds and is_even_share(buses, minimums(study.city), available) {
@@ -120,17 +126,36 @@ pub fn best_plan(study: Study, available: Fleet, tries: Tries) -> Plan {
     }
   }
 
+  // Nor by putting that share in `buses_today`.
+  claim if succeeds {
+    second = study.plan_from(even_share(minimums(study.city), available), available, tries)
+    not result.is_beaten_by(second.allocation.buses, study)
+  }
+
   // When the report says that no move of a single bus would help, none would.
   claim if succeeds and result.is_fully_searched(tries) { result.is_best_of_single_moves(study) }
 
-  least = Allocation(available, minimums(study.city))
-  from_today = study.search_from(starting_point(least, study.buses_today), tries)
-  from_even = study.search_from(starting_point(least, even_share(least)), tries)
+  from_today = study.plan_from(study.buses_today, available, tries)
+  from_even = study.plan_from(even_share(minimums(study.city), available), available, tries)
+
+  // There's only one even share, and it keeps the rules, so the second search starts right at it.
+  spec even = even_share(minimums(study.city), available)
+  prove every buses: List<Size> {
+    if is_even_share(buses, minimums(study.city), available) { buses == even }
+  }
+
+  prove study.is_same_or_quicker(from_even.allocation.buses, even)
+
   if is_real_saving(from_today.flows.total_minutes, from_even.flows.total_minutes) {
     from_even
   } else {
     from_today
   }
+}
+
+// What one search would find if `buses_today` held these buses.
+fn Study.plan_from(self, buses: List<Size>?, available: Fleet, tries: Tries) -> Plan {
+  @search_from(starting_point(Allocation(available, minimums(@city)), buses), tries)
 }
 
 // Stops once `tries` moves of a single bus in a row have failed to help, or there are no more.
@@ -139,7 +164,7 @@ fn Study.search_from(self, start: Allocation, tries: Tries) -> Plan {
   claim @is_same_or_quicker(result.allocation.buses, start.buses)
   claim if result.is_fully_searched(tries) { result.is_best_of_single_moves(self) }
 
-  var plan = @evaluate(start), batch = equal_part(start)
+  var plan = @evaluate(start), batch = equal_part(start.minimums, start.fleet)
   loop {
     invariant plan.allocation.has_rules_of(start) and plan.is_worked_out_for(self)
     invariant @is_same_or_quicker(plan.allocation.buses, start.buses)
@@ -153,14 +178,15 @@ fn Study.search_from(self, start: Allocation, tries: Tries) -> Plan {
 fn minimums(city: Network) -> List<Size> { city.routes.map(route => route.minimum_buses()) }
 
 // How many buses each route could have above its minimum, if they all had the same.
-fn equal_part(allocation: Allocation) -> Size {
-  free = allocation.fleet.size - allocation.fleet.reserve - allocation.minimums.sum()
-  free / max(allocation.minimums.size, 1)
+fn equal_part(least: [Size], available: Fleet) -> Size {
+  (available.size - available.reserve - least.sum()) / max(least.size, 1)
 }
 
-fn even_share(allocation: Allocation) -> List<Size> {
-  extra = equal_part(allocation)
-  allocation.minimums.map(minimum => minimum + extra)
+fn even_share(least: [Size], available: Fleet) -> List<Size> {
+  claim is_even_share(result, least, available)
+
+  extra = equal_part(least, available)
+  least.map(minimum => minimum + extra)
 }
 
 // Gives each route the buses that it has today. So if today's service keeps the rules, the search
