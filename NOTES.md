@@ -28,7 +28,7 @@
 - If today's service breaks a guarantee or doesn't fit the fleet, rules 1 and 2 come before rule 5. The first search then starts with each route's minimum and today's buses above it. If there aren't enough, every route keeps the same share of those, rounded down.
 - The report doesn't say which search the plan came from. Its Today columns show the real service, and its sentence on the search is about the plan that's printed.
 - A run may take as long as the two searches together, and no longer.
-- Moves that look equally good are tried in the order of routes.csv, so in such a tie that order can change the plan.
+- The most promising moves are tried first, counting both what one route gains and what the other loses. Moves that look equally good are tried in the order of routes.csv, so in such a tie that order can change the plan.
 - A route's layover is at its first stop, and riders who stay aboard there sit through it.
 - Nobody boards a bus to ride past the same stop again, so nobody takes a bus just to turn around and come back on it.
 - In a tie, a rider stays aboard and doesn't change, and lets a bus go that saves no time.

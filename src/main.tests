@@ -390,6 +390,27 @@ test "--tries limits both searches, and --top doesn't" with scenarios {
   })
 }
 
+test "the most promising move is tried first, so one try can be enough" with scenarios {
+  with_town(() => {
+    write_file("town/stops.csv", "stop\nA\nB\nC\nD\nE\nF\n")
+    write_file(
+      "town/routes.csv",
+      "route,max_headway,layover,capacity,buses_today\n"
+        + "North,30,6,80,8\nEast,30,6,80,8\nSouth,30,6,80,8\n",
+    )
+    write_file(
+      "town/running_times.csv",
+      "route,from,to,minutes\nNorth,A,B,27\nEast,C,D,27\nSouth,E,F,27\n",
+    )
+    write_file("town/demand.csv", "from,to,trips_per_hour\nA,B,400\nC,D,251\nE,F,20\n")
+    expect rows_under("Routes", printed("town --fleet 24 --tries 1")) == [
+      "North 8 12 2 5.0 30.0 5.0 400.0",
+      "East 8 9 2 6.7 30.0 6.7 251.0",
+      "South 8 3 2 20.0 30.0 20.0 20.0",
+    ]
+  })
+}
+
 test "a search that was cut short says so" with scenarios {
   with_town(() => {
     write_file("town/demand.csv", "from,to,trips_per_hour\nA,C,100\n")

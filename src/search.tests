@@ -1,5 +1,6 @@
 import random
 import ./model
+import ./network { Minutes }
 import ./samples { Line, is_near, network_of, random_corridor, random_lines, random_trips, trip }
 
 fn Study.allocate(self, size: Size, reserve: Size = 0) -> Allocation {
@@ -142,6 +143,28 @@ test "by the model, no move of one bus improves the plan, and today's isn't bett
   for rival in rivals {
     expect model.total_minutes(trips, lines, rival) >= total * (1.0 - 1e-9)
   }
+}
+
+// Riders on these routes have no other choice, so it's plain which move is the most promising.
+test "on separate routes, the first move that's tried is the one that saves most" (seed: u64) {
+  var rng = random.new(seed)
+  pairs: List<Text> = ["AB", "CD", "EF"]
+  lines = pairs.map(path => Line { path, minutes: [Minutes(rng.between(5, 30))] })
+  trips = pairs.map(pair => trip(pair, F64(rng.between(1, 400))))
+  study = Study { city: network_of(lines), destinations: demand.by_destination(trips) }
+  buses: List<Size> = lines.map(_ => rng.between(1, 20))
+  least = Allocation(Fleet { size: buses.sum() + rng.below(3), reserve: 0 }, minimums(study.city))
+  plan = study.evaluate(starting_point(least, buses))
+
+  batch = each(1, 2, 5)
+  var quickest = plan.flows.total_minutes
+  for move in plan.possible_moves(batch) {
+    moved = (copy plan.allocation).after(move) else panic("the move is possible")
+    quickest = min(quickest, model.total_minutes(trips, lines, moved.buses))
+  }
+
+  after_one_try = plan.improved(study, batch, 1) else plan
+  expect is_near(after_one_try.flows.total_minutes, quickest)
 }
 
 // Deals the buses out a round at a time, for as long as every route can have another.
