@@ -34,4 +34,5 @@
 - In a tie, a rider stays aboard and doesn't change, and lets a bus go that saves no time.
 - A move that saves less than a ten-billionth of the total time counts as no help.
 - Segments are ranked by riders per bus as a share of capacity, in each direction.
+- Trips with no path are listed with the most trips first. Ties go in the order of stops.csv, by origin and then by destination.
 - An amount that's above 0 but would round to 0.0 prints as `<0.1`, and an average over nobody as `-`.

@@ -1,4 +1,5 @@
 // These tests run the real main on a simulated machine.
+import random
 import server/scenarios { CommandResult, run_command, write_file }
 
 // A trunk from A to B and a feeder from B to C, which is small enough to work out by hand. No route
@@ -324,6 +325,54 @@ test "--top never hides a trip with no path" with scenarios {
     write_file("town/demand.csv", "from,to,trips_per_hour\nA,Isla,5\nIsla,B,7\nIsla,C,0.004\n")
     expect printed("town --fleet 9 --top 1").last_items(3).join("; ")
       == "Isla B 7.0; A Isla 5.0; Isla C <0.1"
+  })
+}
+
+test "trips with no path go by most trips, and then by origin and destination" with scenarios {
+  with_town(() => {
+    write_file("town/stops.csv", "stop\nPlaza\nMercado\nLoma\nCerro\n")
+    write_file("town/routes.csv", "route,max_headway,layover,capacity\nCentro,20,5,80\n")
+    write_file("town/running_times.csv", "route,from,to,minutes\nCentro,Plaza,Mercado,15\n")
+    write_file(
+      "town/demand.csv",
+      "from,to,trips_per_hour\nCerro,Plaza,10\nLoma,Cerro,10\nLoma,Mercado,10\nPlaza,Cerro,10\n"
+        + "Cerro,Mercado,30\n",
+    )
+    expect rows_under("Trips with no path (", printed("town --fleet 9 --reserve 1")) == [
+      "Cerro Mercado 30.0",
+      "Plaza Cerro 10.0",
+      "Loma Mercado 10.0",
+      "Loma Cerro 10.0",
+      "Cerro Plaza 10.0",
+    ]
+  })
+}
+
+test "ties among trips with no path follow stops.csv, not demand.csv" (seed: u64) with scenarios {
+  var rng = random.new(seed)
+  var islands: List<Text> = ["W", "X", "Y", "Z"]
+  rng.shuffle(edit islands)
+
+  var trips = List<(Text, Text, Int)>()
+  for from in islands {
+    for to in islands {
+      if from != to { trips.push((from, to, rng.between(1, 3))) }
+    }
+  }
+
+  var expected = List<Text>()
+  for most in reverse 1..=3 {
+    for (from, to, count) in trips {
+      if count == most { expected.push("{from} {to} {count}.0") }
+    }
+  }
+
+  rng.shuffle(edit trips)
+  rows = trips.map(((from, to, count)) => "{from},{to},{count}\n").join("")
+  with_town(() => {
+    write_file("town/stops.csv", "stop\nA\nB\nC\n{islands.join("\n")}\n")
+    write_file("town/demand.csv", "from,to,trips_per_hour\n{rows}")
+    expect rows_under("Trips with no path (", printed("town --fleet 4")) == expected
   })
 }
 
