@@ -1,14 +1,7 @@
 # Notes
 
 ## Open questions about the spec
-- **Are minutes too long for a city of 100 routes?** Taken as no. Every move is judged by sending all the riders again, so even `--tries 1` only halves the time. Moving buses among many routes at once would need fewer of those passes, and would change some plans.
-- **What is a route's guaranteed service?** Taken as the longest allowed average gap between its buses. Every route has one, so the plan never closes a route. To try closing one, the planner removes it from the input.
-- **What if the fleet can't cover the guarantees?** No plan is made. The command says how many buses are missing and what each route needs, since choosing which promise to break is the planner's job.
-- **What are the spares?** Taken as a reserve that the planner sets, plus any bus that would save nobody any time. If no route can use another bus, as when no trip has a path, today's buses stay where they are, since rule 5 moves none for nothing.
-- **Do full buses leave riders behind?** Taken as no. Crowding is reported, but it changes neither the riders' choices nor the plan.
-- **How regular are the buses, and how much do riders mind changing?** Taken as arriving at random, with no cost to a transfer but its wait. On a dense network, that predicts more transfers than people really make. A route's two directions also count as independent. So one minute from the end of a line, a rider who can use the bus either way is given half the wait, though it's the same bus two minutes later.
-- **Should a loop that's entered twice be refused?** Taken as no, since a route may pass its first stop again. It's read as one round trip of two laps, so it needs about twice the buses, and riders see it twice in each headway.
-- **May studies share a file by a link?** Taken as no. The command only reads inside the folder that it's given, so a link that leads out of it is refused. The folder itself may be a link.
+None.
 
 ## Rules that must always hold
 1. Each route gets a whole number of buses, and with the spares they add up exactly to the fleet.
@@ -20,6 +13,14 @@
 7. Whichever search it comes from, the plan's figures are for its own buses.
 
 ## Other rules
+- A route's guaranteed service is the longest allowed average gap between its buses. Every route has one, so the plan never closes a route. To try closing one, the planner removes it from the input.
+- If the fleet can't cover the guarantees, no plan is made. The command says how many buses are missing and what each route needs, since choosing which promise to break is the planner's job.
+- The spares are the reserve that the planner sets, plus any bus that would save nobody any time. If no route can use another bus, as when no trip has a path, today's buses stay where they are, since rule 5 moves none for nothing.
+- Full buses leave nobody behind, so crowding changes neither the riders' choices nor the plan.
+- Buses arrive at random, and a transfer costs only its wait, even though on a dense network that predicts more transfers than people really make.
+- A route's two directions count as independent, and a loop that's entered twice is read as two laps. It isn't refused, since a route may pass its first stop again.
+- The command only reads inside the folder that it's given, so a link that leads out of it is refused. The folder itself may be a link.
+- A heading that isn't recognized is ignored, even if it's a misspelled `buses_today`.
 - Names match whatever their case and surrounding spaces, but accents count.
 - Rows of demand for the same two stops add up, and a row of zero trips is ignored. Any other trip from a stop to itself is refused.
 - Each file needs at least one row, and each route needs running times. The first mistake is reported with its file and line. Once all four files have been opened as UTF-8, they're checked in the order that README.md lists them.
@@ -27,7 +28,7 @@
 - `buses_today` is given for every route or for none. It may be 0, break a guarantee or differ from the fleet in total. Today's figures leave out the trips that have no path today.
 - If today's service breaks a guarantee or doesn't fit the fleet, rules 1 and 2 come before rule 5. The first search then starts with each route's minimum and today's buses above it. If there aren't enough, every route keeps the same share of those, rounded down.
 - The report doesn't say which search the plan came from. Its Today columns show the real service, and its sentence on the search is about the plan that's printed.
-- A run may take as long as the two searches together, and no longer.
+- A run may take as long as the two searches together, and no longer. Minutes are acceptable for a city of 100 routes.
 - The most promising moves are tried first, counting both what one route gains and what the other loses. Moves that look equally good are tried in the order of routes.csv, so in such a tie that order can change the plan.
 - A route's layover is at its first stop, and riders who stay aboard there sit through it.
 - Nobody boards a bus to ride past the same stop again, so nobody takes a bus just to turn around and come back on it.

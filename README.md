@@ -41,11 +41,13 @@ A study is a folder of four UTF-8 CSV files, like [example/](example). It descri
 | running_times.csv | `route`, `from`, `to`, `minutes`: a row for each run between two stops, in order. |
 | demand.csv | `from`, `to`, `trips_per_hour`. |
 
-If a route's rows end somewhere other than where they began, its buses come back the same way in the same times. For a loop, one-way streets or a slower return, write out the whole round trip.
+If a route's rows end somewhere other than where they began, its buses come back the same way in the same times. For a loop, one-way streets or a slower return, write out the whole round trip. A loop that's entered twice is read as two laps of one round trip, with no warning, so its guarantee needs about twice the buses.
 
 ## How it works
 
 Riders follow the *optimal strategies* of Spiess and Florian (1989). At each stop they accept every route that beats waiting on, and so board those routes in proportion to their frequencies. Buses are taken to arrive at random, so the wait for a single route is its whole headway. A minute of waiting counts the same as one of riding, and a transfer costs only its wait. Crowding is reported, but doesn't change the plan.
+
+A route's two directions count as independent, which understates some waits. One minute from the end of a line, a rider who can use the bus either way is given half the wait, though it's the same bus two minutes later.
 
 A search moves buses, and keeps a move only if total travel time falls once every rider has chosen again. There are two searches, and both begin by giving each route the buses that its guarantee needs.
 
@@ -56,7 +58,7 @@ The second plan is chosen only if it saves over a ten-billionth of the first one
 
 Even then, a much better plan may exist, and a larger fleet can get a worse one. Both searches can miss a route that needs more than its even share before it's worth taking. If the plan leaves such a route empty, give it plenty of buses in `buses_today`, and compare the totals.
 
-On four cores, 30 routes with 6,000 pairs of stops in demand.csv take 2 seconds. 100 routes of about 60 stops each, with 90,000 pairs, take about 6 minutes and 35 MB. A lower `--tries` is quicker.
+On four cores, 30 routes with 6,000 pairs of stops in demand.csv take 4 seconds. 100 routes of about 60 stops each, with 90,000 pairs, take about 7 minutes and 35 MB. A lower `--tries` is quicker.
 
 ## What's proved, and what's tested
 
@@ -74,8 +76,9 @@ Only tested:
 - On those networks, the model agrees that no move of a single bus improves the plan, and that it's no worse than today's service.
 - On random corridors with a local and some expresses, the model agrees that neither the even share nor a search from it beats the plan.
 - Where the first search starts doesn't depend on the order of the routes.
+- On routes that don't meet, the first move that's tried is the one that saves the most.
 - The riders to many destinations add up, as do rows of demand for the same two stops. On a made-up city of 400 stops and 30 routes, the printed trips and total travel time match a second model, in test/city.py.
-- Reading the options and the files, and writing the report, on examples. That includes printing the whole list of trips with no path, and choosing which sentence to print about the search.
+- Reading the options and the files, and writing the report, on examples. That includes printing the whole list of trips with no path, in order, and choosing which sentence to print about the search.
 
 Checked at run time, where a failure would stop the program:
 - A travel time never overflows, which could make a trip seem to have no path.
