@@ -42,7 +42,8 @@ spec fn Study.is_same_or_quicker(self, buses: [Size], rival: [Size]) -> Bool {
 
 // Whether these buses would save over a ten-billionth of the plan's total.
 spec fn Plan.is_beaten_by(self, buses: [Size], study: Study) -> Bool {
-  study.total_minutes(buses) < @flows.total_minutes
+  buses.size == study.city.routes.size
+    and study.total_minutes(buses) < @flows.total_minutes
     and study.total_minutes(buses) < @flows.total_minutes * (1.0 - 1e-10)
 }
 
