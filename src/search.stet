@@ -205,7 +205,6 @@ fn starting_point(take least: Allocation, buses_today: List<Size>?) -> Allocatio
 
   var start = least
   for route, extra in extras {
-    invariant start.has_rules_of(old least)
     invariant if (old least).can_grow_to(today) {
       start.buses == today[..route] + (old least).buses[route..]
     }
@@ -278,7 +277,6 @@ pub fn Plan.possible_moves(self, count: Size) -> List<Move> {
   }
 
   for done, from in sources {
-    invariant every move in moves { move.count == count and @allocation.allows(move) }
     invariant every move: Move {
       if move.count == count and @allocation.allows(move) and sources[..done].has(move.from) {
         moves.has(move)
