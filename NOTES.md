@@ -35,5 +35,5 @@ None.
 - In a tie, a rider stays aboard and doesn't change, and lets a bus go that saves no time.
 - A move that saves less than a ten-billionth of the total time counts as no help.
 - Segments are ranked by riders per bus as a share of capacity, in each direction.
-- Trips with no path are listed with the most trips first. Ties go in the order of stops.csv, by origin and then by destination.
+- Trips with no path are listed with the most trips first. Ties go in the order of stops.csv, by origin and then by destination. Rows of demand add up in floating point, so rows of 0.1 and 0.2 come just before one of 0.3.
 - An amount that's above 0 but would round to 0.0 prints as `<0.1`, and an average over nobody as `-`.
