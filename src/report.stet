@@ -2,8 +2,9 @@
 import printf
 import unicode
 import ./assignment { Assignment }
+import ./crowding
 import ./fleet { Allocation, Fleet }
-import ./network { Network, Segment, SegmentId, StopId }
+import ./network { Network, StopId }
 import ./search { Plan, Study, Tries }
 import ./strategy
 
@@ -151,28 +152,9 @@ fn transfers_section(city: Network, flows: Assignment, top: RowLimit) -> Text {
   section("Busiest transfer stops", ["Stop"], ["Transfers/h"], rows)
 }
 
-data Crowding { segment: Segment, riders: F64, per_bus: F64, percent_full: F64 }
-
-// The segments that have riders, with the fullest buses first.
-fn crowding(city: Network, plan: Plan) -> List<Crowding> {
-  frequencies = city.frequencies(plan.allocation.buses)
-  var used = List<Crowding>()
-  for id: SegmentId, segment in city.segments {
-    riders = plan.flows.loads[id]
-    if riders == 0.0 { continue }
-    per_bus = riders / (60.0 * frequencies[segment.route])
-    percent_full = 100.0 * per_bus / F64(city.routes[segment.route].service.capacity)
-    used.push(Crowding { segment, riders, per_bus, percent_full })
-  }
-
-  used.sorted_by(item => -item.percent_full)
-}
-
-// A bus that's exactly full mustn't count because of rounding.
-fn Crowding.is_over_capacity(self) -> Bool { @percent_full > 100.0 + 1e-6 }
-
 fn crowding_section(city: Network, plan: Plan, top: RowLimit) -> Text {
-  used = crowding(city, plan)
+  used = crowding.by_segment(city, plan.flows, plan.allocation.buses)
+    .sorted_by(item => -item.percent_full)
   rows: List<List<Text>> = used.first_items(top).map(item => [
     city.routes[item.segment.route].service.name,
     item.segment.from.name,
