@@ -1,6 +1,11 @@
-// How full the buses are.
+// How full the buses are, and how far that is above the planner's load limit.
 import ./assignment { Assignment }
 import ./network { Network, Segment, SegmentId }
+
+// A load that's above the limit by less than this share of it may be only rounding.
+const least_excess = 1e-10
+
+pub type LoadLimit = Int where it >= 1  // in percent of a bus's capacity
 
 pub data Crowding { segment: Segment, riders: F64, per_bus: F64, percent_full: F64 }
 
@@ -21,3 +26,39 @@ pub fn by_segment(city: Network, flows: Assignment, buses: [Size]) -> List<Crowd
 
 // A bus that's exactly full mustn't count because of rounding.
 pub fn Crowding.is_over_capacity(self) -> Bool { @percent_full > 100.0 + 1e-6 }
+
+fn is_over(percent_full: F64, limit: LoadLimit) -> Bool {
+  percent_full > F64(limit) * (1.0 + least_excess)
+}
+
+fn segments_over(
+  city: Network,
+  flows: Assignment,
+  buses: [Size],
+  limit: LoadLimit,
+) -> List<Crowding> {
+  by_segment(city, flows, buses).filter(item => is_over(item.percent_full, limit))
+}
+
+fn Crowding.overload_hours(self, limit: LoadLimit) -> F64 {
+  @riders * @segment.minutes / 60.0 * (@percent_full - F64(limit)) / 100.0
+}
+
+// How many segments are over the limit, and the sum of their overloads.
+pub data Overload { segments: Int = 0, hours: F64 = 0.0 }
+
+pub fn overload(city: Network, flows: Assignment, buses: [Size], limit: LoadLimit) -> Overload {
+  over = segments_over(city, flows, buses, limit)
+  Overload { segments: over.size, hours: over.sum(item => item.overload_hours(limit)) }
+}
+
+pub fn Overload.is_limit_kept(self) -> Bool { @segments == 0 }
+
+// To the nearest thousandth of an hour. A half goes up even if floats have left it a little short,
+// or else two plans with the same overload could seem to differ.
+fn Overload.thousandths(self) -> F64 { (1000.0 * @hours + 1e-6).round() }
+
+// The lower the better. Plans of the same rank are told apart by their total travel time.
+pub fn Overload.rank(self) -> (Bool, F64) {
+  if @is_limit_kept() { (false, 0.0) } else { (true, @thousandths()) }
+}

@@ -135,3 +135,24 @@ pub fn flows(trips: [Trip], lines: [Line], buses: [Size]) -> Flows {
 
   sum
 }
+
+// A run whose buses are fuller than the load limit.
+pub data RunOver { route: Int, percent_full: F64, hours: F64 }
+
+pub fn runs_over(limit: Int, loads: [List<F64>], lines: [Line], buses: [Size]) -> List<RunOver> {
+  var over = List<RunOver>()
+  for route, line in lines {
+    ring = calls(line)
+    round_trip = ring.sum(call => call.minutes) + F64(line.layover)
+    places_per_hour = F64(buses[route]) * F64(line.capacity) * 60.0 / round_trip
+    for at, riders in loads[route] {
+      percent_full = 100.0 * riders / places_per_hour
+      if riders > 0.0 and percent_full > F64(limit) + rounding {
+        hours = riders * (ring[at].minutes / 60.0) * (percent_full - F64(limit)) / 100.0
+        over.push(RunOver { route, percent_full, hours })
+      }
+    }
+  }
+
+  over
+}

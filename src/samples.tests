@@ -1,14 +1,20 @@
 // Small networks for the other tests.
 import random
 import ./demand { Trip }
-import ./network { Layover, Leg, Minutes, Network, Service, Span, StopId }
+import ./network { Capacity, Layover, Leg, Minutes, Network, Service, Span, StopId }
 
 pub const stop_names: List<Text> = ["A", "B", "C", "D", "E", "F"]
 
 pub fn stop(letter: u8) -> StopId { StopId(Int(letter - 'A')) }
 
 // A route through the stops whose letters are in `path`, with the minutes between them.
-pub data Line { path: Text, minutes: List<Span>, layover: Layover = 0, max_headway: Span = 60 }
+pub data Line {
+  path: Text,
+  minutes: List<Span>,
+  layover: Layover = 0,
+  max_headway: Span = 60,
+  capacity: Capacity = 50,
+}
 
 pub fn network_of(lines: [Line]) -> Network {
   var built = Network(stop_names)
@@ -21,7 +27,7 @@ pub fn network_of(lines: [Line]) -> Network {
       name: line.path,
       max_headway: line.max_headway,
       layover: line.layover,
-      capacity: 50,
+      capacity: line.capacity,
     }
 
     built.add_route(service, legs)
@@ -53,6 +59,11 @@ pub fn random_lines(edit rng: random.Rng) -> List<Line> {
   }
 
   lines
+}
+
+// Gives the routes anything from small vans to large buses.
+pub fn with_random_capacities(lines: [Line], edit rng: random.Rng) -> List<Line> {
+  lines.map(line => Line { ..line, capacity: 10 * rng.between(1, 8) })
 }
 
 // A local that calls at every stop, and then up to three quicker routes along parts of it.
