@@ -56,7 +56,7 @@ pub fn Overload.is_limit_kept(self) -> Bool { @segments == 0 }
 
 // To the nearest thousandth of an hour. A half goes up even if floats have left it a little short,
 // or else two plans with the same overload could seem to differ.
-fn Overload.thousandths(self) -> F64 { (1000.0 * @hours + 1e-6).round() }
+pub fn Overload.thousandths(self) -> F64 { (1000.0 * @hours + 1e-6).round() }
 
 // The lower the better. Plans of the same rank are told apart by their total travel time.
 pub fn Overload.rank(self) -> (Bool, F64) {

@@ -156,3 +156,23 @@ pub fn runs_over(limit: Int, loads: [List<F64>], lines: [Line], buses: [Size]) -
 
   over
 }
+
+// What decides between two plans under a load limit.
+pub data Score { is_kept: Bool, overload_hours: F64, total_minutes: F64 }
+
+pub fn score(limit: Int, trips: [Trip], lines: [Line], buses: [Size]) -> Score {
+  over = runs_over(limit, flows(trips, lines, buses).loads, lines, buses)
+  Score {
+    is_kept: over.is_empty(),
+    overload_hours: over.sum(run => run.hours),
+    total_minutes: total_minutes(trips, lines, buses),
+  }
+}
+
+pub fn Score.is_better_than(self, rival: Score) -> Bool {
+  if @is_kept != rival.is_kept { return @is_kept }
+  ours = (@overload_hours + rounding).round_to(3)
+  theirs = (rival.overload_hours + rounding).round_to(3)
+  if ours != theirs { return ours < theirs }
+  @total_minutes < rival.total_minutes * (1.0 - 1e-10)
+}

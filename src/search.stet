@@ -1,9 +1,11 @@
-// Moves buses between routes to lower the riders' total travel time.
+// Moves buses between routes to lower the riders' total travel time. If there's a load limit,
+// keeping it comes first, and then the lowest overload.
 //
 // A cheap estimate only chooses which move to try next. Each is judged by a whole new assignment,
 // in which riders choose their routes again. Buses move in large batches first and one at a time at
 // the end, so a large fleet takes little longer than a small one.
 import ./assignment { Assignment, assign }
+import ./crowding { LoadLimit, Overload }
 import ./demand { Destination }
 import ./fleet { Allocation, Fleet, Move, Source }
 import ./network { Network }
@@ -27,6 +29,26 @@ spec fn Study.total_minutes(self, buses: [Size]) -> F64 {
   assign(@city, @destinations, buses).total_minutes
 }
 
+// Without a limit, no segment is over.
+spec fn Study.overload(self, buses: [Size], limit: LoadLimit?) -> Overload {
+  percent = limit else return Overload {}
+  crowding.overload(@city, assign(@city, @destinations, buses), buses, percent)
+}
+
+// Whether these buses make a better plan than the rival ones, once riders have chosen their routes.
+spec fn Study.is_better(self, buses: [Size], rival: [Size], limit: LoadLimit?) -> Bool {
+  if buses.size != @city.routes.size or rival.size != @city.routes.size { return false }
+  ours = @overload(buses, limit)
+  theirs = @overload(rival, limit)
+  if (ours.segments == 0) != (theirs.segments == 0) { return ours.segments == 0 }
+  if ours.segments != 0 and ours.thousandths() != theirs.thousandths() {
+    return ours.thousandths() < theirs.thousandths()
+  }
+
+  @total_minutes(buses) < @total_minutes(rival)
+    and @total_minutes(buses) < @total_minutes(rival) * (1.0 - 1e-10)
+}
+
 spec fn Plan.is_worked_out_for(self, study: Study) -> Bool {
   identical(@flows, assign(study.city, study.destinations, @allocation.buses))
     and @lists_the_stranded(study, paths.routes_running(@allocation.buses))
@@ -36,24 +58,21 @@ spec fn Plan.lists_the_stranded(self, study: Study, running: [Bool]) -> Bool {
   assignment.lists_the_stranded(@flows.no_path, study.city, running, study.destinations)
 }
 
-spec fn Study.is_same_or_quicker(self, buses: [Size], rival: [Size]) -> Bool {
-  buses == rival or @total_minutes(buses) < @total_minutes(rival)
+spec fn Study.is_same_or_better(self, buses: [Size], rival: [Size], limit: LoadLimit?) -> Bool {
+  buses == rival or @is_better(buses, rival, limit)
 }
 
-// Whether these buses would save over a ten-billionth of the plan's total.
-spec fn Plan.is_beaten_by(self, buses: [Size], study: Study) -> Bool {
-  buses.size == study.city.routes.size
-    and study.total_minutes(buses) < @flows.total_minutes
-    and study.total_minutes(buses) < @flows.total_minutes * (1.0 - 1e-10)
+spec fn Plan.is_beaten_by(self, buses: [Size], study: Study, limit: LoadLimit?) -> Bool {
+  study.is_better(buses, @allocation.buses, limit)
 }
 
-spec fn Plan.is_helped_by(self, move: Move, study: Study) -> Bool {
-  @allocation.after(move) is some(moved) and @is_beaten_by(moved.buses, study)
+spec fn Plan.is_helped_by(self, move: Move, study: Study, limit: LoadLimit?) -> Bool {
+  @allocation.after(move) is some(moved) and @is_beaten_by(moved.buses, study, limit)
 }
 
-spec fn Plan.is_best_of_single_moves(self, study: Study) -> Bool {
+spec fn Plan.is_best_of_single_moves(self, study: Study, limit: LoadLimit?) -> Bool {
   every move: Move {
-    if move.count == 1 and @allocation.allows(move) { not @is_helped_by(move, study) }
+    if move.count == 1 and @allocation.allows(move) { not @is_helped_by(move, study, limit) }
   }
 }
 
@@ -73,7 +92,7 @@ spec fn is_even_share(buses: [Size], least: [Size], available: Fleet) -> Bool {
 // Searches from today's service and from an even share, and prefers the first in a tie. A route
 // that's only worth taking when it comes often gains nothing from one more bus, so a search has to
 // start with plenty there to find it.
-pub fn best_plan(study: Study, available: Fleet, tries: Tries) -> Plan {
+pub fn best_plan(study: Study, available: Fleet, tries: Tries, limit: LoadLimit? = none) -> Plan {
   // It refuses exactly when the guarantees and the reserve take more buses than there are.
   claim fails == (minimums(study.city).sum() + available.reserve > available.size)
   claim every buses: List<Size> {
@@ -102,42 +121,44 @@ pub fn best_plan(study: Study, available: Fleet, tries: Tries) -> Plan {
     result.lists_the_stranded(study, study.city.routes.map(_ => true))
   }
 
-  // If today's service keeps the rules, it's only changed for one with a lower total travel time.
+  // If today's service keeps the rules, it's only changed for a better one.
   claim if succeeds
       and study.buses_today is some(today)
       and keeps_rules(today, study.city, available) {
-    study.is_same_or_quicker(result.allocation.buses, today)
+    study.is_same_or_better(result.allocation.buses, today, limit)
   }
 
   // Without today's service, the same goes for running only what's guaranteed.
   claim if succeeds and study.buses_today is none {
-    study.is_same_or_quicker(result.allocation.buses, minimums(study.city))
+    study.is_same_or_better(result.allocation.buses, minimums(study.city), limit)
   }
 
-  // The plan from today's service is only given up for a real saving.
+  // The plan from today's service is only given up for a better one.
   claim if succeeds {
-    first = study.plan_from(study.buses_today, available, tries)
-    identical(result, first) or first.is_beaten_by(result.allocation.buses, study)
+    first = study.plan_from(study.buses_today, available, tries, limit)
+    identical(result, first) or first.is_beaten_by(result.allocation.buses, study, limit)
   }
 
   // A planner couldn't do better by just sharing the buses evenly.
   claim every buses: List<Size> {
     if succeeds and is_even_share(buses, minimums(study.city), available) {
-      not result.is_beaten_by(buses, study)
+      not result.is_beaten_by(buses, study, limit)
     }
   }
 
   // Nor by putting that share in `buses_today`.
   claim if succeeds {
-    second = study.plan_from(even_share(minimums(study.city), available), available, tries)
-    not result.is_beaten_by(second.allocation.buses, study)
+    second = study.plan_from(even_share(minimums(study.city), available), available, tries, limit)
+    not result.is_beaten_by(second.allocation.buses, study, limit)
   }
 
   // When the report says that no move of a single bus would help, none would.
-  claim if succeeds and result.is_fully_searched(tries) { result.is_best_of_single_moves(study) }
+  claim if succeeds and result.is_fully_searched(tries) {
+    result.is_best_of_single_moves(study, limit)
+  }
 
-  from_today = study.plan_from(study.buses_today, available, tries)
-  from_even = study.plan_from(even_share(minimums(study.city), available), available, tries)
+  from_today = study.plan_from(study.buses_today, available, tries, limit)
+  from_even = study.plan_from(even_share(minimums(study.city), available), available, tries, limit)
 
   // There's only one even share, and it keeps the rules, so the second search starts right at it.
   spec even = even_share(minimums(study.city), available)
@@ -145,33 +166,35 @@ pub fn best_plan(study: Study, available: Fleet, tries: Tries) -> Plan {
     if is_even_share(buses, minimums(study.city), available) { buses == even }
   }
 
-  prove study.is_same_or_quicker(from_even.allocation.buses, even)
+  prove study.is_same_or_better(from_even.allocation.buses, even, limit)
 
-  if is_real_saving(from_today.flows.total_minutes, from_even.flows.total_minutes) {
-    from_even
-  } else {
-    from_today
-  }
+  if from_even.is_better_than(from_today, study, limit) { from_even } else { from_today }
 }
 
 // What one search would find if `buses_today` held these buses.
-fn Study.plan_from(self, buses: List<Size>?, available: Fleet, tries: Tries) -> Plan {
-  @search_from(starting_point(Allocation(available, minimums(@city)), buses), tries)
+fn Study.plan_from(
+  self,
+  buses: List<Size>?,
+  available: Fleet,
+  tries: Tries,
+  limit: LoadLimit?,
+) -> Plan {
+  @search_from(starting_point(Allocation(available, minimums(@city)), buses), tries, limit)
 }
 
 // Stops once `tries` moves of a single bus in a row have failed to help, or there are no more.
-fn Study.search_from(self, start: Allocation, tries: Tries) -> Plan {
+fn Study.search_from(self, start: Allocation, tries: Tries, limit: LoadLimit?) -> Plan {
   claim result.allocation.has_rules_of(start) and result.is_worked_out_for(self)
-  claim @is_same_or_quicker(result.allocation.buses, start.buses)
-  claim if result.is_fully_searched(tries) { result.is_best_of_single_moves(self) }
+  claim @is_same_or_better(result.allocation.buses, start.buses, limit)
+  claim if result.is_fully_searched(tries) { result.is_best_of_single_moves(self, limit) }
 
   var plan = @evaluate(start), batch = equal_part(start.minimums, start.fleet)
   loop {
     invariant plan.allocation.has_rules_of(start) and plan.is_worked_out_for(self)
-    invariant @is_same_or_quicker(plan.allocation.buses, start.buses)
+    invariant @is_same_or_better(plan.allocation.buses, start.buses, limit)
 
     batch = max(batch / 2, 1)
-    while plan.improved(self, batch, tries) is some(better) { plan = better }
+    while plan.improved(self, batch, tries, limit) is some(better) { plan = better }
     if batch == 1 { return plan }
   }
 }
@@ -222,16 +245,18 @@ fn Study.evaluate(self, take allocation: Allocation) -> Plan {
 }
 
 // Returns the plan after the first move of `batch` buses that helps.
-fn Plan.improved(self, study: Study, batch: Size, tries: Tries) -> Plan? {
+fn Plan.improved(self, study: Study, batch: Size, tries: Tries, limit: LoadLimit?) -> Plan? {
+  proved require @is_worked_out_for(study)
+
   claim if result is some(moved) { moved.allocation.has_rules_of(@allocation) }
 
-  // A move is made only if total travel time falls, once riders have chosen their routes again.
+  // A move is made only if it gives a better plan, once riders have chosen their routes again.
   claim if result is some(moved) {
-    moved.is_worked_out_for(study) and moved.flows.total_minutes < @flows.total_minutes
+    moved.is_worked_out_for(study) and @is_beaten_by(moved.allocation.buses, study, limit)
   }
 
   claim if result is none and batch == 1 and @is_fully_searched(tries) {
-    @is_best_of_single_moves(study)
+    @is_best_of_single_moves(study, limit)
   }
 
   moves = @possible_moves(batch).sorted_by(move => -@estimated_saving(move))
@@ -243,15 +268,28 @@ fn Plan.improved(self, study: Study, batch: Size, tries: Tries) -> Plan? {
 
   for done, move in moves.first_items(tries) {
     // No move that has been tried helps.
-    invariant every tried in moves[..done] { not @is_helped_by(tried, study) }
+    invariant every tried in moves[..done] { not @is_helped_by(tried, study, limit) }
 
-    // Long shots are left until buses move one at a time.
-    if batch > 1 and @estimated_saving(move) <= 0.0 { break }
+    // Long shots are left until buses move one at a time. Under a limit, a move that saves no time
+    // may be just what's needed.
+    if limit is none and batch > 1 and @estimated_saving(move) <= 0.0 { break }
     moved = study.evaluate((copy @allocation).after(move) else panic("the move is possible"))
-    if is_real_saving(@flows.total_minutes, moved.flows.total_minutes) { return moved }
+    if moved.is_better_than(self, study, limit) { return moved }
   }
 
   none
+}
+
+fn Plan.is_better_than(self, rival: Plan, study: Study, limit: LoadLimit?) -> Bool {
+  ours = @overload(study, limit).rank()
+  theirs = rival.overload(study, limit).rank()
+  if ours != theirs { return ours < theirs }
+  is_real_saving(rival.flows.total_minutes, @flows.total_minutes)
+}
+
+pub fn Plan.overload(self, study: Study, limit: LoadLimit?) -> Overload {
+  percent = limit else return Overload {}
+  crowding.overload(study.city, @flows, @allocation.buses, percent)
 }
 
 fn is_real_saving(before: F64, after: F64) -> Bool {

@@ -115,6 +115,22 @@ test "a move that saves nothing isn't made" {
   }
 }
 
+fn one_bus_away(allocation: Allocation, city: Network) -> List<List<Size>> {
+  var rivals = List<List<Size>>()
+  for to in 0..city.routes.size {
+    var added = allocation.buses
+    added[to] += 1
+    if allocation.spares > allocation.fleet.reserve { rivals.push(added) }
+    for from, least in minimums(city) {
+      var moved = added
+      moved[from] -= 1
+      if moved[from] >= least { rivals.push(moved) }
+    }
+  }
+
+  rivals
+}
+
 test "by the model, no move of one bus improves the plan, and today's isn't better" (seed: u64) {
   var rng = random.new(seed)
   lines = random_lines(edit rng)
@@ -128,19 +144,7 @@ test "by the model, no move of one bus improves the plan, and today's isn't bett
   total = model.total_minutes(trips, lines, plan.allocation.buses)
   expect is_near(plan.flows.total_minutes, total)
 
-  var rivals: List<List<Size>> = [today]
-  for to in 0..lines.size {
-    var added = plan.allocation.buses
-    added[to] += 1
-    if plan.allocation.spares > reserve { rivals.push(added) }
-    for from, least in minimums(city) {
-      var moved = added
-      moved[from] -= 1
-      if moved[from] >= least { rivals.push(moved) }
-    }
-  }
-
-  for rival in rivals {
+  for rival in one_bus_away(plan.allocation, city) + [today] {
     expect model.total_minutes(trips, lines, rival) >= total * (1.0 - 1e-9)
   }
 }
@@ -163,7 +167,7 @@ test "on separate routes, the first move that's tried is the one that saves most
     quickest = min(quickest, model.total_minutes(trips, lines, moved.buses))
   }
 
-  after_one_try = plan.improved(study, batch, 1) else plan
+  after_one_try = plan.improved(study, batch, 1, none) else plan
   expect is_near(after_one_try.flows.total_minutes, quickest)
 }
 
@@ -199,5 +203,31 @@ test "on a corridor, neither the even share nor a search from it beats the plan"
   from_even = best_plan(Study { ..study, buses_today: even }, available, tries)
   for rival in [even, from_even.allocation.buses] {
     expect model.total_minutes(trips, lines, rival) >= total * (1.0 - 1e-9)
+  }
+}
+
+// With 30 and 10 buses, which is quickest, the busy route's buses are 60% full.
+test "a load limit takes buses from a quiet route, but never its guarantee or the reserve" {
+  study = separate_routes(900.0, 100.0)
+  available = Fleet { size: 42, reserve: 2 }
+  expect best_plan(study, available, 100, 60).allocation.buses == [30, 10]
+  expect best_plan(study, available, 100, 59).allocation.buses == [31, 9]
+  expect best_plan(study, available, 100, 50).allocation.buses == [36, 4]
+  expect best_plan(separate_routes(1e9, 1.0), available, 100, 1).allocation.buses == [37, 3]
+}
+
+test "by the model, no move of one bus gives a better plan under a load limit" (seed: u64) {
+  var rng = random.new(seed)
+  lines = samples.with_random_capacities(random_lines(edit rng), edit rng)
+  trips = random_trips(edit rng)
+  city = network_of(lines)
+  study = Study { city, destinations: demand.by_destination(trips) }
+  available = Fleet { size: minimums(city).sum() + 2 + rng.below(20), reserve: rng.below(3) }
+  limit = rng.between(1, 150)
+  plan = best_plan(study, available, 100, limit)
+
+  score = model.score(limit, trips, lines, plan.allocation.buses)
+  for rival in one_bus_away(plan.allocation, city) {
+    expect not model.score(limit, trips, lines, rival).is_better_than(score)
   }
 }
