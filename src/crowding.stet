@@ -40,8 +40,8 @@ fn segments_over(
   by_segment(city, flows, buses).filter(item => is_over(item.percent_full, limit))
 }
 
-fn Crowding.overload_hours(self, limit: LoadLimit) -> F64 {
-  @riders * @segment.minutes / 60.0 * (@percent_full - F64(limit)) / 100.0
+fn Crowding.overload_hours(self, percent_full: F64, limit: LoadLimit) -> F64 {
+  @riders * @segment.minutes / 60.0 * (percent_full - F64(limit)) / 100.0
 }
 
 // How many segments are over the limit, and the sum of their overloads.
@@ -49,7 +49,41 @@ pub data Overload { segments: Int = 0, hours: F64 = 0.0 }
 
 pub fn overload(city: Network, flows: Assignment, buses: [Size], limit: LoadLimit) -> Overload {
   over = segments_over(city, flows, buses, limit)
-  Overload { segments: over.size, hours: over.sum(item => item.overload_hours(limit)) }
+  Overload {
+    segments: over.size,
+    hours: over.sum(item => item.overload_hours(item.percent_full, limit)),
+  }
+}
+
+// Each route's overload if it had `added` more buses and the same riders. A route that would be
+// left with no buses is passed over.
+pub fn overload_by_route(
+  city: Network,
+  flows: Assignment,
+  buses: [Size],
+  added: Int,
+  limit: LoadLimit,
+) -> List<Overload> {
+  var by_route = List.filled(city.routes.size, Overload {})
+  for item in by_segment(city, flows, buses) {
+    route = item.segment.route
+    if buses[route] + added <= 0 { continue }
+    percent_full = item.percent_full * F64(buses[route]) / F64(buses[route] + added)
+    if is_over(percent_full, limit) {
+      by_route[route].segments += 1
+      by_route[route].hours += item.overload_hours(percent_full, limit)
+    }
+  }
+
+  by_route
+}
+
+// The overload of a plan if one of its routes went from `before` to `after`.
+pub fn Overload.replacing(self, before: Overload, after: Overload) -> Overload {
+  Overload {
+    segments: @segments + (after.segments - before.segments),
+    hours: @hours + (after.hours - before.hours),
+  }
 }
 
 pub fn Overload.is_limit_kept(self) -> Bool { @segments == 0 }

@@ -259,7 +259,12 @@ fn Plan.improved(self, study: Study, batch: Size, tries: Tries, limit: LoadLimit
     @is_best_of_single_moves(study, limit)
   }
 
-  moves = @possible_moves(batch).sorted_by(move => -@estimated_saving(move))
+  var moves = @possible_moves(batch).sorted_by(move => -@estimated_saving(move))
+  if limit is some(percent) {
+    // The sort is stable, so time still decides between moves that leave the same overload.
+    forecast = @forecast(study.city, batch, percent)
+    moves = moves.sorted_by(move => forecast.after(move).rank())
+  }
 
   // Sorting loses no move.
   prove every move: Move {
@@ -349,4 +354,31 @@ fn Plan.estimated_saving(self, move: Move) -> F64 {
 fn Plan.estimated_saving_on(self, route: Size, added_buses: Int) -> F64 {
   at_stake = @flows.routes[route].minutes_at_stake
   at_stake * F64(added_buses) / F64(@allocation.buses[route] + added_buses)
+}
+
+// The overload that moving a batch of buses would leave, if riders stayed on their routes.
+data Forecast {
+  total: Overload,
+  // For each route: with the buses that it has, with a batch more, and with a batch fewer.
+  now: List<Overload>,
+  with_more: List<Overload>,
+  with_fewer: List<Overload>,
+}
+
+fn Plan.forecast(self, city: Network, batch: Size, limit: LoadLimit) -> Forecast {
+  buses = @allocation.buses
+  Forecast {
+    total: crowding.overload(city, @flows, buses, limit),
+    now: crowding.overload_by_route(city, @flows, buses, 0, limit),
+    with_more: crowding.overload_by_route(city, @flows, buses, batch, limit),
+    with_fewer: crowding.overload_by_route(city, @flows, buses, -batch, limit),
+  }
+}
+
+fn Forecast.after(self, move: Move) -> Overload {
+  relieved = @total.replacing(@now[move.to], @with_more[move.to])
+  match move.from {
+    :spares => relieved
+    :route(route) => relieved.replacing(@now[route], @with_fewer[route])
+  }
 }

@@ -231,3 +231,35 @@ test "by the model, no move of one bus gives a better plan under a load limit" (
     expect not model.score(limit, trips, lines, rival).is_better_than(score)
   }
 }
+
+// With only a trickle of riders, whether a plan keeps the limit counts, but its overload is too
+// small to.
+test "on separate routes, the first move that's tried under a load limit is the best" (seed: u64) {
+  var rng = random.new(seed)
+  pairs: List<Text> = ["AB", "CD", "EF"]
+  lines = samples.with_random_capacities(
+    pairs.map(path => Line { path, minutes: [Minutes(rng.between(5, 30))] }),
+    edit rng,
+  )
+  (scale, limit) = each((1.0, rng.between(20, 150)), (0.005, 1))
+  trips = ["AB", "BA", "CD", "EF"].map(pair => trip(pair, scale * F64(rng.between(1, 400))))
+  study = Study { city: network_of(lines), destinations: demand.by_destination(trips) }
+  buses: List<Size> = lines.map(_ => rng.between(1, 12))
+  least = Allocation(Fleet { size: buses.sum() + rng.below(3), reserve: 0 }, minimums(study.city))
+  plan = study.evaluate(starting_point(least, buses))
+
+  batch = each(1, 2, 5)
+  after_one_try = plan.improved(study, batch, 1, limit) else plan
+  score = model.score(limit, trips, lines, after_one_try.allocation.buses)
+  for move in plan.possible_moves(batch) {
+    moved = (copy plan.allocation).after(move) else panic("the move is possible")
+    expect not model.score(limit, trips, lines, moved.buses).is_better_than(score)
+  }
+}
+
+test "a fleet of the largest size is shared under a load limit" {
+  size = 1 << 56
+  study = Study { ..separate_routes(900.0, 100.0), buses_today: [size - 3, 3] }
+  plan = best_plan(study, Fleet { size, reserve: 0 }, 100, 1)
+  expect plan.overload(study, 1).is_limit_kept()
+}
