@@ -50,14 +50,14 @@ fn main() -> u8 {
   }
 
   available = Fleet { size: options.fleet, reserve: options.reserve }
-  plan = search.best_plan(study, available, options.tries) catch FleetTooSmall(_) {
+  outcome = search.plan_service(study, available, options.tries, none) catch FleetTooSmall(_) {
     io.print_error("buses: {report.shortfall_report(study.city, available).trim_end()}")
     return 1
   }
 
-  var text = report.plan_report(study, plan, options.tries, options.top)
+  var text = report.plan_report(study, outcome.plan, options.tries, options.top)
   if destination is some(stop) {
-    text += "\n{report.choices_report(study.city, plan.allocation, stop)}"
+    text += "\n{report.choices_report(study.city, outcome.plan.allocation, stop)}"
   }
 
   io.with_stdout(add => add(text)) catch e { return io.report(3, "buses: output was lost: {e}") }

@@ -24,6 +24,9 @@ pub data Study {
 
 pub data Plan { allocation: Allocation, flows: Assignment }
 
+// The plan to print, and what it would have been without its load limit, if it has one.
+pub data Outcome { plan: Plan, limit: LoadLimit?, no_limit: Plan }
+
 // The riders' total travel time, once they've chosen their routes for these buses.
 spec fn Study.total_minutes(self, buses: [Size]) -> F64 {
   assign(@city, @destinations, buses).total_minutes
@@ -89,10 +92,78 @@ spec fn is_even_share(buses: [Size], least: [Size], available: Fleet) -> Bool {
   }
 }
 
+// The no-limit plan stands if it keeps the limit. Otherwise the two usual searches are run again
+// under the limit, and then a third from the no-limit plan.
+pub fn plan_service(study: Study, available: Fleet, tries: Tries, limit: LoadLimit?) -> Outcome {
+  // A limit is never a reason to refuse, or to break a guarantee or use the reserve.
+  claim fails == (minimums(study.city).sum() + available.reserve > available.size)
+  claim if succeeds {
+    keeps_rules(result.plan.allocation.buses, study.city, available)
+      and result.plan.allocation.buses.sum() + result.plan.allocation.spares == available.size
+      and every buses in result.plan.allocation.buses { buses >= 1 }
+  }
+
+  // Nor does it strand riders to keep their buses from filling.
+  claim if succeeds {
+    result.plan.is_worked_out_for(study)
+      and result.plan.lists_the_stranded(study, study.city.routes.map(_ => true))
+  }
+
+  claim if succeeds {
+    result.limit == limit and identical(result.no_limit, best_plan(study, available, tries))
+  }
+
+  claim if succeeds and study.overload(result.no_limit.allocation.buses, limit).segments == 0 {
+    identical(result.plan, result.no_limit)
+  }
+
+  claim if succeeds and study.overload(result.no_limit.allocation.buses, limit).segments != 0 {
+    usual = best_plan(study, available, tries, limit)
+    third = study.search_from(result.no_limit.allocation, tries, limit)
+    identical(
+      result.plan,
+      if usual.is_beaten_by(third.allocation.buses, study, limit) { third } else { usual },
+    )
+  }
+
+  // Neither the no-limit plan nor the even share is better.
+  claim if succeeds {
+    not result.plan.is_beaten_by(result.no_limit.allocation.buses, study, limit)
+  }
+
+  claim every buses: List<Size> {
+    if succeeds and is_even_share(buses, minimums(study.city), available) {
+      not result.plan.is_beaten_by(buses, study, limit)
+    }
+  }
+
+  // If today's service keeps the rules, it's only changed for a better one.
+  claim if succeeds
+      and study.buses_today is some(today)
+      and keeps_rules(today, study.city, available) {
+    study.is_same_or_better(result.plan.allocation.buses, today, limit)
+      and not result.plan.is_beaten_by(today, study, limit)
+  }
+
+  claim if succeeds and result.plan.is_fully_searched(tries) {
+    result.plan.is_best_of_single_moves(study, limit)
+  }
+
+  no_limit = best_plan(study, available, tries)
+  if no_limit.overload(study, limit).is_limit_kept() {
+    return Outcome { plan: no_limit, limit, no_limit }
+  }
+
+  usual = best_plan(study, available, tries, limit)
+  third = study.search_from(no_limit.allocation, tries, limit)
+  plan = if third.is_better_than(usual, study, limit) { third } else { usual }
+  Outcome { plan, limit, no_limit }
+}
+
 // Searches from today's service and from an even share, and prefers the first in a tie. A route
 // that's only worth taking when it comes often gains nothing from one more bus, so a search has to
 // start with plenty there to find it.
-pub fn best_plan(study: Study, available: Fleet, tries: Tries, limit: LoadLimit? = none) -> Plan {
+fn best_plan(study: Study, available: Fleet, tries: Tries, limit: LoadLimit? = none) -> Plan {
   // It refuses exactly when the guarantees and the reserve take more buses than there are.
   claim fails == (minimums(study.city).sum() + available.reserve > available.size)
   claim every buses: List<Size> {

@@ -263,3 +263,83 @@ test "a fleet of the largest size is shared under a load limit" {
   plan = best_plan(study, Fleet { size, reserve: 0 }, 100, 1)
   expect plan.overload(study, 1).is_limit_kept()
 }
+
+test "by the model, no rival plan is better under a load limit" (seed: u64) {
+  var rng = random.new(seed)
+  lines = samples.with_random_capacities(random_corridor(edit rng), edit rng)
+  trips = [trip("AF", 200.0)] + random_trips(edit rng)
+  city = network_of(lines)
+  today: List<Size> = minimums(city).map(least => least + rng.below(10))
+  study = Study { city, destinations: demand.by_destination(trips), buses_today: today }
+  reserve = rng.below(3)
+  available = Fleet { size: today.sum() + reserve + rng.below(10), reserve }
+  limit = rng.between(30, 250)
+  tries = each(1, 100)
+  plan = plan_service(study, available, tries, limit).plan.allocation
+
+  score = model.score(limit, trips, lines, plan.buses)
+  no_limit = plan_service(study, available, tries, none).plan.allocation
+  if model.score(limit, trips, lines, no_limit.buses).is_kept { expect plan == no_limit }
+  for rival in [no_limit.buses, dealt_evenly(city, available)] {
+    expect not model.score(limit, trips, lines, rival).is_better_than(score)
+  }
+
+  expect plan.buses == today or score.is_better_than(model.score(limit, trips, lines, today))
+}
+
+test "the search from the no-limit plan can find what the usual two miss" {
+  study = Study {
+    city: network_of([
+      Line {
+        path: "ABCDEF",
+        minutes: [12, 6, 11, 8, 16],
+        layover: 6,
+        max_headway: 47,
+        capacity: 30,
+      },
+      Line { path: "BF", minutes: [8], layover: 18, capacity: 40 },
+    ]),
+    destinations: demand.by_destination([trip("AF", 200.0), trip("BE", 10.0)]),
+  }
+
+  available = Fleet { size: 15, reserve: 0 }
+  outcome = plan_service(study, available, 100, 90)
+  expect outcome.no_limit.allocation.buses == [10, 5]
+  expect best_plan(study, available, 100, 90).allocation.buses == [12, 3]
+  expect outcome.plan.allocation.buses == [14, 1]
+}
+
+// Another bus would save time on either route, but it would draw more riders to the vans.
+test "under a load limit, a bus stays spare if it would add to the overload wherever it went" {
+  lines: List<Line> = [
+    Line { path: "ABCDEF", minutes: [9, 13, 19, 9, 4], layover: 19, max_headway: 51, capacity: 60 },
+    Line { path: "BE", minutes: [12], layover: 19, max_headway: 31, capacity: 10 },
+  ]
+  trips = [trip("AF", 200.0), trip("BE", 30.0)]
+  study = Study { city: network_of(lines), destinations: demand.by_destination(trips) }
+  plan = plan_service(study, Fleet { size: 19, reserve: 0 }, 100, 90).plan.allocation
+  expect plan.buses == [16, 2] and plan.spares == 1
+
+  score = model.score(90, trips, lines, plan.buses)
+  added = model.score(90, trips, lines, each([17, 2], [16, 3]))
+  expect added.total_minutes < score.total_minutes and added.overload_hours > score.overload_hours
+}
+
+// Both routes are as full and as quick however their buses are shared. For some of these, the
+// overload is exactly halfway between two thousandths of an hour.
+test "under a load limit that can't be kept, today's buses stay if no plan is better" {
+  twin = Line { path: "AB", minutes: [15], capacity: 10 }
+  for riders in 401..=420 {
+    study = Study {
+      city: network_of([twin, twin]),
+      destinations: demand.by_destination([trip("AB", F64(riders))]),
+    }
+
+    for first in 1..20 {
+      today: List<Size> = [first, 20 - first]
+      available = Fleet { size: 20, reserve: 0 }
+      outcome = plan_service(Study { ..study, buses_today: today }, available, 100, 100)
+      expect outcome.plan.allocation.buses == today
+    }
+  }
+}
