@@ -2,6 +2,7 @@
 import cli
 import io
 import system
+import ./crowding { LoadLimit }
 import ./fleet { Fleet, FleetTooSmall }
 import ./input { Sheet, Sheets }
 import ./network { StopId }
@@ -13,12 +14,15 @@ data Options {
   folder: cli.File,           // holds stops.csv, routes.csv, running_times.csv and demand.csv
   fleet: Size,                // how many buses there are, with the spares
   reserve: Size = 0,          // keep at least N buses as spares
+  max_load: LoadLimit?,       // prefer a plan in which no segment is over P percent full
   tries: search.Tries = 100,  // stop each search after N moves in a row that don't help
   top: report.RowLimit = 10,  // list up to N transfer stops and crowded segments
   riders_to: Text?,           // also list the routes that riders to STOP accept at each stop
 }
 
-Options is cli.Cli { folder as "FOLDER", riders_to as "--riders-to STOP" }
+Options is cli.Cli {
+  folder as "FOLDER", max_load as "--max-load P", riders_to as "--riders-to STOP"
+}
 
 fn read_sheet(folder: Path, sheet: Sheet) -> Text {
   io.read_text("{folder}/{sheet.name}.csv") catch io.Error { reason: :not_utf8, .. } {
@@ -50,12 +54,14 @@ fn main() -> u8 {
   }
 
   available = Fleet { size: options.fleet, reserve: options.reserve }
-  outcome = search.plan_service(study, available, options.tries, none) catch FleetTooSmall(_) {
+  outcome = search.plan_service(
+    study, available, options.tries, options.max_load,
+  ) catch FleetTooSmall(_) {
     io.print_error("buses: {report.shortfall_report(study.city, available).trim_end()}")
     return 1
   }
 
-  var text = report.plan_report(study, outcome.plan, options.tries, options.top)
+  var text = report.plan_report(study, outcome, options.tries, options.top)
   if destination is some(stop) {
     text += "\n{report.choices_report(study.city, outcome.plan.allocation, stop)}"
   }

@@ -547,3 +547,52 @@ test "a wrong command line or a file that can't be used exits with 2" with scena
     expect run_command("town --fleet 9").stderr.contains("save it as CSV UTF-8")
   })
 }
+
+// A van from A to B and a bus from C to D, each with a round trip of an hour.
+fn with_van_and_bus(scene: fn()) {
+  with_town(() => {
+    write_file("town/stops.csv", "stop\nA\nB\nC\nD\n")
+    write_file(
+      "town/routes.csv",
+      "route,max_headway,layover,capacity\nVan,30,10,20\nBus,30,10,80\n",
+    )
+    write_file("town/running_times.csv", "route,from,to,minutes\nVan,A,B,25\nBus,C,D,25\n")
+    write_file("town/demand.csv", "from,to,trips_per_hour\nA,B,160\nC,D,250\n")
+    scene()
+  })
+}
+
+test "--max-load is a whole percent of at least 1" with scenarios {
+  with_van_and_bus(() => {
+    for percent in ["0", "-1", "99.5", "100%", "full", ""] {
+      run = run_command("town --fleet 12 --max-load {percent}")
+      expect run.exit_code == 2 and run.stdout == "" and run.stderr.contains("--max-load")
+    }
+
+    expect printed("town --fleet 12 --max-load 1")[2]
+      == "The load limit of 1% is exceeded on 2 segments."
+    expect printed("town --fleet 12 --max-load 9223372036854775807")[2].ends_with("% is kept.")
+  })
+}
+
+// With 10 buses, the van has the 8 that it needs to be exactly full.
+test "a load is compared with the limit before it's rounded" with scenarios {
+  with_van_and_bus(() => {
+    write_file("town/demand.csv", "from,to,trips_per_hour\nA,B,160\n")
+    expect printed("town --fleet 10 --max-load 100")[2] == "The load limit of 100% is kept."
+
+    write_file("town/demand.csv", "from,to,trips_per_hour\nA,B,160.0001\n")
+    lines = printed("town --fleet 10 --max-load 100")
+    expect lines[2] == "The load limit of 100% is exceeded on 1 segment."
+    expect lines.has("Van A B 160.0 20.0 100.0") and lines.has("Overload (hours) <0.1 <0.1")
+  })
+}
+
+test "under a load limit, --riders-to describes the printed plan" with scenarios {
+  with_van_and_bus(() => {
+    expect rows_under("Acceptable", printed("town --fleet 12 --riders-to B"))
+      == ["A Van B 100.0 12.0 37.0"]
+    expect rows_under("Acceptable", printed("town --fleet 12 --riders-to B --max-load 100"))
+      == ["A Van B 100.0 7.5 32.5"]
+  })
+}

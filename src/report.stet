@@ -2,20 +2,24 @@
 import printf
 import unicode
 import ./assignment { Assignment }
-import ./crowding
+import ./crowding { LoadLimit, Overload }
 import ./fleet { Allocation, Fleet }
 import ./network { Network, StopId }
-import ./search { Plan, Study, Tries }
+import ./search { Outcome, Plan, Study, Tries }
 import ./strategy
 
 pub type RowLimit = Int where it >= 1
 
 // `top` limits the transfer stops and the crowded segments, but never the trips with no path.
-pub fn plan_report(study: Study, plan: Plan, tries: Tries, top: RowLimit) -> Text {
+pub fn plan_report(study: Study, outcome: Outcome, tries: Tries, top: RowLimit) -> Text {
+  plan = outcome.plan
+  var summary = fleet_line(plan.allocation) + search_line(outcome, tries)
+  if outcome.limit is some(limit) { summary += limit_line(plan.overload(study, limit), limit) }
+
   sections = [
-    fleet_line(plan.allocation) + search_line(plan, tries),
+    summary,
     routes_section(study, plan),
-    riders_section(study, plan),
+    riders_section(study, outcome),
     transfers_section(study.city, plan.flows, top),
     crowding_section(study.city, plan, top),
     no_path_section(study.city, plan.flows),
@@ -68,13 +72,19 @@ fn fleet_line(allocation: Allocation) -> Text {
   "{line} No use was found for {bus_count(unused)} beyond the reserve.\n"
 }
 
-fn search_line(plan: Plan, tries: Tries) -> Text {
-  if plan.is_fully_searched(tries) {
-    return "No move of a single bus would lower total travel time.\n"
+fn search_line(outcome: Outcome, tries: Tries) -> Text {
+  if outcome.plan.is_fully_searched(tries) {
+    help = if outcome.limit is none { "lower total travel time" } else { "give a better plan" }
+    return "No move of a single bus would {help}.\n"
   }
 
-  possible = plan.possible_moves(1).size
+  possible = outcome.plan.possible_moves(1).size
   "The search stopped after trying {tries} of the {possible} possible moves. --tries sets how many.\n"
+}
+
+fn limit_line(overload: Overload, limit: LoadLimit) -> Text {
+  if overload.is_limit_kept() { return "The load limit of {limit}% is kept.\n" }
+  "The load limit of {limit}% is exceeded on {segment_count(overload.segments)}.\n"
 }
 
 fn routes_section(study: Study, plan: Plan) -> Text {
@@ -127,17 +137,41 @@ fn Measure.text_for(self, flows: Assignment) -> Text {
   }
 }
 
-fn riders_section(study: Study, plan: Plan) -> Text {
-  var headings: List<Text> = ["Plan"]
-  var rows: List<List<Text>> =
-    Measure.all.map(measure => [measure.label, measure.text_for(plan.flows)])
+// A service whose riders' figures are shown.
+data Column { heading: Text, buses: List<Size>, flows: Assignment }
+
+fn Column.of(heading: Str, plan: Plan) -> Column {
+  Column { heading, buses: plan.allocation.buses, flows: plan.flows }
+}
+
+fn riders_section(study: Study, outcome: Outcome) -> Text {
+  var columns = List<Column>()
   if study.buses_today is some(buses) {
-    today = assignment.assign(study.city, study.destinations, buses)
-    headings.insert(0, "Today")
-    for at, measure in Measure.all { rows[at].insert(1, measure.text_for(today)) }
+    flows = assignment.assign(study.city, study.destinations, buses)
+    columns.push(Column { heading: "Today", buses, flows })
   }
 
-  section("Riders", [""], headings, rows)
+  if outcome.limit is not none { columns.push(Column.of("No limit", outcome.no_limit)) }
+  columns.push(Column.of("Plan", outcome.plan))
+
+  var rows = Measure.all.map(measure => {
+    labeled(measure.label, columns.map(column => measure.text_for(column.flows)))
+  })
+
+  if outcome.limit is some(limit) {
+    hours = columns.map(column => {
+      amount(crowding.overload(study.city, column.flows, column.buses, limit).hours)
+    })
+
+    rows.push(labeled("Overload (hours)", hours))
+  }
+
+  section("Riders", [""], columns.map(column => column.heading), rows)
+}
+
+fn labeled(label: Str, take cells: List<Text>) -> List<Text> {
+  cells.insert(0, label)
+  cells
 }
 
 fn transfers_section(city: Network, flows: Assignment, top: RowLimit) -> Text {
@@ -171,7 +205,7 @@ fn crowding_section(city: Network, plan: Plan, top: RowLimit) -> Text {
   )
   overloaded = used.count(item => item.is_over_capacity())
   if overloaded == 0 { return text }
-  "{text}Warning: buses are over capacity on {overloaded.with_noun("segment", "segments")}, "
+  "{text}Warning: buses are over capacity on {segment_count(overloaded)}, "
     + "so real waits will be longer.\n"
 }
 
@@ -200,3 +234,4 @@ fn average(total: F64, count: F64) -> Text {
 
 fn exact(minutes: network.Minutes) -> Text { minutes.text().without_trailing_zeros() }
 fn bus_count(count: Int) -> Text { count.with_noun("bus", "buses") }
+fn segment_count(count: Int) -> Text { count.with_noun("segment", "segments") }
