@@ -96,3 +96,36 @@ pub fn Overload.thousandths(self) -> F64 { (1000.0 * @hours + 1e-6).round() }
 pub fn Overload.rank(self) -> (Bool, F64) {
   if @is_limit_kept() { (false, 0.0) } else { (true, @thousandths()) }
 }
+
+// `buses_needed` is a whole number, but the limits on the input let it be too large for an Int.
+pub data RouteOver { route: Size, peak_percent: F64, buses_needed: F64 }
+
+// The routes that have a segment over the limit, in order.
+pub fn routes_over(
+  city: Network,
+  flows: Assignment,
+  buses: [Size],
+  limit: LoadLimit,
+) -> List<RouteOver> {
+  over = segments_over(city, flows, buses, limit)
+  var routes = List<RouteOver>()
+  for route, count in buses {
+    percents = over.filter(item => item.segment.route == route).map(item => item.percent_full)
+    peak_percent = percents.max() else continue
+    routes.push(RouteOver {
+      route,
+      peak_percent,
+      buses_needed: buses_needed(peak_percent, count, limit),
+    })
+  }
+
+  routes
+}
+
+// The fewest buses that would carry the same riders within the limit. Just rounding up would add a
+// bus where floats leave an exact number a little high.
+fn buses_needed(percent_full: F64, buses: Size, limit: LoadLimit) -> F64 {
+  in_one_bus = percent_full * F64(buses)
+  nearest = (in_one_bus / F64(limit)).round()
+  if is_over(in_one_bus / nearest, limit) { nearest + 1.0 } else { nearest }
+}

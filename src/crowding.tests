@@ -56,3 +56,29 @@ test "the segments that are over, and their overload, match the model's" (seed: 
   expect found.segments == expected.size
   expect is_near(found.hours, expected.sum(run => run.hours))
 }
+
+test "the routes that are over, their peaks and the buses needed match the model's" (seed: u64) {
+  var rng = random.new(seed)
+  lines = samples.with_random_capacities(random_lines(edit rng), edit rng)
+  trips = random_trips(edit rng)
+  buses: List<Size> = lines.map(_ => rng.between(1, 4))
+  limit = 10 * rng.between(2, 15)
+  city = network_of(lines)
+  flows = assignment.assign(city, demand.by_destination(trips), buses)
+  found = routes_over(city, flows, buses, limit)
+
+  loads = model.flows(trips, lines, buses).loads
+  runs = model.runs_over(limit, loads, lines, buses)
+  expect found.map(over => Int(over.route)) == Set.of(runs.map(run => run.route)).keys()
+  for over in found {
+    peak = runs.filter(run => run.route == over.route).map(run => run.percent_full).max()
+    expect peak is some(percent) and is_near(over.peak_percent, percent)
+
+    var more = copy buses
+    while model.runs_over(limit, loads, lines, more).any(run => run.route == over.route) {
+      more[over.route] += 1
+    }
+
+    expect over.buses_needed == F64(more[over.route])
+  }
+}

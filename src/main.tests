@@ -596,3 +596,27 @@ test "under a load limit, --riders-to describes the printed plan" with scenarios
       == ["A Van B 100.0 7.5 32.5"]
   })
 }
+
+// R4 is fuller than R2, which is fullest on its way back. R3 is over the limit but within capacity.
+test "every route over the load limit is listed in order, whatever --top is" with scenarios {
+  with_chain("A,B,15\nB,C,30\nC,B,45\nC,D,90\nD,E,61\n", () => {
+    lines = printed("town --fleet 4 --top 1 --max-load 50")
+    expect lines[2] == "The load limit of 50% is exceeded on 4 segments."
+    expect rows_under("Routes over", lines) == ["R2 150.0 1 3", "R3 75.0 1 2", "R4 203.3 1 5"]
+    expect lines.has(
+      "Warning: buses are over capacity on 2 segments, so real waits will be longer."
+    )
+  })
+}
+
+test "a route may need more buses than any fleet could have" with scenarios {
+  with_town(() => {
+    write_file("town/routes.csv", "route,max_headway,layover,capacity\nTrunk,1000000,1000000,1\n")
+    write_file("town/running_times.csv", "route,from,to,minutes\nTrunk,A,B,1000000\n")
+    write_file("town/demand.csv", "from,to,trips_per_hour\n" + "A,B,1000000000\n".repeat(4000))
+    [row] =
+      rows_under("Routes over", printed("town --fleet 3 --max-load 1")) else panic("it's over")
+    needed = row.words().last()?.to_float() else panic("it ends with a number")
+    expect (needed / 2e19 - 1.0).abs() < 1e-12
+  })
+}

@@ -10,20 +10,22 @@ import ./strategy
 
 pub type RowLimit = Int where it >= 1
 
-// `top` limits the transfer stops and the crowded segments, but never the trips with no path.
+// `top` limits the transfer stops and the crowded segments, but never the routes over the load
+// limit or the trips with no path.
 pub fn plan_report(study: Study, outcome: Outcome, tries: Tries, top: RowLimit) -> Text {
   plan = outcome.plan
   var summary = fleet_line(plan.allocation) + search_line(outcome, tries)
   if outcome.limit is some(limit) { summary += limit_line(plan.overload(study, limit), limit) }
 
-  sections = [
+  var sections: List<Text> = [
     summary,
     routes_section(study, plan),
     riders_section(study, outcome),
     transfers_section(study.city, plan.flows, top),
     crowding_section(study.city, plan, top),
-    no_path_section(study.city, plan.flows),
   ]
+  if outcome.limit is some(limit) { sections.push(over_limit_section(study.city, plan, limit)) }
+  sections.push(no_path_section(study.city, plan.flows))
   sections.join("\n")
 }
 
@@ -207,6 +209,17 @@ fn crowding_section(city: Network, plan: Plan, top: RowLimit) -> Text {
   if overloaded == 0 { return text }
   "{text}Warning: buses are over capacity on {segment_count(overloaded)}, "
     + "so real waits will be longer.\n"
+}
+
+fn over_limit_section(city: Network, plan: Plan, limit: LoadLimit) -> Text {
+  buses = plan.allocation.buses
+  rows: List<List<Text>> = crowding.routes_over(city, plan.flows, buses, limit).map(over => [
+    city.routes[over.route].service.name,
+    amount(over.peak_percent),
+    "{buses[over.route]}",
+    over.buses_needed.to_fixed(0),
+  ])
+  section("Routes over the load limit", ["Route"], ["Peak % full", "Buses", "Buses needed"], rows)
 }
 
 fn no_path_section(city: Network, flows: Assignment) -> Text {
