@@ -9,11 +9,36 @@ pub type LoadLimit = Int where it >= 1  // in percent of a bus's capacity
 
 pub data Crowding { segment: Segment, riders: F64, per_bus: F64, percent_full: F64 }
 
+// Whether the segment's buses are fuller than the limit, by over a ten-billionth of it.
+pub spec fn is_segment_over(
+  at: Int,
+  city: Network,
+  flows: Assignment,
+  buses: [Size],
+  limit: LoadLimit,
+) -> Bool {
+  segment = city.segments.get(at) else return false
+  riders = flows.loads.items.get(at) else return false
+  per_bus = riders / (60.0 * city.frequencies(buses)[segment.route])
+  capacity = F64(city.routes[segment.route].service.capacity)
+  riders != 0.0 and 100.0 * per_bus / capacity > F64(limit) * (1.0 + 1e-10)
+}
+
 // The segments that have riders, and how full they are if each route has these buses.
 pub fn by_segment(city: Network, flows: Assignment, buses: [Size]) -> List<Crowding> {
+  claim every limit: LoadLimit {
+    result.any(item => is_over(item.percent_full, limit))
+      == any at in 0..city.segments.size { is_segment_over(at, city, flows, buses, limit) }
+  }
+
   frequencies = city.frequencies(buses)
   var used = List<Crowding>()
   for id: SegmentId, segment in city.segments {
+    invariant every limit: LoadLimit {
+      used.any(item => is_over(item.percent_full, limit))
+        == any at in 0..Int(id) { is_segment_over(at, city, flows, buses, limit) }
+    }
+
     riders = flows.loads[id]
     if riders == 0.0 { continue }
     per_bus = riders / (60.0 * frequencies[segment.route])
@@ -48,6 +73,10 @@ fn Crowding.overload_hours(self, percent_full: F64, limit: LoadLimit) -> F64 {
 pub data Overload { segments: Int = 0, hours: F64 = 0.0 }
 
 pub fn overload(city: Network, flows: Assignment, buses: [Size], limit: LoadLimit) -> Overload {
+  // No segment is missed, in either direction, and none is made up.
+  claim (result.segments == 0)
+    == every at in 0..city.segments.size { not is_segment_over(at, city, flows, buses, limit) }
+
   over = segments_over(city, flows, buses, limit)
   Overload {
     segments: over.size,

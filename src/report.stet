@@ -85,6 +85,8 @@ fn search_line(outcome: Outcome, tries: Tries) -> Text {
 }
 
 fn limit_line(overload: Overload, limit: LoadLimit) -> Text {
+  claim result.ends_with(" is kept.\n") == (overload.segments == 0)
+
   if overload.is_limit_kept() { return "The load limit of {limit}% is kept.\n" }
   "The load limit of {limit}% is exceeded on {segment_count(overload.segments)}.\n"
 }

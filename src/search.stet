@@ -176,6 +176,10 @@ fn best_plan(study: Study, available: Fleet, tries: Tries, limit: LoadLimit? = n
       and result.allocation.spares >= available.reserve
   }
 
+  claim if succeeds {
+    result.allocation.fleet == available and result.allocation.minimums == minimums(study.city)
+  }
+
   // No route is left without a bus, or with a longer headway than it was promised.
   claim if succeeds {
     every at, route in study.city.routes {
@@ -317,7 +321,7 @@ fn Study.evaluate(self, take allocation: Allocation) -> Plan {
 
 // Returns the plan after the first move of `batch` buses that helps.
 fn Plan.improved(self, study: Study, batch: Size, tries: Tries, limit: LoadLimit?) -> Plan? {
-  proved require @is_worked_out_for(study)
+  proved require @allocation.buses.size == study.city.routes.size, @is_worked_out_for(study)
 
   claim if result is some(moved) { moved.allocation.has_rules_of(@allocation) }
 
@@ -357,6 +361,12 @@ fn Plan.improved(self, study: Study, batch: Size, tries: Tries, limit: LoadLimit
 }
 
 fn Plan.is_better_than(self, rival: Plan, study: Study, limit: LoadLimit?) -> Bool {
+  proved require @allocation.buses.size == study.city.routes.size, @is_worked_out_for(study)
+  proved require rival.allocation.buses.size == study.city.routes.size,
+    rival.is_worked_out_for(study)
+
+  claim result == rival.is_beaten_by(@allocation.buses, study, limit)
+
   ours = @overload(study, limit).rank()
   theirs = rival.overload(study, limit).rank()
   if ours != theirs { return ours < theirs }
