@@ -73,6 +73,14 @@ def minutes_to(destination, buses):
         expected = better
 
 
+def report(command):
+    """Returns the lines of each section of the report, and prints the main ones."""
+    text = subprocess.check_output(command, text=True)
+    sections = [part.splitlines() for part in text.split("\n\n")]
+    print(*sections[0], *sections[2], sep="\n")
+    return sections
+
+
 layover = 10
 routes, legs, timetables, minimums, served = [], [], [], [], set()
 for route in range(route_count):
@@ -94,8 +102,7 @@ write("demand", "from,to,trips_per_hour", demand)
 
 fleet = 2 * sum(minimums)
 command = [os.environ["PROGRAM"], ".", "--fleet", str(fleet), "--reserve", "10"]
-sections = [part.splitlines() for part in subprocess.check_output(command, text=True).split("\n\n")]
-print(*sections[0], *sections[2], sep="\n")
+sections = report(command)
 
 buses = [int(row.split()[1]) for row in sections[1][2:]]
 assert len(buses) == route_count and sum(buses) + 10 == fleet, buses
@@ -121,3 +128,20 @@ for label, expected in [
     ("Average trip (minutes)", total / trip_count),
 ]:
     assert printed[label] == f"{expected:.1f}", (label, printed[label], expected)
+
+# A city of another size may not be able to keep the limit below.
+if sys.argv[1:]:
+    sys.exit()
+
+# The city has more moves than --tries, and still gets relief from a limit a tenth below its peak.
+limit = int(0.9 * float(sections[4][2].split()[-1]))
+limited = report([*command, "--max-load", str(limit)])
+assert limited[0][1].startswith("The search stopped after trying 100 of"), limited[0]
+assert limited[0][2] == f"The load limit of {limit}% is kept.", limited[0]
+assert float(limited[4][2].split()[-1]) <= limit, limited[4]
+assert limited[5] == ["Routes over the load limit", "None."], limited[5]
+assert [row.split()[-2] for row in limited[2][2:-1]] == list(printed.values()), limited[2]
+
+buses = [int(row.split()[1]) for row in limited[1][2:]]
+assert sum(buses) + 10 == fleet, buses
+assert all(given >= least for given, least in zip(buses, minimums)), buses
