@@ -32,6 +32,7 @@ One plan is *better* than another if its total travel time is lower by over a te
 - If today's service breaks a guarantee or doesn't fit the fleet, rules 1 and 2 come before rule 5. The first search then starts with each route's minimum and today's buses above it. If there aren't enough, every route keeps the same share of those, rounded down.
 - The report doesn't say which search the plan came from. Its Today columns show the real service, and its sentence on the search is about the plan that's printed.
 - A run may take as long as its searches together, and no longer. There are two, or five if the no-limit plan exceeds the load limit. Minutes are acceptable for a city of 100 routes.
+- A move takes buses from the spares or a route, and puts them on another route. No move takes a bus off the road, even under a load limit.
 - The most promising moves are tried first, counting both what one route gains and what the other loses. With a load limit, overload counts before time, so on routes that don't meet, the best move is still tried first. Moves that look equally good are tried in the order of routes.csv, so in such a tie that order can change the plan.
 - A route's layover is at its first stop, and riders who stay aboard there sit through it.
 - Nobody boards a bus to ride past the same stop again, so nobody takes a bus just to turn around and come back on it.

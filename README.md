@@ -24,9 +24,10 @@ A route's *headway* is the average gap between its buses: its round trip divided
 |-|-|
 | `--fleet N` | How many buses there are, with the spares. Required. |
 | `--reserve N` | Keep at least N of them spare (0 by default). |
+| `--max-load P` | Look for a plan in which no segment is over P% full. P is a whole number, at least 1. See [A load limit](#a-load-limit). |
 | `--riders-to STOP` | Also list the routes that riders to STOP accept at each stop. |
 | `--top N` | List up to N transfer stops and crowded segments (10). |
-| `--tries N` | Stop each of the two searches after N moves in a row that don't help (100). |
+| `--tries N` | Stop each search after N moves in a row that don't help (100). |
 
 It exits with 1 if the fleet can't cover the guarantees and the reserve, with 2 for a mistake in the input, and with 3 if the report couldn't be written.
 
@@ -45,7 +46,7 @@ If a route's rows end somewhere other than where they began, its buses come back
 
 ## How it works
 
-Riders follow the *optimal strategies* of Spiess and Florian (1989). At each stop they accept every route that beats waiting on, and so board those routes in proportion to their frequencies. Buses are taken to arrive at random, so the wait for a single route is its whole headway. A minute of waiting counts the same as one of riding, and a transfer costs only its wait. Crowding is reported, but doesn't change the plan.
+Riders follow the *optimal strategies* of Spiess and Florian (1989). At each stop they accept every route that beats waiting on, and so board those routes in proportion to their frequencies. Buses are taken to arrive at random, so the wait for a single route is its whole headway. A minute of waiting counts the same as one of riding, and a transfer costs only its wait. Crowding deters nobody, and changes the plan only with `--max-load`.
 
 A route's two directions count as independent, which understates some waits. One minute from the end of a line, a rider who can use the bus either way is given half the wait, though it's the same bus two minutes later.
 
@@ -60,6 +61,25 @@ Even then, a much better plan may exist, and a larger fleet can get a worse one.
 
 On four cores, 30 routes with 6,000 pairs of stops in demand.csv take 4 seconds. 100 routes of about 60 stops each, with 90,000 pairs, take about 7 minutes and 35 MB. A lower `--tries` is quicker.
 
+## A load limit
+
+The quickest plan may not hold its riders. Above, Industrial runs 139% full. With `--max-load 110` it gets 16 buses and not 12, and total travel time goes from 1,009.5 hours to 1,027.1.
+
+A segment is *over* if its % full, before rounding, is above the limit. Its *overload* is its riders per hour, times its running time in hours, times (% full − limit) / 100. A plan's overload sums the segments that are over, in each direction.
+
+With a limit, the searches look for a *better* plan, and not just a quicker one:
+
+1. A plan that keeps the limit, with no segment over, is better than one that doesn't.
+2. Of two that don't, the lower overload is better, to the nearest thousandth of an hour.
+3. Otherwise total travel time decides, by over a ten-billionth.
+
+So the plan may be slower than today's service or the even share. If the *no-limit plan*, which the same command gives without the option, keeps the limit, it's the plan. Otherwise both searches are run again under the limit, and then a third from the no-limit plan. A later one is chosen only if it's better. That makes five searches, so a city of 50 routes that takes 13 seconds without a limit takes about a minute with one.
+
+The report says whether the limit is kept, shows the no-limit plan's figures beside the plan's, and lists the routes that are over. A plan that exceeds the limit is still printed, with exit code 0.
+
+- **A plan that keeps the limit may exist though none was found.** If the search stopped early, a higher `--tries` may find one.
+- **"Buses needed" is an estimate.** It's the fewest buses with which none of a route's segments would be over if its riders stayed the same, but more buses can draw more riders.
+
 ## What's proved, and what's tested
 
 The proofs begin with the stops, routes and trips once they've been read, and end with the plan before it's printed. They cover every run that finishes, but don't show that it does.
@@ -68,16 +88,20 @@ Proved:
 - **The fleet.** Each route has a whole number of buses, and with the spares they add up exactly to the fleet. The spares cover the reserve.
 - **The guarantees.** Each route has at least one bus, and a headway no longer than its guarantee. Its round trip is its layover plus its running times, which count twice unless it's a loop. A fleet is refused exactly when no way of sharing it meets the guarantees and the reserve.
 - **Trips with no path.** A trip that somebody wants to make is listed exactly when no chain of the routes' runs leads to its destination. Those are the runs that were entered, and their reverse on a route that isn't a loop. So the search can't lower its total by stranding riders. Keeping those trips out of the averages is only tested.
-- **Moving buses.** The search keeps a move only if total travel time falls once riders have chosen again, and the plan's figures are for the plan's own buses. If today's service keeps the guarantees and fits the fleet and the reserve, the plan is either that service or one with a lower total. Otherwise it may be slower than today's. When the search finds that it has tried every move of a single bus, none of them would save over a ten-billionth of the total.
-- **The two searches.** The plan is the first search's, or one that saves over a ten-billionth of that one's total. Neither the even share nor the search from it would save over a ten-billionth of the plan's total. This and the last point are about the total that the program works out. That it's the right total is only tested.
+- **Moving buses.** The search keeps a move only if it gives a better plan once riders have chosen again, and the plan's figures are for the plan's own buses. If today's service keeps the guarantees and fits the fleet and the reserve, the plan is either that service or a better one. Otherwise it may be worse than today's. When the search finds that it has tried every move of a single bus, none of them would give a better plan. Without a load limit, a better plan is one that saves over a ten-billionth of the total travel time.
+- **The two searches.** Without a load limit, the plan is the first search's or a better one, and neither the even share nor the search from it is better than the plan.
+- **The load limit.** The fleet, the guarantees, the trips with no path and the rules on moving buses hold with any limit. If the no-limit plan keeps the limit, it's the plan. Otherwise the plan is what the two searches find under the limit, unless the third finds a better one. Neither the no-limit plan nor the even share is better than the plan. A plan counts as keeping the limit exactly when no segment is above it by over a ten-billionth of the limit, which allows for rounding, and the sentence on the limit says "kept" exactly for an overload with no segments. That the report passes that sentence the printed plan's overload is only tested.
+
+The last three points are about the totals, loads and overloads that the program works out. That those are right, and how an overload is rounded, is only tested.
 
 Only tested:
 - Riders' choices, travel times, boardings, waits, transfers and loads match a slow model that tries every set of routes, on small random networks with many ties. Every trip that has a path reaches its destination. Boardings and transfers also match Spiess and Florian's worked example.
 - On those networks, the model agrees that no move of a single bus improves the plan, and that it's no worse than today's service.
 - On random corridors with a local and some expresses, the model agrees that neither the even share nor a search from it beats the plan.
+- The segments and routes that are over a load limit, their overload and "Buses needed" match the model. It agrees that no move of a single bus gives a better plan under the limit, and that neither the no-limit plan, the even share nor today's service is better.
 - Where the first search starts doesn't depend on the order of the routes.
-- On routes that don't meet, the first move that's tried is the one that saves the most.
-- The riders to many destinations add up, as do rows of demand for the same two stops. On a made-up city of 400 stops and 30 routes, the printed trips and total travel time match a second model, in test/city.py.
+- On routes that don't meet, the first move that's tried is the best one, with or without a load limit.
+- The riders to many destinations add up, as do rows of demand for the same two stops. On a made-up city of 400 stops and 30 routes, the printed trips and total travel time match a second model, in test/city.py. That city has more moves than `--tries`, and keeps a load limit a tenth below its peak.
 - Reading the options and the files, and writing the report, on examples. That includes printing the whole list of trips with no path, in order, and choosing which sentence to print about the search.
 
 Checked at run time, where a failure would stop the program:
