@@ -1,5 +1,5 @@
 // The count of buses. Only this module can change an Allocation, so however the search moves buses,
-// it can't lose one or break a guarantee.
+// it can't lose one, break a guarantee or change a frozen route.
 
 pub data Fleet {
   size: Size,
@@ -16,6 +16,7 @@ pub data FleetTooSmall {}
 pub type Allocation {
   pub readonly fleet: Fleet,
   pub readonly minimums: List<Size>,
+  pub readonly frozen: List<Size>,  // the positions of the routes that stay at their minimums
   pub readonly buses: List<Size>,
   pub readonly spares: Size,
 }
@@ -23,12 +24,18 @@ pub type Allocation {
   claim @buses.sum() + @spares == @fleet.size
   claim @spares >= @fleet.reserve
   claim every route in 0..@buses.size { @buses[route] >= @minimums[route] }
+  claim every route in 0..@buses.size {
+    if @frozen.has(route) { @buses[route] == @minimums[route] }
+  }
 
 // Gives each route its minimum, and leaves the other buses spare.
-pub fn Allocation.new(fleet: Fleet, minimums: [Size]) -> Allocation {
+pub fn Allocation.new(fleet: Fleet, minimums: [Size], frozen: [Size] = []) -> Allocation {
   claim fails == (minimums.sum() + fleet.reserve > fleet.size)
   claim if succeeds {
-    result.fleet == fleet and result.minimums == minimums and result.buses == minimums
+    result.fleet == fleet
+      and result.minimums == minimums
+      and result.buses == minimums
+      and result.frozen == frozen
   }
 
   var spares = fleet.size
@@ -38,7 +45,7 @@ pub fn Allocation.new(fleet: Fleet, minimums: [Size]) -> Allocation {
   }
 
   if spares < fleet.reserve { fail FleetTooSmall {} }
-  Allocation { fleet, minimums, buses: minimums, spares }
+  Allocation { fleet, minimums, frozen, buses: minimums, spares }
 }
 
 // How many buses the source can give up.
@@ -50,7 +57,7 @@ pub fn Allocation.surplus(self, source: Source) -> Int {
 }
 
 pub spec fn Allocation.has_rules_of(self, other: Allocation) -> Bool {
-  @fleet == other.fleet and @minimums == other.minimums
+  @fleet == other.fleet and @minimums == other.minimums and @frozen == other.frozen
 }
 
 // Whether the spares beyond the reserve can bring every route up to these buses.
@@ -60,9 +67,10 @@ pub spec fn Allocation.can_grow_to(self, buses: [Size]) -> Bool {
     and every route in 0..buses.size { buses[route] >= @buses[route] }
 }
 
-// Whether the move takes buses that can be given up, and puts them on another route.
+// Whether the move takes buses that can be given up, and puts them on another route that isn't
+// frozen. A frozen route is at its minimum, so it has none to give.
 pub spec fn Allocation.allows(self, move: Move) -> Bool {
-  move.to < @buses.size and match move.from {
+  move.to < @buses.size and not @frozen.has(move.to) and match move.from {
     :spares => @spares - move.count >= @fleet.reserve
     :route(route) =>
       route < @buses.size and route != move.to and @buses[route] - move.count >= @minimums[route]
@@ -76,16 +84,17 @@ pub spec fn Move.change_to(self, route: Int) -> Int {
   gained - lost
 }
 
-// Returns none if the source can't give up that many buses.
+// Returns none if the source can't give up that many buses, or they'd go to a frozen route.
 pub fn Allocation.after(take self, move: Move) -> Allocation? {
-  claim (result is none) == (move.count > (old self).surplus(move.from))
+  claim (result is none)
+    == (move.count > (old self).surplus(move.from) or (old @frozen).has(move.to))
   claim if (old self).allows(move) { result is not none }
   claim if result is some(moved) { moved.has_rules_of(old self) }
   claim if result is some(moved) {
     every route, buses in old @buses { moved.buses[route] == buses + move.change_to(route) }
   }
 
-  if move.count > @surplus(move.from) { return none }
+  if move.count > @surplus(move.from) or @frozen.has(move.to) { return none }
   var buses = @buses, spares = @spares
   match move.from {
     :spares => spares -= move.count
@@ -93,5 +102,5 @@ pub fn Allocation.after(take self, move: Move) -> Allocation? {
   }
 
   buses[move.to] += move.count
-  Allocation { fleet: @fleet, minimums: @minimums, buses, spares }
+  Allocation { fleet: @fleet, minimums: @minimums, frozen: @frozen, buses, spares }
 }

@@ -15,3 +15,13 @@ test "buses move, but not out of the reserve or a route's minimum" {
   moved = deployed.after(Move { from: :route(0), to: 1, count: 2 }) else panic("two are free")
   expect moved.buses == [2, 5] and moved.spares == 1
 }
+
+test "a frozen route neither gets a bus nor gives one" {
+  start = Allocation(Fleet { size: 12, reserve: 1 }, [2, 5, 1], frozen: [1])
+  expect start.after(Move { from: :spares, to: 1, count: 1 }) is none
+
+  deployed = start.after(Move { from: :spares, to: 0, count: 3 }) else panic("three are free")
+  expect deployed.buses == [5, 5, 1]
+  expect deployed.after(Move { from: :route(0), to: 1, count: 1 }) is none
+  expect deployed.after(Move { from: :route(1), to: 2, count: 1 }) is none
+}

@@ -410,12 +410,14 @@ pub fn Plan.possible_moves(self, count: Size) -> List<Move> {
     if @allocation.surplus(from) < count { continue }
     for to in 0..route_count {
       invariant every move: Move {
-        if move.count == count and move.from == from and move.to < to and from != :route(move.to) {
+        if move.count == count and move.from == from and move.to < to and @allocation.allows(move) {
           moves.has(move)
         }
       }
 
-      if from != :route(to) { moves.push(Move { from, to, count }) }
+      if from != :route(to) and not @allocation.frozen.has(to) {
+        moves.push(Move { from, to, count })
+      }
     }
   }
 

@@ -343,3 +343,11 @@ test "under a load limit that can't be kept, today's buses stay if no plan is be
     }
   }
 }
+
+test "a move to or from a frozen route isn't a possible move" {
+  allocation = Allocation(Fleet { size: 12, reserve: 0 }, [1, 7], frozen: [1])
+      .after(Move { from: :spares, to: 0, count: 2 })
+    else panic("four are free")
+  expect separate_routes(9.0, 1.0).evaluate(allocation).possible_moves(1)
+    == [Move { from: :spares, to: 0, count: 1 }]
+}
