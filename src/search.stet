@@ -20,7 +20,10 @@ pub data Study {
   city: Network,
   destinations: List<Destination>,
   buses_today: List<Size>? = none,  // for each route
-}
+  frozen: List<Size> = [],          // the positions of the routes that keep today's buses
+} where every route in frozen { buses_today is some(today) and route < today.size }
+
+pub data FrozenBelowGuarantee {}
 
 pub data Plan { allocation: Allocation, flows: Assignment }
 
@@ -223,7 +226,7 @@ fn best_plan(study: Study, available: Fleet, tries: Tries, limit: LoadLimit? = n
 
   // Nor by putting that share in `buses_today`.
   claim if succeeds {
-    second = study.plan_from(even_share(minimums(study.city), available), available, tries, limit)
+    second = study.plan_from(study.even_share(available), available, tries, limit)
     not result.is_beaten_by(second.allocation.buses, study, limit)
   }
 
@@ -232,11 +235,12 @@ fn best_plan(study: Study, available: Fleet, tries: Tries, limit: LoadLimit? = n
     result.is_best_of_single_moves(study, limit)
   }
 
+  if not study.frozen_below_guarantee().is_empty() { fail FrozenBelowGuarantee {} }
   from_today = study.plan_from(study.buses_today, available, tries, limit)
-  from_even = study.plan_from(even_share(minimums(study.city), available), available, tries, limit)
+  from_even = study.plan_from(study.even_share(available), available, tries, limit)
 
   // There's only one even share, and it keeps the rules, so the second search starts right at it.
-  spec even = even_share(minimums(study.city), available)
+  spec even = study.even_share(available)
   prove every buses: List<Size> {
     if is_even_share(buses, minimums(study.city), available) { buses == even }
   }
@@ -254,7 +258,7 @@ fn Study.plan_from(
   tries: Tries,
   limit: LoadLimit?,
 ) -> Plan {
-  @search_from(starting_point(Allocation(available, minimums(@city)), buses), tries, limit)
+  @search_from(starting_point(Allocation(available, @least_buses(), @frozen), buses), tries, limit)
 }
 
 // Stops once `tries` moves of a single bus in a row have failed to help, or there are no more.
@@ -263,7 +267,7 @@ fn Study.search_from(self, start: Allocation, tries: Tries, limit: LoadLimit?) -
   claim @is_same_or_better(result.allocation.buses, start.buses, limit)
   claim if result.is_fully_searched(tries) { result.is_best_of_single_moves(self, limit) }
 
-  var plan = @evaluate(start), batch = equal_part(start.minimums, start.fleet)
+  var plan = @evaluate(start), batch = equal_part(start.minimums, start.frozen, start.fleet)
   loop {
     invariant plan.allocation.has_rules_of(start) and plan.is_worked_out_for(self)
     invariant @is_same_or_better(plan.allocation.buses, start.buses, limit)
@@ -276,21 +280,53 @@ fn Study.search_from(self, start: Allocation, tries: Tries, limit: LoadLimit?) -
 
 fn minimums(city: Network) -> List<Size> { city.routes.map(route => route.minimum_buses()) }
 
-// How many buses each route could have above its minimum, if they all had the same.
-fn equal_part(least: [Size], available: Fleet) -> Size {
-  (available.size - available.reserve - least.sum()) / max(least.size, 1)
+// Returns none if the route isn't frozen.
+pub fn Study.frozen_at(self, route: Size) -> Size? {
+  if @frozen.has(route) { (try @buses_today)[route] } else { none }
 }
 
-fn even_share(least: [Size], available: Fleet) -> List<Size> {
-  claim is_even_share(result, least, available)
+// The fewest buses that a plan can give each route.
+pub fn Study.least_buses(self) -> List<Size> {
+  var least = minimums(@city)
+  for route in 0..least.size {
+    if @frozen_at(route) is some(buses) { least[route] = buses }
+  }
 
-  extra = equal_part(least, available)
-  least.map(minimum => minimum + extra)
+  least
+}
+
+// The frozen routes that have too few buses today for their guarantees, in order.
+pub fn Study.frozen_below_guarantee(self) -> List<Size> {
+  var below = List<Size>()
+  for at, route in @city.routes {
+    if @frozen_at(at) is some(buses) and buses < route.minimum_buses() { below.push(at) }
+  }
+
+  below
+}
+
+// How many buses each unfrozen route could have above its minimum, if they all had the same.
+fn equal_part(least: [Size], frozen: [Size], available: Fleet) -> Size {
+  var sharing = 0
+  for route in 0..least.size {
+    if not frozen.has(route) { sharing += 1 }
+  }
+
+  (available.size - available.reserve - least.sum()) / max(sharing, 1)
+}
+
+fn Study.even_share(self, available: Fleet) -> List<Size> {
+  claim is_even_share(result, @least_buses(), available)
+
+  least = @least_buses()
+  extra = equal_part(least, @frozen, available)
+  List.filled_by(least.size, route => least[route] + if @frozen.has(route) { 0 } else { extra })
 }
 
 // Gives each route the buses that it has today. So if today's service keeps the rules, the search
 // starts from it, and can only improve on it. If there are too few buses, every route keeps the
-// same share of those above its minimum, rounded down, and the search places the rest.
+// same share of those above its minimum, rounded down, and the search places the rest. A frozen
+// route has none above its minimum, so it takes no part in the cut.
 fn starting_point(take least: Allocation, buses_today: List<Size>?) -> Allocation {
   claim result.has_rules_of(old least)
   claim if buses_today is none { result == old least }
@@ -307,6 +343,7 @@ fn starting_point(take least: Allocation, buses_today: List<Size>?) -> Allocatio
       start.buses == today[..route] + (old least).buses[route..]
     }
 
+    if extra == 0 { continue }
     count = if wanted <= room { extra } else { Int(i128(extra) * room / wanted) }
     start = start.after(Move { from: :spares, to: route, count }) else panic("the spares cover it")
   }

@@ -351,3 +351,81 @@ test "a move to or from a frozen route isn't a possible move" {
   expect separate_routes(9.0, 1.0).evaluate(allocation).possible_moves(1)
     == [Move { from: :spares, to: 0, count: 1 }]
 }
+
+// With no route frozen, these get 30 and 10.
+test "a frozen route keeps today's buses, and the other takes the rest" {
+  study = Study { ..separate_routes(900.0, 100.0), buses_today: [5, 20] }
+  expect Study { ..study, frozen: [0] }.allocate(40).buses == [5, 35]
+  expect Study { ..study, frozen: [1] }.allocate(40).buses == [20, 20]
+
+  all_frozen = Study { ..study, frozen: [1, 0, 1] }.allocate(40)
+  expect all_frozen.buses == [5, 20] and all_frozen.spares == 15
+}
+
+test "a fleet has to cover the frozen buses too" {
+  study = Study { ..separate_routes(9.0, 1.0), buses_today: [5, 20], frozen: [1] }
+  expect study.allocate(22, reserve: 1).buses == [1, 20]
+  expect study.allocate(21, reserve: 1) fails fleet.FleetTooSmall {}
+}
+
+test "a route can be frozen at its minimum, but not below it" {
+  study = Study { ..separate_routes(9.0, 1.0), buses_today: [0, 3], frozen: [1] }
+  expect study.allocate(40).buses == [37, 3]
+  expect Study { ..study, buses_today: [9, each(0, 2)] }.allocate(40) fails FrozenBelowGuarantee {}
+}
+
+// Eight buses are left above the minimums, and the unfrozen routes have 16 of those today.
+test "only the unfrozen routes share a cut, or the even share" {
+  study = Study {
+    city: network_of(List.filled(3, Line { path: "AB", minutes: [30] })),
+    destinations: [],
+    buses_today: [13, 9, 5],
+    frozen: [1],
+  }
+
+  expect study.allocate(20, reserve: 1).buses == [7, 9, 3]
+  expect study.even_share(Fleet { size: 20, reserve: 1 }) == [5, 9, 5]
+}
+
+// The other routes may be below their guarantees today, and the fleet smaller or larger than
+// today's.
+test "by the model, no rival that leaves the frozen routes alone is better" (seed: u64) {
+  var rng = random.new(seed)
+  lines = samples.with_random_capacities(random_corridor(edit rng), edit rng)
+  trips = [trip("AF", 200.0)] + random_trips(edit rng)
+  city = network_of(lines)
+  var least = minimums(city), today = List<Size>(), frozen = List<Size>(), others = List<Size>()
+  for route in 0..lines.size {
+    if rng.below(3) == 0 {
+      least[route] += rng.below(8)
+      today.push(least[route])
+      frozen.push(route)
+    } else {
+      today.push(rng.below(20))
+      others.push(route)
+    }
+  }
+
+  study = Study { city, destinations: demand.by_destination(trips), buses_today: today, frozen }
+  reserve = rng.below(3)
+  available = Fleet { size: least.sum() + reserve + rng.below(30), reserve }
+  limit: LoadLimit? = each(none, some(rng.between(30, 250)))
+  outcome = plan_service(study, available, 100, limit)
+  plan = outcome.plan.allocation
+  no_limit = outcome.no_limit.allocation
+  for route in frozen {
+    expect plan.buses[route] == today[route] and no_limit.buses[route] == today[route]
+  }
+
+  var even = least
+  while not others.is_empty() and even.sum() + others.size + reserve <= available.size {
+    for route in others { even[route] += 1 }
+  }
+
+  percent = limit else Int.max_value()
+  score = model.score(percent, trips, lines, plan.buses)
+  for rival in one_bus_away(plan, city) + [even, no_limit.buses] {
+    if frozen.any(route => rival[route] != today[route]) { continue }
+    expect not model.score(percent, trips, lines, rival).is_better_than(score)
+  }
+}
