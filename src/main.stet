@@ -7,7 +7,7 @@ import ./fleet { Fleet, FleetTooSmall }
 import ./input { Sheet, Sheets }
 import ./network { StopId }
 import ./report
-import ./search
+import ./search { FrozenBelowGuarantee }
 
 // Shares a fleet of buses among routes, to lower the riders' total travel time.
 data Options {
@@ -15,13 +15,17 @@ data Options {
   fleet: Size,                // how many buses there are, with the spares
   reserve: Size = 0,          // keep at least N buses as spares
   max_load: LoadLimit?,       // prefer a plan in which no segment is over P percent full
+  freeze: List<Text>,         // keep ROUTE at today's buses (may be repeated)
   tries: search.Tries = 100,  // stop each search after N moves in a row that don't help
   top: report.RowLimit = 10,  // list up to N transfer stops and crowded segments
   riders_to: Text?,           // also list the routes that riders to STOP accept at each stop
 }
 
 Options is cli.Cli {
-  folder as "FOLDER", max_load as "--max-load P", riders_to as "--riders-to STOP"
+  folder as "FOLDER",
+  max_load as "--max-load P",
+  freeze as "--freeze ROUTE",
+  riders_to as "--riders-to STOP"
 }
 
 fn read_sheet(folder: Path, sheet: Sheet) -> Text {
@@ -41,7 +45,7 @@ fn read_sheets(folder: Path) -> Sheets {
 
 fn main() -> u8 {
   options = cli.read<Options>("buses") catch e { return cli.report(e) }
-  study = input.read_study(read_sheets(options.folder.path())) catch e {
+  var study = input.read_study(read_sheets(options.folder.path())) catch e {
     return io.report(2, "buses: {system.unquoted_line("{e}")}")
   }
 
@@ -53,11 +57,26 @@ fn main() -> u8 {
     }
   }
 
+  for name in options.freeze {
+    if study.buses_today is none {
+      return cli.report(cli.invalid("buses", "--freeze needs buses_today in routes.csv"))
+    }
+
+    route = study.city.find_route(name) else return cli.report(
+      cli.invalid("buses", "--freeze must name a route in routes.csv, not {name}")
+    )
+
+    study.frozen.push_unique(route)
+  }
+
   available = Fleet { size: options.fleet, reserve: options.reserve }
-  outcome = search.plan_service(
-    study, available, options.tries, options.max_load,
-  ) catch FleetTooSmall(_) {
-    io.print_error("buses: {report.shortfall_report(study.city, available).trim_end()}")
+  outcome = search.plan_service(study, available, options.tries, options.max_load) catch e {
+    refusal = match e {
+      FleetTooSmall(_) => report.shortfall_report(study, available)
+      FrozenBelowGuarantee(_) => report.frozen_below_guarantee_report(study)
+    }
+
+    io.print_error("buses: {refusal.trim_end()}")
     return 1
   }
 

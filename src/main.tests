@@ -1038,3 +1038,98 @@ test "a limit can be kept by drawing riders away from the crowded route" with sc
       """,
   )
 }
+
+// The trunk and the feeder each need 2 buses, and have these today.
+fn with_buses_today(trunk: Int, feeder: Int, scene: fn()) {
+  with_town(() => {
+    write_file(
+      "town/routes.csv",
+      "route,max_headway,layover,capacity,buses_today\n"
+        + "Trunk,30,20,40,{trunk}\nFeeder,15,10,20,{feeder}\n",
+    )
+    scene()
+  })
+}
+
+test "a frozen route is named, keeps its buses, and still shows its own minimum" with scenarios {
+  with_buses_today(3, 5, () => {
+    lines = printed("town --fleet 9 --freeze feeder")
+    expect lines[1] == "Frozen at today's buses: Feeder."
+    expect rows_under("Routes", lines)
+      == ["Trunk 3 4 2 15.0 30.0 15.0 300.0", "Feeder 5 5 2 6.0 15.0 6.0 30.0"]
+    expect printed("town --freeze FEEDER --fleet 9 --freeze Feeder") == lines
+  })
+}
+
+test "--freeze needs buses_today" with scenarios {
+  with_town(() => {
+    run = run_command("town --fleet 9 --freeze Trunk")
+    expect run.exit_code == 2 and run.stdout == "" and run.stderr.contains("buses_today")
+  })
+}
+
+test "--freeze refuses a name that's no route, even beside one that is" with scenarios {
+  with_buses_today(3, 5, () => {
+    for rest in ["Isla", "Trunk --freeze Trun", "Trunk,Feeder", ""] {
+      run = run_command("town --fleet 9 --freeze {rest}")
+      expect run.exit_code == 2 and run.stdout == "" and run.stderr.contains("--freeze")
+    }
+  })
+}
+
+test "a frozen route's name can't send codes to the terminal" with scenarios {
+  with_town(() => {
+    write_file(
+      "town/routes.csv",
+      "route,max_headway,layover,capacity,buses_today\nÁ\u{1b}c,30,20,40,3\n",
+    )
+    write_file("town/running_times.csv", "route,from,to,minutes\nÁ\u{1b}c,A,B,20\n")
+    expect printed("town --fleet 4 --freeze á\u{1b}C")[1] == "Frozen at today's buses: Á\u{fffd}c."
+
+    run = run_command("town --fleet 4 --freeze a\u{1b}c")
+    expect run.exit_code == 2 and not run.stderr.contains("\u{1b}")
+  })
+}
+
+test "a fleet that can't cover the frozen buses gets no plan" with scenarios {
+  expected = """
+    buses: the fleet is 1 bus short: it has 7, the guarantees need 4, freezing takes 3 more, and the reserve is 1
+    Route   Round trip  Max headway  Min buses  Frozen at
+    Trunk           60           30          2
+    Feeder          30           15          2          5
+
+    """
+  with_buses_today(3, 5, () => {
+    expect run_command("town --fleet 7 --reserve 1 --freeze Feeder")
+      == CommandResult { exit_code: 1, stderr: expected }
+    expect printed("town --fleet 8 --reserve 1 --freeze Feeder")[0]
+      == "Fleet of 8: 7 on routes, 1 spare."
+  })
+}
+
+test "a route that's frozen below its guarantee gets no plan, whatever the fleet" with scenarios {
+  (feeder, fleet) = (each(0, 1), each(3, 40))
+  expected = """
+    buses: --freeze would leave 1 route below the guaranteed service
+    Route   Round trip  Max headway  Min buses  Frozen at
+    Feeder          30           15          2          {feeder}
+
+    """
+  with_buses_today(2, feeder, () => {
+    expect run_command("town --fleet {fleet} --freeze Trunk --freeze Feeder")
+      == CommandResult { exit_code: 1, stderr: expected }
+    expect printed("town --fleet 40 --freeze Trunk")[0] == "Fleet of 40: 40 on routes, 0 spare."
+  })
+}
+
+test "the largest counts that are allowed can be frozen without overflow" with scenarios {
+  names = List.filled_by(256, route => "R{route}")
+  routes = names.map(name => "{name},60,0,40,{1 << 56}\n").join("")
+  runs = names.map(name => "{name},A,B,20\n").join("")
+  with_town(() => {
+    write_file("town/routes.csv", "route,max_headway,layover,capacity,buses_today\n{routes}")
+    write_file("town/running_times.csv", "route,from,to,minutes\n{runs}")
+    run = run_command("town --fleet 16 --freeze {names.join(" --freeze ")}")
+    expect run.exit_code == 1 and run.stderr.contains("is 18446744073709551600 buses short")
+  })
+}

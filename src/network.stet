@@ -69,6 +69,11 @@ pub fn Network.find_stop(self, name: Str) -> StopId? {
   StopId(try @stops.find_where(stop => unicode.name_key(stop.name) == key))
 }
 
+pub fn Network.find_route(self, name: Str) -> Size? {
+  key = unicode.name_key(name)
+  @routes.find_where(route => unicode.name_key(route.service.name) == key)
+}
+
 // Whether the legs as they're entered end where they began.
 pub spec fn is_loop(legs: [Leg]) -> Bool {
   legs.size > 0 and legs[legs.size - 1].to == legs[0].from

@@ -14,7 +14,7 @@ pub type RowLimit = Int where it >= 1
 // limit or the trips with no path.
 pub fn plan_report(study: Study, outcome: Outcome, tries: Tries, top: RowLimit) -> Text {
   plan = outcome.plan
-  var summary = fleet_line(plan.allocation) + search_line(outcome, tries)
+  var summary = fleet_line(plan.allocation) + frozen_line(study) + search_line(outcome, tries)
   if outcome.limit is some(limit) { summary += limit_line(plan.overload(study, limit), limit) }
 
   var sections: List<Text> = [
@@ -51,20 +51,41 @@ pub fn choices_report(city: Network, allocation: Allocation, destination: StopId
 }
 
 // Says why a fleet is too small.
-pub fn shortfall_report(city: Network, available: Fleet) -> Text {
-  needed = city.routes.sum(route => route.minimum_buses())
-  rows: List<List<Text>> = city.routes.map(route => {
-    [
+pub fn shortfall_report(study: Study, available: Fleet) -> Text {
+  guaranteed = study.city.routes.sum(route => route.minimum_buses())
+  needed = study.least_buses().sum(buses => i128(buses))
+  frozen = if study.frozen.is_empty() { "" } else { "freezing takes {needed - guaranteed} more, " }
+  title = "the fleet is {bus_count(needed + available.reserve - available.size)} short: "
+    + "it has {available.size}, the guarantees need {guaranteed}, {frozen}"
+    + "and the reserve is {available.reserve}"
+  needs_section(title, study, List.filled_by(study.city.routes.size, route => route))
+}
+
+pub fn frozen_below_guarantee_report(study: Study) -> Text {
+  routes = study.frozen_below_guarantee()
+  title = "--freeze would leave {routes.size.with_noun("route")} below the guaranteed service"
+  needs_section(title, study, routes)
+}
+
+// The buses that the routes at these positions need.
+fn needs_section(title: Str, study: Study, routes: [Size]) -> Text {
+  var headings: List<Text> = ["Round trip", "Max headway", "Min buses"]
+  if not study.frozen.is_empty() { headings.push("Frozen at") }
+
+  var rows = List<List<Text>>()
+  for at in routes {
+    route = study.city.routes[at]
+    var row: List<Text> = [
       route.service.name,
       exact(route.round_trip),
       exact(route.service.max_headway),
       "{route.minimum_buses()}",
     ]
-  })
+    if study.frozen_at(at) is some(buses) { row.push("{buses}") }
+    rows.push(row)
+  }
 
-  title = "the fleet is {bus_count(needed + available.reserve - available.size)} short: "
-    + "it has {available.size}, the guarantees need {needed}, and the reserve is {available.reserve}"
-  section(title, ["Route"], ["Round trip", "Max headway", "Min buses"], rows)
+  section(title, ["Route"], headings, rows)
 }
 
 fn fleet_line(allocation: Allocation) -> Text {
@@ -72,6 +93,12 @@ fn fleet_line(allocation: Allocation) -> Text {
   unused = allocation.surplus(:spares)
   if unused == 0 { return "{line}\n" }
   "{line} No use was found for {bus_count(unused)} beyond the reserve.\n"
+}
+
+fn frozen_line(study: Study) -> Text {
+  if study.frozen.is_empty() { return "" }
+  names = study.frozen.sorted().map(route => study.city.routes[route].service.name)
+  "Frozen at today's buses: {printf.replace_control_chars(names.join(", "))}.\n"
 }
 
 fn search_line(outcome: Outcome, tries: Tries) -> Text {
@@ -104,7 +131,7 @@ fn routes_section(study: Study, plan: Plan) -> Text {
     var row: List<Text> = [
       route.service.name,
       "{buses}",
-      "{plan.allocation.minimums[at]}",
+      "{route.minimum_buses()}",
       average(F64(route.round_trip), F64(buses)),
       amount(F64(route.service.max_headway)),
       average(usage.waiting_minutes, usage.boardings),
@@ -248,5 +275,10 @@ fn average(total: F64, count: F64) -> Text {
 }
 
 fn exact(minutes: network.Minutes) -> Text { minutes.text().without_trailing_zeros() }
-fn bus_count(count: Int) -> Text { count.with_noun("bus", "buses") }
 fn segment_count(count: Int) -> Text { count.with_noun("segment", "segments") }
+
+// Frozen routes can add up to more buses than an Int holds.
+fn bus_count(count: i128) -> Text {
+  small = Int.of(count) else return "{count} buses"
+  small.with_noun("bus", "buses")
+}
