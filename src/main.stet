@@ -15,7 +15,7 @@ data Options {
   fleet: Size,                // how many buses there are, with the spares
   reserve: Size = 0,          // keep at least N buses as spares
   max_load: LoadLimit?,       // prefer a plan in which no segment is over P percent full
-  freeze: List<Text>,         // keep ROUTE at today's buses (may be repeated)
+  freeze: List<Text>,         // keep ROUTE at today's buses
   tries: search.Tries = 100,  // stop each search after N moves in a row that don't help
   top: report.RowLimit = 10,  // list up to N transfer stops and crowded segments
   riders_to: Text?,           // also list the routes that riders to STOP accept at each stop
@@ -57,6 +57,7 @@ fn main() -> u8 {
     }
   }
 
+  var frozen = List<Size>()
   for name in options.freeze {
     if study.buses_today is none {
       return cli.report(cli.invalid("buses", "--freeze needs buses_today in routes.csv"))
@@ -66,9 +67,10 @@ fn main() -> u8 {
       cli.invalid("buses", "--freeze must name a route in routes.csv, not {name}")
     )
 
-    study.frozen.push_unique(route)
+    frozen.push_unique(route)
   }
 
+  study.frozen = frozen
   available = Fleet { size: options.fleet, reserve: options.reserve }
   outcome = search.plan_service(study, available, options.tries, options.max_load) catch e {
     refusal = match e {
