@@ -165,6 +165,7 @@ pub spec fn Route.is_guarantee_met(self, buses: Int) -> Bool {
 pub fn Route.minimum_buses(self) -> Size {
   claim result >= 1
   claim @is_guarantee_met(result) and not @is_guarantee_met(result - 1)
+  claim every buses: Int { @is_guarantee_met(buses) == (buses >= result) }
 
   @round_trip.units.ceil_div(@service.max_headway.units)
 }

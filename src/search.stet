@@ -82,16 +82,51 @@ spec fn Plan.is_best_of_single_moves(self, study: Study, limit: LoadLimit?) -> B
   }
 }
 
-spec fn keeps_rules(buses: [Size], city: Network, available: Fleet) -> Bool {
-  buses.size == city.routes.size
-    and buses.sum() + available.reserve <= available.size
-    and every at, route in city.routes { route.is_guarantee_met(buses[at]) }
+// Whether the move puts a bus on an unfrozen route, and takes it from the spares beyond the reserve
+// or from another unfrozen route that still keeps its guarantee.
+spec fn Plan.could_make(self, move: Move, study: Study, available: Fleet) -> Bool {
+  routes = study.city.routes
+  move.count == 1 and move.to < routes.size and not study.frozen.has(move.to) and match move.from {
+    :spares => @allocation.spares > available.reserve
+    :route(from) => from < routes.size
+      and from < @allocation.buses.size
+      and from != move.to
+      and not study.frozen.has(from)
+      and routes[from].is_guarantee_met(@allocation.buses[from] - 1)
+  }
 }
 
-// Each route has its minimum, and an equal part of the other buses, less the reserve, rounded down.
-spec fn is_even_share(buses: [Size], least: [Size], available: Fleet) -> Bool {
+spec fn Study.is_freeze_kept(self, buses: [Size]) -> Bool {
+  every at in 0..buses.size {
+    if @frozen.has(at) { @buses_today is some(today) and today.get(at) == buses[at] }
+  }
+}
+
+spec fn Study.is_frozen_below_guarantee(self) -> Bool {
+  today = @buses_today else return false
+  any at, route in @city.routes {
+    @frozen.has(at) and at < today.size and not route.is_guarantee_met(today[at])
+  }
+}
+
+spec fn keeps_rules(buses: [Size], study: Study, available: Fleet) -> Bool {
+  buses.size == study.city.routes.size
+    and buses.sum() + available.reserve <= available.size
+    and study.is_freeze_kept(buses)
+    and every at, route in study.city.routes { route.is_guarantee_met(buses[at]) }
+}
+
+spec fn unfrozen_count(route_count: Int, frozen: [Size]) -> Int {
+  range_list(0, route_count).count(at => not frozen.any(route => route == at))
+}
+
+// Each route has the least that it can. The unfrozen ones also have an equal part of the other
+// buses, less the reserve, rounded down.
+spec fn is_even_share(buses: [Size], least: [Size], frozen: [Size], available: Fleet) -> Bool {
+  others = available.size - available.reserve - least.sum()
+  part = others / max(unfrozen_count(least.size, frozen), 1)
   buses.size == least.size and every at in 0..buses.size {
-    buses[at] == least[at] + (available.size - available.reserve - least.sum()) / least.size
+    buses[at] == least[at] + if frozen.has(at) { 0 } else { part }
   }
 }
 
@@ -99,14 +134,22 @@ spec fn is_even_share(buses: [Size], least: [Size], available: Fleet) -> Bool {
 // under the limit, and then a third from the no-limit plan.
 pub fn plan_service(study: Study, available: Fleet, tries: Tries, limit: LoadLimit?) -> Outcome {
   // A limit is never a reason to refuse, or to break a guarantee or use the reserve.
-  claim fails == (minimums(study.city).sum() + available.reserve > available.size)
+  claim fails
+    == (study.is_frozen_below_guarantee()
+      or study.least_buses().sum() + available.reserve > available.size)
   claim if succeeds {
-    keeps_rules(result.plan.allocation.buses, study.city, available)
+    keeps_rules(result.plan.allocation.buses, study, available)
       and result.plan.allocation.buses.sum() + result.plan.allocation.spares == available.size
       and every buses in result.plan.allocation.buses { buses >= 1 }
   }
 
-  // Nor does it strand riders to keep their buses from filling.
+  // Whichever search they come from, both plans leave each frozen route with today's buses.
+  claim if succeeds {
+    study.is_freeze_kept(result.plan.allocation.buses)
+      and study.is_freeze_kept(result.no_limit.allocation.buses)
+  }
+
+  // A limit doesn't strand riders to keep their buses from filling.
   claim if succeeds {
     result.plan.is_worked_out_for(study)
       and result.plan.lists_the_stranded(study, study.city.routes.map(_ => true))
@@ -135,21 +178,26 @@ pub fn plan_service(study: Study, available: Fleet, tries: Tries, limit: LoadLim
   }
 
   claim every buses: List<Size> {
-    if succeeds and is_even_share(buses, minimums(study.city), available) {
+    if succeeds and is_even_share(buses, study.least_buses(), study.frozen, available) {
       not result.plan.is_beaten_by(buses, study, limit)
     }
   }
 
   // If today's service keeps the rules, it's only changed for a better one.
-  claim if succeeds
-      and study.buses_today is some(today)
-      and keeps_rules(today, study.city, available) {
+  claim if succeeds and study.buses_today is some(today) and keeps_rules(today, study, available) {
     study.is_same_or_better(result.plan.allocation.buses, today, limit)
       and not result.plan.is_beaten_by(today, study, limit)
   }
 
   claim if succeeds and result.plan.is_fully_searched(tries) {
     result.plan.is_best_of_single_moves(study, limit)
+  }
+
+  // The possible moves are exactly those that keep the rules and leave the frozen routes alone.
+  claim every move: Move {
+    if succeeds and move.count == 1 {
+      result.plan.allocation.allows(move) == result.plan.could_make(move, study, available)
+    }
   }
 
   no_limit = best_plan(study, available, tries)
@@ -167,10 +215,13 @@ pub fn plan_service(study: Study, available: Fleet, tries: Tries, limit: LoadLim
 // that's only worth taking when it comes often gains nothing from one more bus, so a search has to
 // start with plenty there to find it.
 fn best_plan(study: Study, available: Fleet, tries: Tries, limit: LoadLimit? = none) -> Plan {
-  // It refuses exactly when the guarantees and the reserve take more buses than there are.
-  claim fails == (minimums(study.city).sum() + available.reserve > available.size)
+  // It refuses exactly when a frozen route would break its guarantee, or when the guarantees, the
+  // frozen routes and the reserve take more buses than there are.
+  claim fails
+    == (study.is_frozen_below_guarantee()
+      or study.least_buses().sum() + available.reserve > available.size)
   claim every buses: List<Size> {
-    if keeps_rules(buses, study.city, available) { succeeds }
+    if keeps_rules(buses, study, available) { succeeds }
   }
 
   claim if succeeds {
@@ -180,8 +231,12 @@ fn best_plan(study: Study, available: Fleet, tries: Tries, limit: LoadLimit? = n
   }
 
   claim if succeeds {
-    result.allocation.fleet == available and result.allocation.minimums == minimums(study.city)
+    result.allocation.fleet == available
+      and result.allocation.minimums == study.least_buses()
+      and result.allocation.frozen == study.frozen
   }
+
+  claim if succeeds { study.is_freeze_kept(result.allocation.buses) }
 
   // No route is left without a bus, or with a longer headway than it was promised.
   claim if succeeds {
@@ -200,9 +255,7 @@ fn best_plan(study: Study, available: Fleet, tries: Tries, limit: LoadLimit? = n
   }
 
   // If today's service keeps the rules, it's only changed for a better one.
-  claim if succeeds
-      and study.buses_today is some(today)
-      and keeps_rules(today, study.city, available) {
+  claim if succeeds and study.buses_today is some(today) and keeps_rules(today, study, available) {
     study.is_same_or_better(result.allocation.buses, today, limit)
   }
 
@@ -219,7 +272,7 @@ fn best_plan(study: Study, available: Fleet, tries: Tries, limit: LoadLimit? = n
 
   // A planner couldn't do better by just sharing the buses evenly.
   claim every buses: List<Size> {
-    if succeeds and is_even_share(buses, minimums(study.city), available) {
+    if succeeds and is_even_share(buses, study.least_buses(), study.frozen, available) {
       not result.is_beaten_by(buses, study, limit)
     }
   }
@@ -242,7 +295,7 @@ fn best_plan(study: Study, available: Fleet, tries: Tries, limit: LoadLimit? = n
   // There's only one even share, and it keeps the rules, so the second search starts right at it.
   spec even = study.even_share(available)
   prove every buses: List<Size> {
-    if is_even_share(buses, minimums(study.city), available) { buses == even }
+    if is_even_share(buses, study.least_buses(), study.frozen, available) { buses == even }
   }
 
   prove study.is_same_or_better(from_even.allocation.buses, even, limit)
@@ -287,6 +340,22 @@ pub fn Study.frozen_at(self, route: Size) -> Size? {
 
 // The fewest buses that a plan can give each route.
 pub fn Study.least_buses(self) -> List<Size> {
+  claim result.size == @city.routes.size and @is_freeze_kept(result)
+  claim every at, route in @city.routes {
+    if not @frozen.has(at) { result[at] == route.minimum_buses() }
+  }
+
+  claim if @frozen.is_empty() { result == minimums(@city) }
+  claim if not @is_frozen_below_guarantee() {
+    every at, route in @city.routes { result[at] >= route.minimum_buses() }
+  }
+
+  claim every buses: List<Size>, available: Fleet {
+    if keeps_rules(buses, self, available) {
+      every at in 0..result.size { result[at] <= buses[at] }
+    }
+  }
+
   var least = minimums(@city)
   for route in 0..least.size {
     if @frozen_at(route) is some(buses) { least[route] = buses }
@@ -297,6 +366,8 @@ pub fn Study.least_buses(self) -> List<Size> {
 
 // The frozen routes that have too few buses today for their guarantees, in order.
 pub fn Study.frozen_below_guarantee(self) -> List<Size> {
+  claim result.is_empty() == not @is_frozen_below_guarantee()
+
   var below = List<Size>()
   for at, route in @city.routes {
     if @frozen_at(at) is some(buses) and buses < route.minimum_buses() { below.push(at) }
@@ -309,6 +380,8 @@ pub fn Study.frozen_below_guarantee(self) -> List<Size> {
 fn equal_part(least: [Size], frozen: [Size], available: Fleet) -> Size {
   var sharing = 0
   for route in 0..least.size {
+    invariant sharing == unfrozen_count(route, frozen)
+
     if not frozen.has(route) { sharing += 1 }
   }
 
@@ -316,11 +389,24 @@ fn equal_part(least: [Size], frozen: [Size], available: Fleet) -> Size {
 }
 
 fn Study.even_share(self, available: Fleet) -> List<Size> {
-  claim is_even_share(result, @least_buses(), available)
+  claim is_even_share(result, @least_buses(), @frozen, available)
+  claim if @least_buses().sum() + available.reserve <= available.size {
+    result.sum() + available.reserve <= available.size
+  }
 
   least = @least_buses()
   extra = equal_part(least, @frozen, available)
-  List.filled_by(least.size, route => least[route] + if @frozen.has(route) { 0 } else { extra })
+  var even = least
+  for route in 0..least.size {
+    invariant even.sum() == least.sum() + extra * unfrozen_count(route, @frozen)
+    invariant every at in 0..least.size {
+      even[at] == least[at] + if at < route and not @frozen.has(at) { extra } else { 0 }
+    }
+
+    if not @frozen.has(route) { even[route] += extra }
+  }
+
+  even
 }
 
 // Gives each route the buses that it has today. So if today's service keeps the rules, the search
