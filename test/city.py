@@ -145,3 +145,19 @@ assert [row.split()[-2] for row in limited[2][2:-1]] == list(printed.values()), 
 buses = [int(row.split()[1]) for row in limited[1][2:]]
 assert sum(buses) + 10 == fleet, buses
 assert all(given >= least for given, least in zip(buses, minimums)), buses
+
+# Today every route has a bus over its minimum, and every third one is frozen there.
+today = [least + 1 for least in minimums]
+write("routes", "route,max_headway,layover,capacity,buses_today",
+      [(*route, count) for route, count in zip(routes, today)])
+frozen = range(0, route_count, 3)
+partial = report([*command, *(f"--freeze=r{route}" for route in reversed(frozen))])
+assert partial[0][1] == f"Frozen at today's buses: {', '.join(f'R{at}' for at in frozen)}."
+
+buses = [int(row.split()[2]) for row in partial[1][2:]]
+assert sum(buses) + 10 == fleet and all(buses[at] == today[at] for at in frozen), buses
+assert all(given >= least for given, least in zip(buses, minimums)), buses
+
+others = [at for at in range(route_count) if at not in frozen]
+possible = sum(buses[at] > minimums[at] for at in others) * (len(others) - 1)
+assert partial[0][2].startswith(f"The search stopped after trying 100 of the {possible} "), partial[0]
