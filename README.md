@@ -25,11 +25,12 @@ A route's *headway* is the average gap between its buses: its round trip divided
 | `--fleet N` | How many buses there are, with the spares. Required. |
 | `--reserve N` | Keep at least N of them spare (0 by default). |
 | `--max-load P` | Look for a plan in which no segment is over P% full. P is a whole number, at least 1. See [A load limit](#a-load-limit). |
+| `--freeze ROUTE` | Keep ROUTE at the buses that it has today. Repeat it for several routes. See [Frozen routes](#frozen-routes). |
 | `--riders-to STOP` | Also list the routes that riders to STOP accept at each stop. |
 | `--top N` | List up to N transfer stops and crowded segments (10). |
 | `--tries N` | Stop each search after N moves in a row that don't help (100). |
 
-It exits with 1 if the fleet can't cover the guarantees and the reserve, with 2 for a mistake in the input, and with 3 if the report couldn't be written.
+It exits with 1 if the fleet can't cover the guarantees, the frozen routes and the reserve, or if a frozen route would break its guarantee. It exits with 2 for a mistake in the input, and with 3 if the report couldn't be written.
 
 ## Input
 
@@ -80,28 +81,46 @@ The report says whether the limit is kept, shows the no-limit plan's figures bes
 - **A plan that keeps the limit may exist though none was found.** If the search stopped early, a higher `--tries` may find one.
 - **"Buses needed" is an estimate.** It's the fewest buses with which none of a route's segments would be over if its riders stayed the same, but more buses can draw more riders.
 
+## Frozen routes
+
+A contract may fix a route's buses. Above, the plan takes Rural from 7 buses to 3. With `--freeze Rural` it keeps its 7, the other routes share the rest, and the report begins:
+
+    Fleet of 36: 34 on routes, 2 spare.
+    Frozen at today's buses: Rural.
+    No move of a single bus would lower total travel time.
+
+A frozen route gets its `buses_today`, so the study needs that column. Names match as they do in the files, and one that's no route exits with 2.
+
+- No move takes a bus from a frozen route or gives it one. The sentence on the search speaks only of the other moves.
+- The even share is among the other routes alone, and so is any cut from today's service. If every route is frozen, the remaining buses are spare.
+- Riders use a frozen route like any other, and it has its usual rows. Its *Min buses* is still what its guarantee needs.
+- With `--max-load`, a frozen route gets no more buses even if it's over the limit. Its overload counts, and it's listed as usual. The no-limit plan freezes the same routes.
+- **Freezing never breaks a guarantee or uses the reserve.** If a frozen route has too few buses today for its own guarantee, or the frozen routes leave too few for the others and the reserve, there's no plan. The command says what the routes need, and exits with 1.
+
 ## What's proved, and what's tested
 
 The proofs begin with the stops, routes and trips once they've been read, and end with the plan before it's printed. They cover every run that finishes, but don't show that it does.
 
 Proved:
 - **The fleet.** Each route has a whole number of buses, and with the spares they add up exactly to the fleet. The spares cover the reserve.
-- **The guarantees.** Each route has at least one bus, and a headway no longer than its guarantee. Its round trip is its layover plus its running times, which count twice unless it's a loop. A fleet is refused exactly when no way of sharing it meets the guarantees and the reserve.
+- **The guarantees.** Each route has at least one bus, and a headway no longer than its guarantee. Its round trip is its layover plus its running times, which count twice unless it's a loop. A fleet is refused exactly when no way of sharing it meets the guarantees and the reserve while the frozen routes keep today's buses.
 - **Trips with no path.** A trip that somebody wants to make is listed exactly when no chain of the routes' runs leads to its destination. Those are the runs that were entered, and their reverse on a route that isn't a loop. So the search can't lower its total by stranding riders. Keeping those trips out of the averages is only tested.
 - **Moving buses.** The search keeps a move only if it gives a better plan once riders have chosen again, and the plan's figures are for the plan's own buses. If today's service keeps the guarantees and fits the fleet and the reserve, the plan is either that service or a better one. Otherwise it may be worse than today's. When the search finds that it has tried every move of a single bus, none of them would give a better plan. Without a load limit, a better plan is one that saves over a ten-billionth of the total travel time.
 - **The two searches.** Without a load limit, the plan is the first search's or a better one, and neither the even share nor the search from it is better than the plan.
 - **The load limit.** The fleet, the guarantees, the trips with no path and the rules on moving buses hold with any limit. If the no-limit plan keeps the limit, it's the plan. Otherwise the plan is what the two searches find under the limit, unless the third finds a better one. Neither the no-limit plan nor the even share is better than the plan. A plan counts as keeping the limit exactly when no segment is above it by over a ten-billionth of the limit, which allows for rounding, and the sentence on the limit says "kept" exactly for an overload with no segments. That the report passes that sentence the printed plan's overload is only tested.
+- **Frozen routes.** The plan and the no-limit plan leave each frozen route with today's buses, whichever search they come from, and the points above still hold. The moves of a single bus are exactly those to an unfrozen route, from the spares beyond the reserve or from another unfrozen route that would still keep its guarantee. Finding the routes that `--freeze` names is only tested.
 
-The last three points are about the totals, loads and overloads that the program works out. That those are right, and how an overload is rounded, is only tested.
+What's said of a better plan or a load limit is about the totals, loads and overloads that the program works out. That those are right, and how an overload is rounded, is only tested.
 
 Only tested:
 - Riders' choices, travel times, boardings, waits, transfers and loads match a slow model that tries every set of routes, on small random networks with many ties. Every trip that has a path reaches its destination. Boardings and transfers also match Spiess and Florian's worked example.
 - On those networks, the model agrees that no move of a single bus improves the plan, and that it's no worse than today's service.
 - On random corridors with a local and some expresses, the model agrees that neither the even share nor a search from it beats the plan.
 - The segments and routes that are over a load limit, their overload and "Buses needed" match the model. It agrees that no move of a single bus gives a better plan under the limit, and that neither the no-limit plan, the even share nor today's service is better.
+- With some routes frozen, with or without a load limit, the model agrees that neither a move of a single bus among the others, their even share nor the no-limit plan is better. That only the others share a cut is tested on an example.
 - Where the first search starts doesn't depend on the order of the routes.
 - On routes that don't meet, the first move that's tried is the best one, with or without a load limit.
-- The riders to many destinations add up, as do rows of demand for the same two stops. On a made-up city of 400 stops and 30 routes, the printed trips and total travel time match a second model, in test/city.py. That city has more moves than `--tries`, and keeps a load limit a tenth below its peak.
+- The riders to many destinations add up, as do rows of demand for the same two stops. On a made-up city of 400 stops and 30 routes, the printed trips and total travel time match a second model, in test/city.py. That city has more moves than `--tries`, keeps a load limit a tenth below its peak, and is planned again with a third of its routes frozen.
 - Reading the options and the files, and writing the report, on examples. That includes printing the whole list of trips with no path, in order, and choosing which sentence to print about the search.
 
 Checked at run time, where a failure would stop the program:
