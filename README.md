@@ -99,29 +99,41 @@ A frozen route gets its `buses_today`, so the study needs that column. Names mat
 
 ## What's proved, and what's tested
 
-The proofs begin with the stops, routes and trips once they've been read, and end with the plan before it's printed. They cover every run that finishes, but don't show that it does.
+The proofs begin with the options, stops, routes and trips once they've been read, and end with the plan before it's printed. They cover every run that finishes, but don't show that it does.
 
-Proved:
+Proved, with or without a load limit or frozen routes:
 - **The fleet.** Each route has a whole number of buses, and with the spares they add up exactly to the fleet. The spares cover the reserve.
-- **The guarantees.** Each route has at least one bus, and a headway no longer than its guarantee. Its round trip is its layover plus its running times, which count twice unless it's a loop. A fleet is refused exactly when no way of sharing it meets the guarantees and the reserve while the frozen routes keep today's buses.
-- **Trips with no path.** A trip that somebody wants to make is listed exactly when no chain of the routes' runs leads to its destination. Those are the runs that were entered, and their reverse on a route that isn't a loop. So the search can't lower its total by stranding riders. Keeping those trips out of the averages is only tested.
-- **Moving buses.** The search keeps a move only if it gives a better plan once riders have chosen again, and the plan's figures are for the plan's own buses. If today's service keeps the guarantees and fits the fleet and the reserve, the plan is either that service or a better one. Otherwise it may be worse than today's. When the search finds that it has tried every move of a single bus, none of them would give a better plan. Without a load limit, a better plan is one that saves over a ten-billionth of the total travel time.
-- **The two searches.** Without a load limit, the plan is the first search's or a better one, and neither the even share nor the search from it is better than the plan.
-- **The load limit.** The fleet, the guarantees, the trips with no path and the rules on moving buses hold with any limit. If the no-limit plan keeps the limit, it's the plan. Otherwise the plan is what the two searches find under the limit, unless the third finds a better one. Neither the no-limit plan nor the even share is better than the plan. A plan counts as keeping the limit exactly when no segment is above it by over a ten-billionth of the limit, which allows for rounding, and the sentence on the limit says "kept" exactly for an overload with no segments. That the report passes that sentence the printed plan's overload is only tested.
-- **Frozen routes.** The plan and the no-limit plan leave each frozen route with today's buses, whichever search they come from, and the points above still hold. The moves of a single bus are exactly those to an unfrozen route, from the spares beyond the reserve or from another unfrozen route that would still keep its guarantee. Finding the routes that `--freeze` names is only tested.
+- **The guarantees.** Each route has at least one bus, and a headway no longer than its guarantee. Its round trip is its layover plus its running times, which count twice unless it's a loop.
+- **Frozen routes.** Each has today's buses, both in the plan and in the no-limit plan.
+- **Refusals.** A fleet is refused exactly when no way of sharing it meets the guarantees and the reserve while the frozen routes keep today's buses.
+- **Trips with no path.** A trip that somebody wants to make is listed exactly when no chain of routes leads to its destination. So the search can't lower its total by stranding riders.
+- **The figures.** The plan's figures are worked out for its own buses.
+- **Today's service.** If it keeps the guarantees and fits the fleet and the reserve, the plan is either that service or a better one. Otherwise the plan may be worse than today's.
+- **Moving buses.** A search keeps a move only if it gives a better plan once riders have chosen again. When it finds that it has tried every move of a single bus, none of them would give a better plan. Such a move takes a bus from the spares or a route and puts it on another route, without using the reserve, breaking a guarantee or changing a frozen route.
+- **The even share** is never better than the plan.
 
-What's said of a better plan or a load limit is about the totals, loads and overloads that the program works out. That those are right, and how an overload is rounded, is only tested.
+Proved without a load limit:
+- The plan is the first search's or a better one, and the second search's is never better than it. Here *better* means saving over a ten-billionth of the total travel time.
+
+Proved with a load limit:
+- A plan counts as keeping the limit exactly when no segment is above it, allowing a ten-billionth of the limit for rounding.
+- If the no-limit plan keeps the limit, it's the plan. Otherwise the plan is what the two searches find under the limit, unless the third finds a better one. The no-limit plan is never better than the plan.
+
+Where the proofs stop:
+- They compare plans by the times, loads and overloads that the program works out. That those are right is only tested.
+- They don't show that the plan is the best one. If the search stopped early, a move that it didn't try may help, even one that uses a spare for which "no use was found".
+- Taking a bus off the road isn't a move, and is never tried. Under a load limit it can give a better plan, even when the report says that no move would.
 
 Only tested:
-- Riders' choices, travel times, boardings, waits, transfers and loads match a slow model that tries every set of routes, on small random networks with many ties. Every trip that has a path reaches its destination. Boardings and transfers also match Spiess and Florian's worked example.
+- Riders' choices, travel times, boardings, waits, transfers and loads match a slow model that tries every set of routes, on small random networks with many ties. Every trip that has a path reaches its destination, and the others stay out of the averages. Boardings and transfers also match Spiess and Florian's worked example.
 - On those networks, the model agrees that no move of a single bus improves the plan, and that it's no worse than today's service.
 - On random corridors with a local and some expresses, the model agrees that neither the even share nor a search from it beats the plan.
-- The segments and routes that are over a load limit, their overload and "Buses needed" match the model. It agrees that no move of a single bus gives a better plan under the limit, and that neither the no-limit plan, the even share nor today's service is better.
+- The segments and routes that are over a load limit, their overload and "Buses needed" match the model. How an overload is rounded is tested on examples. The model agrees that no move of a single bus gives a better plan under the limit, and that neither the no-limit plan, the even share nor today's service is better.
 - With some routes frozen, with or without a load limit, the model agrees that neither a move of a single bus among the others, their even share nor the no-limit plan is better. That only the others share a cut is tested on an example.
 - Where the first search starts doesn't depend on the order of the routes.
 - On routes that don't meet, the first move that's tried is the best one, with or without a load limit.
 - The riders to many destinations add up, as do rows of demand for the same two stops. On a made-up city of 400 stops and 30 routes, the printed trips and total travel time match a second model, in test/city.py. That city has more moves than `--tries`, keeps a load limit a tenth below its peak, and is planned again with a third of its routes frozen.
-- Reading the options and the files, and writing the report, on examples. That includes printing the whole list of trips with no path, in order, and choosing which sentence to print about the search.
+- Reading the options and the files, and writing the report, on examples. That includes finding the routes that `--freeze` names, printing the whole list of trips with no path, in order, and printing the right sentences about the search and the load limit.
 
 Checked at run time, where a failure would stop the program:
 - A travel time never overflows, which could make a trip seem to have no path.
