@@ -82,6 +82,14 @@ spec fn Plan.is_best_of_single_moves(self, study: Study, limit: LoadLimit?) -> B
   }
 }
 
+spec fn Plan.has_no_use_for_a_spare(self, study: Study, limit: LoadLimit?) -> Bool {
+  every move: Move {
+    if move.count == 1 and move.from == :spares and @allocation.allows(move) {
+      not @is_helped_by(move, study, limit)
+    }
+  }
+}
+
 // Whether the move puts a bus on an unfrozen route, and takes it from the spares beyond the reserve
 // or from another unfrozen route that still keeps its guarantee.
 spec fn Plan.could_make(self, move: Move, study: Study, available: Fleet) -> Bool {
@@ -192,6 +200,9 @@ pub fn plan_service(study: Study, available: Fleet, tries: Tries, limit: LoadLim
   claim if succeeds and result.plan.is_fully_searched(tries) {
     result.plan.is_best_of_single_moves(study, limit)
   }
+
+  // However few the tries, a bus that would help is never left spare.
+  claim if succeeds { result.plan.has_no_use_for_a_spare(study, limit) }
 
   // The possible moves are exactly those that keep the rules and leave the frozen routes alone.
   claim every move: Move {

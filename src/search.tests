@@ -1,6 +1,7 @@
 import random
+import ./demand { Trip }
 import ./model
-import ./network { Minutes }
+import ./network { Minutes, Span }
 import ./samples { Line, is_near, network_of, random_corridor, random_lines, random_trips, trip }
 
 fn Study.allocate(self, size: Size, reserve: Size = 0) -> Allocation {
@@ -427,5 +428,53 @@ test "by the model, no rival that leaves the frozen routes alone is better" (see
   for rival in one_bus_away(plan, city) + [even, no_limit.buses] {
     if frozen.any(route => rival[route] != today[route]) { continue }
     expect not model.score(percent, trips, lines, rival).is_better_than(score)
+  }
+}
+
+data Town { lines: List<Line>, trips: List<Trip>, study: Study, available: Fleet, limit: LoadLimit }
+
+// Vans and large buses share the roads between a few stops, and some routes are frozen. So another
+// bus often does harm, by drawing riders to a route that's full.
+fn random_town(edit rng: random.Rng) -> Town {
+  roads: List<Text> = ["AB", "BC", "AC", "ABC", "BCD"]
+  var lines = List<Line>()
+  for _ in 0..rng.between(3, 5) {
+    path = roads[rng.below(roads.size)]
+    minutes: List<Span> = List.filled_by(path.size - 1, _ => Minutes(5 * rng.between(1, 6)))
+    lines.push(Line { path, minutes, capacity: 10 * rng.between(1, 8) })
+  }
+
+  trips = ["AB", "AC", "BD"].map(pair => trip(pair, 100.0 * F64(rng.below(4))))
+  city = network_of(lines)
+  today: List<Size> = minimums(city).map(least => least + rng.below(5))
+  var frozen = List<Size>()
+  for route in 0..lines.size {
+    if rng.below(3) == 0 { frozen.push(route) }
+  }
+
+  reserve = rng.below(3)
+  Town {
+    lines,
+    trips,
+    study: Study { city, destinations: demand.by_destination(trips), buses_today: today, frozen },
+    available: Fleet { size: today.sum() + reserve + rng.below(15), reserve },
+    limit: 50 * rng.between(1, 3),
+  }
+}
+
+fn Town.score(self, buses: [Size]) -> model.Score { model.score(@limit, @trips, @lines, buses) }
+
+test "by the model, no spare would give a better plan, whatever the tries" (seed: u64) {
+  var rng = random.new(seed)
+  for _ in 0..20 {
+    town = random_town(edit rng)
+    plan = plan_service(town.study, town.available, rng.between(1, 3), town.limit).plan.allocation
+    if plan.spares == town.available.reserve { continue }
+    for route in 0..town.lines.size {
+      if town.study.frozen.has(route) { continue }
+      var more = copy plan.buses
+      more[route] += 1
+      expect not town.score(more).is_better_than(town.score(plan.buses))
+    }
   }
 }
