@@ -16,6 +16,7 @@ One plan is *better* than another if its total travel time is lower by over a te
 8. The report says that the load limit is kept exactly when no segment of the printed plan is over it.
 9. The plan leaves each frozen route with the buses that it has today, whichever search it comes from.
 10. When the report says that no move of a single bus would help, no move to an unfrozen route would, from another or from the spares.
+11. No spare beyond the reserve would give a better plan on any unfrozen route, whatever `--tries` is.
 
 ## Other rules
 - A route's guaranteed service is the longest allowed average gap between its buses. Every route has one, so the plan never closes a route. To try closing one, the planner removes it from the input.
@@ -36,6 +37,7 @@ One plan is *better* than another if its total travel time is lower by over a te
 - A run may take as long as its searches together, and no longer. There are two, or five if the no-limit plan exceeds the load limit. Minutes are acceptable for a city of 100 routes.
 - A move takes buses from the spares or a route, and puts them on another route. Neither route may be frozen. No move takes a bus off the road, even under a load limit.
 - The most promising moves are tried first, counting both what one route gains and what the other loses. With a load limit, overload counts before time, so on routes that don't meet, the best move is still tried first. Moves that look equally good are tried in the order of routes.csv, so in such a tie that order can change the plan.
+- While a load limit is exceeded, spares aren't spent on just saving time if they'd lower the overload on another route.
 - A route's layover is at its first stop, and riders who stay aboard there sit through it.
 - Nobody boards a bus to ride past the same stop again, so nobody takes a bus just to turn around and come back on it.
 - In a tie, a rider stays aboard and doesn't change, and lets a bus go that saves no time.

@@ -28,7 +28,7 @@ A route's *headway* is the average gap between its buses: its round trip divided
 | `--freeze ROUTE` | Keep ROUTE at the buses that it has today. Repeat it for several routes. See [Frozen routes](#frozen-routes). |
 | `--riders-to STOP` | Also list the routes that riders to STOP accept at each stop. |
 | `--top N` | List up to N transfer stops and crowded segments (10). |
-| `--tries N` | Stop each search after N moves in a row that don't help (100). |
+| `--tries N` | Stop each search after N moves in a row from one route to another that don't help (100). A spare is always tried on every route. |
 
 It exits with 1 if the fleet can't cover the guarantees, the frozen routes and the reserve, or if a frozen route would break its guarantee. It exits with 2 for a mistake in the input, and with 3 if the report couldn't be written.
 
@@ -56,7 +56,7 @@ A search moves buses, and keeps a move only if total travel time falls once ever
 1. The first adds the rest of today's buses, if the study has them. If the fleet is too small for that, the routes share the cut in proportion.
 2. The second starts from the *even share*, which divides the other buses, less the reserve, equally among the routes, rounded down. That can find a route that's only worth taking when it comes often, such as an express that riders must change to.
 
-The second plan is chosen only if it saves over a ten-billionth of the first one's total. So in a tie, today's buses stay where they are, and buses that help nobody stay spare. The report says whether every move of a single bus was tried on the plan that it prints.
+The second plan is chosen only if it saves over a ten-billionth of the first one's total. So in a tie, today's buses stay where they are, and buses that help nobody stay spare. However low `--tries` is, a bus beyond the reserve stays spare only if it gives no better plan on any unfrozen route. The report says whether every move of a single bus was tried on the plan that it prints, and only counts moves from one route to another as *possible moves*.
 
 Even then, a much better plan may exist, and a larger fleet can get a worse one. Both searches can miss a route that needs more than its even share before it's worth taking. If the plan leaves such a route empty, give it plenty of buses in `buses_today`, and compare the totals.
 
@@ -110,6 +110,7 @@ Proved, with or without a load limit or frozen routes:
 - **The figures.** The plan's figures are worked out for its own buses.
 - **Today's service.** If it keeps the guarantees and fits the fleet and the reserve, the plan is either that service or a better one. Otherwise the plan may be worse than today's.
 - **Moving buses.** A search keeps a move only if it gives a better plan once riders have chosen again. When it finds that it has tried every move of a single bus, none of them would give a better plan. Such a move takes a bus from the spares or a route and puts it on another route, without using the reserve, breaking a guarantee or changing a frozen route.
+- **The spares.** Whatever `--tries` is, no spare beyond the reserve would give a better plan on any unfrozen route.
 - **The even share** is never better than the plan.
 
 Proved without a load limit:
@@ -121,7 +122,7 @@ Proved with a load limit:
 
 Where the proofs stop:
 - They compare plans by the times, loads and overloads that the program works out. That those are right is only tested.
-- They don't show that the plan is the best one. If the search stopped early, a move that it didn't try may help, even one that uses a spare for which "no use was found".
+- They don't show that the plan is the best one. If the search stopped early, a move from one route to another that it didn't try may help.
 - Taking a bus off the road isn't a move, and is never tried. Under a load limit it can give a better plan, even when the report says that no move would.
 
 Only tested:

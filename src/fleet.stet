@@ -10,6 +10,8 @@ pub data Fleet {
 pub type Source = spares | route(Size)
 pub data Move { from: Source, to: Size, count: Size }
 
+pub fn Move.is_between_routes(self) -> Bool { @from != :spares }
+
 pub data FleetTooSmall {}
 
 // `buses` and `minimums` have an item for each route.

@@ -16,7 +16,7 @@ data Options {
   reserve: Size = 0,          // keep at least N buses as spares
   max_load: LoadLimit?,       // prefer a plan in which no segment is over P percent full
   freeze: List<Text>,         // keep ROUTE at today's buses
-  tries: search.Tries = 100,  // stop each search after N moves in a row that don't help
+  tries: search.Tries = 100,  // stop each search after N moves between routes fail in a row
   top: report.RowLimit = 10,  // list up to N transfer stops and crowded segments
   riders_to: Text?,           // also list the routes that riders to STOP accept at each stop
 }

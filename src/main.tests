@@ -1578,6 +1578,7 @@ fn add_locals(count: Int, trips: Int) {
 }
 
 // Another van looks like the best cure for the full vans, but it only draws more riders to them.
+// A spare would save the most time on a local, but it only relieves the vans on Bus.
 test "spares are used though over a hundred moves to vans look more promising" with scenarios {
   with_town(() => {
     write_file(
@@ -1592,7 +1593,7 @@ test "spares are used though over a hundred moves to vans look more promising" w
     }
 
     add_locals(10, trips: 20)
-    lines = printed("town --fleet 95 --max-load 100")
+    lines = printed("town --fleet 95 --max-load 100 --tries {each(100, 1, 150)}")
     expect lines[0] == "Fleet of 95: 95 on routes, 0 spare."
     overload = lines.first_where(line => line.starts_with("Overload")) else panic("it has a limit")
     expect overload.words().last()?.to_float() is some(hours) and hours <= 33.3

@@ -107,7 +107,7 @@ fn search_line(outcome: Outcome, tries: Tries) -> Text {
     return "No move of a single bus would {help}.\n"
   }
 
-  possible = outcome.plan.possible_moves(1).size
+  possible = outcome.plan.moves_between_routes()
   "The search stopped after trying {tries} of the {possible} possible moves. --tries sets how many.\n"
 }
 

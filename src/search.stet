@@ -299,6 +299,8 @@ fn best_plan(study: Study, available: Fleet, tries: Tries, limit: LoadLimit? = n
     result.is_best_of_single_moves(study, limit)
   }
 
+  claim if succeeds { result.has_no_use_for_a_spare(study, limit) }
+
   if not study.frozen_below_guarantee().is_empty() { fail FrozenBelowGuarantee {} }
   from_today = study.plan_from(study.buses_today, available, tries, limit)
   from_even = study.plan_from(study.even_share(available), available, tries, limit)
@@ -325,11 +327,13 @@ fn Study.plan_from(
   @search_from(starting_point(Allocation(available, @least_buses(), @frozen), buses), tries, limit)
 }
 
-// Stops once `tries` moves of a single bus in a row have failed to help, or there are no more.
+// Stops once no spare would help, and nor would the `tries` most promising moves of a single bus
+// from one route to another.
 fn Study.search_from(self, start: Allocation, tries: Tries, limit: LoadLimit?) -> Plan {
   claim result.allocation.has_rules_of(start) and result.is_worked_out_for(self)
   claim @is_same_or_better(result.allocation.buses, start.buses, limit)
   claim if result.is_fully_searched(tries) { result.is_best_of_single_moves(self, limit) }
+  claim result.has_no_use_for_a_spare(self, limit)
 
   var plan = @evaluate(start), batch = equal_part(start.minimums, start.frozen, start.fleet)
   loop {
@@ -453,7 +457,8 @@ fn Study.evaluate(self, take allocation: Allocation) -> Plan {
   Plan { allocation, flows }
 }
 
-// Returns the plan after the first move of `batch` buses that helps.
+// Returns the plan after the first move of `batch` buses that helps. It tries at most `tries` moves
+// from one route to another.
 fn Plan.improved(self, study: Study, batch: Size, tries: Tries, limit: LoadLimit?) -> Plan? {
   proved require @allocation.buses.size == study.city.routes.size, @is_worked_out_for(study)
 
@@ -468,6 +473,8 @@ fn Plan.improved(self, study: Study, batch: Size, tries: Tries, limit: LoadLimit
     @is_best_of_single_moves(study, limit)
   }
 
+  claim if result is none and batch == 1 { @has_no_use_for_a_spare(study, limit) }
+
   var moves = @possible_moves(batch).sorted_by(move => -@estimated_saving(move))
   if limit is some(percent) {
     // The sort is stable, so time still decides between moves that leave the same overload.
@@ -480,18 +487,55 @@ fn Plan.improved(self, study: Study, batch: Size, tries: Tries, limit: LoadLimit
     if move.count == batch and @allocation.allows(move) { moves.has(move) }
   }
 
-  for done, move in moves.first_items(tries) {
+  var between_routes = 0
+  for done, move in moves {
+    invariant between_routes == moves[..done].count(earlier => earlier.is_between_routes())
+
     // No move that has been tried helps.
-    invariant every tried in moves[..done] { not @is_helped_by(tried, study, limit) }
+    invariant every earlier in moves[..done] {
+      if between_routes <= tries or not earlier.is_between_routes() {
+        not @is_helped_by(earlier, study, limit)
+      }
+    }
 
     // Long shots are left until buses move one at a time. Under a limit, a move that saves no time
     // may be just what's needed.
-    if limit is none and batch > 1 and @estimated_saving(move) <= 0.0 { break }
-    moved = study.evaluate((copy @allocation).after(move) else panic("the move is possible"))
-    if moved.is_better_than(self, study, limit) { return moved }
+    if limit is none and batch > 1 and (done >= tries or @estimated_saving(move) <= 0.0) { break }
+    if move.is_between_routes() {
+      between_routes += 1
+      if between_routes > tries { continue }
+    }
+
+    moved = @after(move, study)
+    if not moved.is_better_than(self, study, limit) { continue }
+    if move.is_between_routes() or moved.is_less_overloaded(self, study, limit) { return moved }
+
+    // Once spares are spent on saving time, the tries may run out before they're moved again. So
+    // first see if they'd relieve a full route, as they can by drawing its riders to another.
+    return @relieved_by_spares(moves[done + 1..], study, limit) else moved
   }
 
   none
+}
+
+// Returns the plan after the first of these moves that uses spares to lower the overload.
+fn Plan.relieved_by_spares(self, moves: [Move], study: Study, limit: LoadLimit?) -> Plan? {
+  if @overload(study, limit).is_limit_kept() { return none }
+  for move in moves {
+    if move.is_between_routes() { continue }
+    moved = @after(move, study)
+    if moved.is_less_overloaded(self, study, limit) { return moved }
+  }
+
+  none
+}
+
+fn Plan.after(self, move: Move, study: Study) -> Plan {
+  study.evaluate((copy @allocation).after(move) else panic("the move is possible"))
+}
+
+fn Plan.is_less_overloaded(self, rival: Plan, study: Study, limit: LoadLimit?) -> Bool {
+  @overload(study, limit).rank() < rival.overload(study, limit).rank()
 }
 
 fn Plan.is_better_than(self, rival: Plan, study: Study, limit: LoadLimit?) -> Bool {
@@ -516,9 +560,14 @@ fn is_real_saving(before: F64, after: F64) -> Bool {
   after < before and after < before * (1.0 - least_saving)
 }
 
-pub fn Plan.is_fully_searched(self, tries: Tries) -> Bool { @possible_moves(1).size <= tries }
+pub fn Plan.is_fully_searched(self, tries: Tries) -> Bool { @moves_between_routes() <= tries }
 
-pub fn Plan.possible_moves(self, count: Size) -> List<Move> {
+// How many ways there are to move a single bus from one route to another.
+pub fn Plan.moves_between_routes(self) -> Size {
+  @possible_moves(1).count(move => move.is_between_routes())
+}
+
+fn Plan.possible_moves(self, count: Size) -> List<Move> {
   claim every move in result { move.count == count and @allocation.allows(move) }
   claim every move: Move {
     if move.count == count and @allocation.allows(move) { result.has(move) }

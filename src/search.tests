@@ -478,3 +478,28 @@ test "by the model, no spare would give a better plan, whatever the tries" (seed
     }
   }
 }
+
+// With this many buses, a batch can save too little to count on the two routes that look best,
+// though it would count on the second route here. No single spare would help this plan.
+test "without a limit, batches of spares are only tried where they look best" {
+  study = Study {
+    city: network_of([
+      Line { path: "ABD", minutes: [20, 30], layover: 10 },
+      Line { path: "AB", minutes: [5] },
+      Line { path: "CD", minutes: [30] },
+      Line { path: "DBA", minutes: [25, 10] },
+      Line { path: "DBA", minutes: [30, 30], layover: 10 },
+    ]),
+    destinations: demand.by_destination([
+      trip("AB", 3e8),
+      trip("BC", 3.7e8),
+      trip("CB", 3.3e8),
+      trip("DB", 1.8e8),
+    ]),
+    buses_today: [2_000_000_002, 1, 4_000_000_001, 4_000_000_002, 4_000_000_003],
+  }
+
+  plan = plan_service(study, Fleet { size: 27_000_000_009, reserve: 0 }, 2, none).plan
+  expect plan.allocation.buses
+    == [2_000_000_002, 675_000_001, 4_000_000_001, 6_700_000_002, 4_000_000_003]
+}
