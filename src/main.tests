@@ -1621,3 +1621,132 @@ test "spares are used though the most promising moves would break the limit" wit
     expect lines.any(line => line.starts_with("Total travel time") and line.ends_with(" 306.4"))
   })
 }
+
+test "a route that nobody boards gets no more than today's buses" with scenarios {
+  expect_report(
+    "town --fleet 25 --max-load 100 --freeze Trunk --top 1",
+    stops: ["A", "B", "C", "D", "E"],
+    routes: """
+      route,max_headway,layover,capacity,buses_today
+      Slow,30,0,40,6
+      Trunk,30,10,40,5
+      Fast,30,0,80,4
+      """,
+    runs: """
+      Slow,A,C,15
+      Slow,C,D,30
+      Slow,D,B,5
+      Trunk,D,A,20
+      Trunk,A,E,20
+      Trunk,E,C,10
+      Fast,C,D,15
+      Fast,D,A,20
+      Fast,A,B,5
+      """,
+    demand: "C,D,170\nD,E,170\n",
+    expected: """
+      Fleet of 25: 17 on routes, 8 spare. No use was found for 8 buses beyond the reserve.
+      Frozen at today's buses: Trunk.
+      No move of a single bus would give a better plan.
+      The load limit of 100% is kept.
+
+      Routes (times in minutes)
+      Route  Today  Buses  Min buses  Headway  Max headway  Avg wait  Boardings/h
+      Slow       6      6          4     16.7         30.0         -          0.0
+      Trunk      5      5          4     22.0         30.0      16.8        170.0
+      Fast       4      6          3     13.3         30.0      11.4        275.8
+
+      Riders
+                                  Today  No limit   Plan
+      Trips served/h              340.0     340.0  340.0
+      Trips with no path/h          0.0       0.0    0.0
+      Total travel time (hours)   244.8     197.7  229.5
+      Average trip (minutes)       43.2      34.9   40.5
+        waiting                    15.5      13.5   17.7
+        on the bus                 27.7      21.4   22.8
+      Transfers/h                  89.0     138.5  105.8
+      Trips with no transfer (%)   73.8      59.3   68.9
+      Overload (hours)              0.0       6.2    0.0
+
+      Busiest transfer stops
+      Stop  Transfers/h
+      C           105.8
+
+      Most crowded segments
+      Route  From  To  Riders/h  Per bus  % full
+      Trunk  C     E      105.8     38.8    97.0
+
+      Routes over the load limit
+      None.
+
+      Trips with no path (left out of the averages)
+      None.
+
+      """,
+  )
+}
+
+test "a route that nobody boards gets its minimum, if that's more than today's buses"
+    with scenarios {
+  expect_report(
+    "town --fleet 41 --reserve 1 --max-load 100 --freeze Trunk --top 1",
+    stops: ["A", "B", "C", "D", "E"],
+    routes: """
+      route,max_headway,layover,capacity,buses_today
+      Slow,30,0,40,2
+      Trunk,30,10,40,5
+      Fast,30,0,80,4
+      """,
+    runs: """
+      Slow,A,C,15
+      Slow,C,D,30
+      Slow,D,B,5
+      Trunk,D,A,20
+      Trunk,A,E,20
+      Trunk,E,C,10
+      Fast,C,D,15
+      Fast,D,A,20
+      Fast,A,B,5
+      """,
+    demand: "C,D,170\nD,E,170\n",
+    expected: """
+      Fleet of 41: 15 on routes, 26 spare. No use was found for 25 buses beyond the reserve.
+      Frozen at today's buses: Trunk.
+      No move of a single bus would give a better plan.
+      The load limit of 100% is kept.
+
+      Routes (times in minutes)
+      Route  Today  Buses  Min buses  Headway  Max headway  Avg wait  Boardings/h
+      Slow       2      4          4     25.0         30.0         -          0.0
+      Trunk      5      5          4     22.0         30.0      16.8        170.0
+      Fast       4      6          3     13.3         30.0      11.4        275.8
+
+      Riders
+                                  Today  No limit   Plan
+      Trips served/h              340.0     340.0  340.0
+      Trips with no path/h          0.0       0.0    0.0
+      Total travel time (hours)   248.5     187.4  229.5
+      Average trip (minutes)       43.9      33.1   40.5
+        waiting                    18.1      12.3   17.7
+        on the bus                 25.7      20.8   22.8
+      Transfers/h                  89.0     152.2  105.8
+      Trips with no transfer (%)   73.8      55.2   68.9
+      Overload (hours)              0.3      10.0    0.0
+
+      Busiest transfer stops
+      Stop  Transfers/h
+      C           105.8
+
+      Most crowded segments
+      Route  From  To  Riders/h  Per bus  % full
+      Trunk  C     E      105.8     38.8    97.0
+
+      Routes over the load limit
+      None.
+
+      Trips with no path (left out of the averages)
+      None.
+
+      """,
+  )
+}

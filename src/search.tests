@@ -503,3 +503,18 @@ test "without a limit, batches of spares are only tried where they look best" {
   expect plan.allocation.buses
     == [2_000_000_002, 675_000_001, 4_000_000_001, 6_700_000_002, 4_000_000_003]
 }
+
+// Moving the last bus off the empty route saves too little to count.
+test "without a limit or today's buses, a route that nobody boards gets only its minimum" {
+  study = Study {
+    city: network_of([
+      Line { path: "BCA", minutes: [30, 5], max_headway: 30 },
+      Line { path: "CAEB", minutes: [15, 5, 5], layover: 10, max_headway: 30 },
+      Line { path: "BED", minutes: [25, 5] },
+    ]),
+    destinations: demand.by_destination([trip("AB", 170.0), trip("EA", 10.0), trip("BC", 260.0)]),
+  }
+
+  plan = plan_service(study, Fleet { size: 1_000_006, reserve: 0 }, 100, none).plan
+  expect plan.flows.routes[2].boardings == 0.0 and plan.allocation.buses[2] == 1
+}
