@@ -90,6 +90,32 @@ spec fn Plan.has_no_use_for_a_spare(self, study: Study, limit: LoadLimit?) -> Bo
   }
 }
 
+// The buses that a route would keep if it had none to send out empty. An unfrozen route that nobody
+// boards keeps no more than it has today, or than its guarantee needs if that's more.
+spec fn Plan.buses_to_keep(self, at: Int, study: Study) -> Int {
+  buses = @allocation.buses.get(at) else return 0
+  route = study.city.routes.get(at) else return buses
+  usage = @flows.routes.get(at) else return buses
+  if study.frozen.has(at) or usage.boardings != 0.0 { return buses }
+  today = study.buses_today?.get(at) else 0
+  min(buses, max(today, route.minimum_buses()))
+}
+
+// Whether it has no empty buses that could be taken off with no change to its time or its overload.
+// Only rounding could change those.
+spec fn Plan.sends_no_bus_empty(self, study: Study, limit: LoadLimit?) -> Bool {
+  buses = @allocation.buses
+  every kept: List<Size> {
+    if kept.size == buses.size
+        and kept.size == study.city.routes.size
+        and (every at in 0..kept.size { kept[at] == @buses_to_keep(at, study) })
+        and study.total_minutes(kept) == study.total_minutes(buses)
+        and study.overload(kept, limit) == study.overload(buses, limit) {
+      kept == buses
+    }
+  }
+}
+
 // Whether the move puts a bus on an unfrozen route, and takes it from the spares beyond the reserve
 // or from another unfrozen route that still keeps its guarantee.
 spec fn Plan.could_make(self, move: Move, study: Study, available: Fleet) -> Bool {
@@ -203,6 +229,11 @@ pub fn plan_service(study: Study, available: Fleet, tries: Tries, limit: LoadLim
 
   // However few the tries, a bus that would help is never left spare.
   claim if succeeds { result.plan.has_no_use_for_a_spare(study, limit) }
+
+  // No driver is added to a route that nobody boards, unless its guarantee needs one.
+  claim if succeeds {
+    result.plan.sends_no_bus_empty(study, limit) and result.no_limit.sends_no_bus_empty(study, none)
+  }
 
   // The possible moves are exactly those that keep the rules and leave the frozen routes alone.
   claim every move: Move {

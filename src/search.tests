@@ -518,3 +518,20 @@ test "without a limit or today's buses, a route that nobody boards gets only its
   plan = plan_service(study, Fleet { size: 1_000_006, reserve: 0 }, 100, none).plan
   expect plan.flows.routes[2].boardings == 0.0 and plan.allocation.buses[2] == 1
 }
+
+// Scaled up, a town has moves that save too little to count, so its searches can stop anywhere.
+test "by the model, a route that nobody boards gains only what its guarantee needs" (seed: u64) {
+  scale = each(1, 100_000)
+  var rng = random.new(seed)
+  for _ in 0..10 {
+    town = random_town(edit rng)
+    available = Fleet { ..town.available, size: town.available.size * scale }
+    outcome = plan_service(town.study, available, rng.between(1, 3), town.limit)
+    today = town.study.buses_today else panic("the town has it")
+    for buses in [outcome.plan.allocation.buses, outcome.no_limit.allocation.buses] {
+      for route, boardings in model.flows(town.trips, town.lines, buses).boardings {
+        expect boardings > 0.0 or buses[route] <= today[route]
+      }
+    }
+  }
+}
