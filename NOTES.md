@@ -10,13 +10,14 @@ One plan is *better* than another if its total travel time is lower by over a te
 2. No route drops below its guaranteed service to help a busier one, and the reserve is never put on the road, not even to keep a load limit or to freeze a route.
 3. Every trip with no possible path is listed and kept out of the averages. Every other trip reaches its destination.
 4. At each stop, riders accept the set of routes that gets them there soonest on average, and they board those routes in proportion to their frequencies.
-5. Buses are moved only if that gives a better plan once riders have chosen their routes again. So if today's service keeps the rules, it's changed only for a better one.
+5. Buses are moved only if that gives a better plan once riders have chosen their routes again, or to keep rule 12. So if today's service keeps the rules, it's changed only for a better one.
 6. A later search's plan is chosen only if it's better. Neither the even share nor the no-limit plan is ever better than the plan, and if the no-limit plan keeps the load limit, it's the plan.
 7. Whichever search it comes from, the plan's figures are for its own buses.
 8. The report says that the load limit is kept exactly when no segment of the printed plan is over it.
 9. The plan leaves each frozen route with the buses that it has today, whichever search it comes from.
 10. When the report says that no move of a single bus would help, no move to an unfrozen route would, from another or from the spares.
 11. No spare beyond the reserve would give a better plan on any unfrozen route, whatever `--tries` is.
+12. An unfrozen route that nobody boards in the plan gets no more than its `buses_today`, or its minimum if that's more or the study has no such column. The no-limit plan keeps this too. If taking those buses off would break rule 5 or 6 or give a worse plan, which only rounding could cause, they stay.
 
 ## Other rules
 - A route's guaranteed service is the longest allowed average gap between its buses. Every route has one, so the plan never closes a route. To try closing one, the planner removes it from the input.
@@ -34,7 +35,7 @@ One plan is *better* than another if its total travel time is lower by over a te
 - `buses_today` is given for every route or for none. It may be 0, break a guarantee or differ from the fleet in total. Today's figures leave out the trips that have no path today.
 - If today's service breaks a guarantee or doesn't fit the fleet, rules 1 and 2 come before rule 5. The first search then starts with each route's minimum and today's buses above it. If there aren't enough, every unfrozen route keeps the same share of those, rounded down.
 - The report doesn't say which search the plan came from. Its Today columns show the real service, and its sentence on the search is about the plan that's printed.
-- A run may take as long as its searches together, and no longer. There are two, or five if the no-limit plan exceeds the load limit. Minutes are acceptable for a city of 100 routes.
+- A run may take as long as its searches together, and no longer. There are two, or five if the no-limit plan exceeds the load limit, and another each time that empty buses come off a plan. Minutes are acceptable for a city of 100 routes.
 - A move takes buses from the spares or a route, and puts them on another route. Neither route may be frozen. No move takes a bus off the road, even under a load limit.
 - The most promising moves are tried first, counting both what one route gains and what the other loses. With a load limit, overload counts before time, so on routes that don't meet, the best move is still tried first. Moves that look equally good are tried in the order of routes.csv, so in such a tie that order can change the plan.
 - While a load limit is exceeded, spares aren't spent on just saving time if they'd lower the overload on another route.

@@ -58,7 +58,9 @@ A search moves buses, and keeps a move only if total travel time falls once ever
 
 The second plan is chosen only if it saves over a ten-billionth of the first one's total. So in a tie, today's buses stay where they are, and buses that help nobody stay spare. However low `--tries` is, a bus beyond the reserve stays spare only if it gives no better plan on any unfrozen route. The report says whether every move of a single bus was tried on the plan that it prints, and only counts moves from one route to another as *possible moves*.
 
-Even then, a much better plan may exist, and a larger fleet can get a worse one. Both searches can miss a route that needs more than its even share before it's worth taking. If the plan leaves such a route empty, give it plenty of buses in `buses_today`, and compare the totals.
+An unfrozen route that nobody boards in the plan gets no more than its `buses_today`, or its minimum if that's more or the study has no such column. If the chosen plan has buses above that, these *empty buses* become spare, and one more search looks for a use for them.
+
+A much better plan may exist even if every move was tried, and a larger fleet can get a worse one. Both searches can miss a route that needs more than its even share before it's worth taking. If the plan leaves such a route empty, give it plenty of buses in `buses_today`, and compare the totals.
 
 On four cores, 30 routes with 6,000 pairs of stops in demand.csv take 4 seconds. 100 routes of about 60 stops each, with 90,000 pairs, take about 7 minutes and 35 MB. A lower `--tries` is quicker.
 
@@ -111,14 +113,15 @@ Proved, with or without a load limit or frozen routes:
 - **Today's service.** If it keeps the guarantees and fits the fleet and the reserve, the plan is either that service or a better one. Otherwise the plan may be worse than today's.
 - **Moving buses.** A search keeps a move only if it gives a better plan once riders have chosen again. When it finds that it has tried every move of a single bus, none of them would give a better plan. Such a move takes a bus from the spares or a route and puts it on another route, without using the reserve, breaking a guarantee or changing a frozen route.
 - **The spares.** Whatever `--tries` is, no spare beyond the reserve would give a better plan on any unfrozen route.
+- **Empty buses.** Neither the plan nor the no-limit plan has any, unless taking them off would change the total travel time or the overload that the program works out. Only rounding should do that, and that they come off even then is only tested.
 - **The even share** is never better than the plan.
 
 Proved without a load limit:
-- The plan is the first search's or a better one, and the second search's is never better than it. Here *better* means saving over a ten-billionth of the total travel time.
+- The plan that's chosen is the first search's or a better one, and the second search's is never better than it. It's printed as it is unless it has empty buses, and then it's never better than the plan that's printed. Here *better* means saving over a ten-billionth of the total travel time.
 
 Proved with a load limit:
 - A plan counts as keeping the limit exactly when no segment is above it, allowing a ten-billionth of the limit for rounding.
-- If the no-limit plan keeps the limit, it's the plan. Otherwise the plan is what the two searches find under the limit, unless the third finds a better one. The no-limit plan is never better than the plan.
+- If the no-limit plan keeps the limit, it's the plan. Otherwise the plan that's chosen is what the two searches find under the limit, unless the third finds a better one. Again it's only changed if it has empty buses, and not for a worse one. The no-limit plan is never better than the plan.
 
 Where the proofs stop:
 - They compare plans by the times, loads and overloads that the program works out. That those are right is only tested.

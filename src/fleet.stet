@@ -106,3 +106,14 @@ pub fn Allocation.after(take self, move: Move) -> Allocation? {
   buses[move.to] += move.count
   Allocation { fleet: @fleet, minimums: @minimums, frozen: @frozen, buses, spares }
 }
+
+// Leaves each route with these buses, and makes the others spare.
+pub fn Allocation.cut_to(self, take buses: List<Size>) -> Allocation {
+  require buses.size == @buses.size
+  require every route in 0..buses.size { @minimums[route] <= buses[route] <= @buses[route] }
+
+  claim result.has_rules_of(self) and result.buses == old buses
+
+  spares = @fleet.size - buses.sum()
+  Allocation { fleet: @fleet, minimums: @minimums, frozen: @frozen, buses, spares }
+}

@@ -25,3 +25,10 @@ test "a frozen route neither gets a bus nor gives one" {
   expect deployed.after(Move { from: :route(0), to: 1, count: 1 }) is none
   expect deployed.after(Move { from: :route(1), to: 2, count: 1 }) is none
 }
+
+test "the buses that are cut from the routes become spare" {
+  start = Allocation(Fleet { size: 9, reserve: 1 }, [2, 3])
+  deployed = start.after(Move { from: :spares, to: 0, count: 3 }) else panic("three are free")
+  cut = deployed.cut_to([3, 3])
+  expect cut.buses == [3, 3] and cut.spares == 3
+}

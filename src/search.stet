@@ -8,7 +8,7 @@ import ./assignment { Assignment, assign }
 import ./crowding { LoadLimit, Overload }
 import ./demand { Destination }
 import ./fleet { Allocation, Fleet, Move, Source }
-import ./network { Network }
+import ./network { Network, Route }
 import ./paths
 
 // A saving of less than this share of the total may be only rounding.
@@ -68,6 +68,12 @@ spec fn Study.is_same_or_better(self, buses: [Size], rival: [Size], limit: LoadL
   buses == rival or @is_better(buses, rival, limit)
 }
 
+// 1 if this plan is better than these buses, -1 if they're better, and 0 in a tie.
+spec fn Plan.standing(self, buses: [Size], study: Study, limit: LoadLimit?) -> Int {
+  if study.is_better(@allocation.buses, buses, limit) { return 1 }
+  if study.is_better(buses, @allocation.buses, limit) { -1 } else { 0 }
+}
+
 spec fn Plan.is_beaten_by(self, buses: [Size], study: Study, limit: LoadLimit?) -> Bool {
   study.is_better(buses, @allocation.buses, limit)
 }
@@ -90,6 +96,18 @@ spec fn Plan.has_no_use_for_a_spare(self, study: Study, limit: LoadLimit?) -> Bo
   }
 }
 
+spec fn guaranteed_buses(route: Route) -> Int {
+  route.round_trip.units.ceil_div(route.service.max_headway.units)
+}
+
+spec fn Study.sets_rules_of(self, allocation: Allocation) -> Bool {
+  allocation.frozen == @frozen
+    and allocation.buses.size == @city.routes.size
+    and every at, route in @city.routes {
+      @frozen.has(at) or allocation.minimums.get(at) == guaranteed_buses(route)
+    }
+}
+
 // The buses that a route would keep if it had none to send out empty. An unfrozen route that nobody
 // boards keeps no more than it has today, or than its guarantee needs if that's more.
 spec fn Plan.buses_to_keep(self, at: Int, study: Study) -> Int {
@@ -98,7 +116,18 @@ spec fn Plan.buses_to_keep(self, at: Int, study: Study) -> Int {
   usage = @flows.routes.get(at) else return buses
   if study.frozen.has(at) or usage.boardings != 0.0 { return buses }
   today = study.buses_today?.get(at) else 0
-  min(buses, max(today, route.minimum_buses()))
+  min(buses, max(today, guaranteed_buses(route)))
+}
+
+spec fn Plan.has_no_empty_buses(self, study: Study) -> Bool {
+  every at, buses in @allocation.buses { buses == @buses_to_keep(at, study) }
+}
+
+// What the searches found is only changed if it has empty buses, and then not for a worse plan.
+spec fn Plan.is_finished_from(self, found: Plan, study: Study, limit: LoadLimit?) -> Bool {
+  identical(self, found)
+    or not found.has_no_empty_buses(study)
+      and not @is_beaten_by(found.allocation.buses, study, limit)
 }
 
 // Whether it has no empty buses that could be taken off with no change to its time or its overload.
@@ -109,8 +138,8 @@ spec fn Plan.sends_no_bus_empty(self, study: Study, limit: LoadLimit?) -> Bool {
     if kept.size == buses.size
         and kept.size == study.city.routes.size
         and (every at in 0..kept.size { kept[at] == @buses_to_keep(at, study) })
-        and study.total_minutes(kept) == study.total_minutes(buses)
-        and study.overload(kept, limit) == study.overload(buses, limit) {
+        and identical(study.total_minutes(kept), study.total_minutes(buses))
+        and identical(study.overload(kept, limit), study.overload(buses, limit)) {
       kept == buses
     }
   }
@@ -165,7 +194,7 @@ spec fn is_even_share(buses: [Size], least: [Size], frozen: [Size], available: F
 }
 
 // The no-limit plan stands if it keeps the limit. Otherwise the two usual searches are run again
-// under the limit, and then a third from the no-limit plan.
+// under the limit, and then a third from the no-limit plan. Both plans lose their empty buses.
 pub fn plan_service(study: Study, available: Fleet, tries: Tries, limit: LoadLimit?) -> Outcome {
   // A limit is never a reason to refuse, or to break a guarantee or use the reserve.
   claim fails
@@ -190,7 +219,7 @@ pub fn plan_service(study: Study, available: Fleet, tries: Tries, limit: LoadLim
   }
 
   claim if succeeds {
-    result.limit == limit and identical(result.no_limit, best_plan(study, available, tries))
+    result.limit == limit and identical(result.no_limit, no_limit_plan(study, available, tries))
   }
 
   claim if succeeds and study.overload(result.no_limit.allocation.buses, limit).segments == 0 {
@@ -200,10 +229,8 @@ pub fn plan_service(study: Study, available: Fleet, tries: Tries, limit: LoadLim
   claim if succeeds and study.overload(result.no_limit.allocation.buses, limit).segments != 0 {
     usual = best_plan(study, available, tries, limit)
     third = study.search_from(result.no_limit.allocation, tries, limit)
-    identical(
-      result.plan,
-      if usual.is_beaten_by(third.allocation.buses, study, limit) { third } else { usual },
-    )
+    found = if usual.is_beaten_by(third.allocation.buses, study, limit) { third } else { usual }
+    result.plan.is_finished_from(found, study, limit)
   }
 
   // Neither the no-limit plan nor the even share is better.
@@ -242,15 +269,109 @@ pub fn plan_service(study: Study, available: Fleet, tries: Tries, limit: LoadLim
     }
   }
 
-  no_limit = best_plan(study, available, tries)
+  no_limit = no_limit_plan(study, available, tries)
   if no_limit.overload(study, limit).is_limit_kept() {
     return Outcome { plan: no_limit, limit, no_limit }
   }
 
   usual = best_plan(study, available, tries, limit)
   third = study.search_from(no_limit.allocation, tries, limit)
-  plan = if third.is_better_than(usual, study, limit) { third } else { usual }
+  found = if third.is_better_than(usual, study, limit) { third } else { usual }
+  starts = study.usual_starts(available) + [no_limit.allocation]
+  plan = study.without_empty_buses(found, starts, tries, limit)
+  prove plan.allocation.has_rules_of(usual.allocation)
+  prove starts[2].buses == no_limit.allocation.buses
+  prove not found.is_beaten_by(starts[2].buses, study, limit)
+  prove not plan.is_beaten_by(starts[2].buses, study, limit)
+  prove every buses: List<Size> {
+    if is_even_share(buses, study.least_buses(), study.frozen, available) {
+      starts[1].buses == buses and not found.is_beaten_by(buses, study, limit)
+    }
+  }
+
+  prove if study.buses_today is some(today) and keeps_rules(today, study, available) {
+    starts[0].buses == today and study.is_same_or_better(found.allocation.buses, today, limit)
+  }
+
+  prove if study.buses_today is some(today) and found.allocation.buses == today {
+    found.has_no_empty_buses(study)
+  }
+
   Outcome { plan, limit, no_limit }
+}
+
+fn no_limit_plan(study: Study, available: Fleet, tries: Tries) -> Plan {
+  claim if succeeds {
+    result.is_finished_from(best_plan(study, available, tries), study, none)
+  }
+
+  found = best_plan(study, available, tries)
+  study.without_empty_buses(found, study.usual_starts(available), tries, none)
+}
+
+// Makes the empty buses spare, and searches on from there in case they'd help elsewhere. That can
+// empty another route, so it repeats. The result does as well as `found` against each rival.
+fn Study.without_empty_buses(
+  self,
+  found: Plan,
+  rivals: [Allocation],
+  tries: Tries,
+  limit: LoadLimit?,
+) -> Plan {
+  proved require @sets_rules_of(found.allocation), found.is_worked_out_for(self)
+  proved require every rival in rivals { rival.buses.size == @city.routes.size }
+
+  claim result.allocation.has_rules_of(found.allocation) and result.is_worked_out_for(self)
+  claim identical(result, found) or result.has_no_use_for_a_spare(self, limit)
+  claim if not identical(result, found) and result.is_fully_searched(tries) {
+    result.is_best_of_single_moves(self, limit)
+  }
+
+  claim result.sends_no_bus_empty(self, limit)
+  claim result.is_finished_from(found, self, limit)
+  claim every rival in rivals {
+    result.standing(rival.buses, self, limit) >= found.standing(rival.buses, self, limit)
+  }
+
+  kept = found.needed_buses(self)
+  if kept == found.allocation.buses { return found }
+  cut = @evaluate(found.allocation.cut_to(kept))
+  prove every buses: List<Size> {
+    if buses.size == cut.allocation.buses.size
+        and (every at in 0..buses.size { buses[at] == found.buses_to_keep(at, self) }) {
+      buses == cut.allocation.buses
+    }
+  }
+
+  // No rider's choice changes, but their totals may be rounded differently. That mustn't put the
+  // plan behind one that it had matched or beaten, or the searches could go round in circles.
+  earlier = rivals + [found.allocation]
+  for done, allocation in earlier {
+    invariant every other in earlier[..done] {
+      cut.standing(other.buses, self, limit) >= found.standing(other.buses, self, limit)
+    }
+
+    rival = @evaluate(allocation)
+    if cut.compare(rival, self, limit) < found.compare(rival, self, limit) { return found }
+  }
+
+  @without_empty_buses(@search_from(cut.allocation, tries, limit), earlier, tries, limit)
+}
+
+// Each route's buses, less those that it has gained though nobody boards it and its guarantee
+// doesn't need them.
+fn Plan.needed_buses(self, study: Study) -> List<Size> {
+  proved require study.sets_rules_of(@allocation)
+
+  claim result.size == @allocation.buses.size
+  claim every at in 0..result.size { result[at] == @buses_to_keep(at, study) }
+
+  List.filled_by(@allocation.buses.size, route => {
+    buses = @allocation.buses[route]
+    if @flows.routes[route].boardings != 0.0 { return buses }
+    today = if study.buses_today is some(all) { all[route] } else { 0 }
+    min(buses, max(today, @allocation.minimums[route]))
+  })
 }
 
 // Searches from today's service and from an even share, and prefers the first in a tie. A route
@@ -279,6 +400,7 @@ fn best_plan(study: Study, available: Fleet, tries: Tries, limit: LoadLimit? = n
   }
 
   claim if succeeds { study.is_freeze_kept(result.allocation.buses) }
+  claim if succeeds { study.sets_rules_of(result.allocation) }
 
   // No route is left without a bus, or with a longer headway than it was promised.
   claim if succeeds {
@@ -355,7 +477,30 @@ fn Study.plan_from(
   tries: Tries,
   limit: LoadLimit?,
 ) -> Plan {
-  @search_from(starting_point(Allocation(available, @least_buses(), @frozen), buses), tries, limit)
+  @search_from(@start_at(buses, available), tries, limit)
+}
+
+fn Study.start_at(self, buses: List<Size>?, available: Fleet) -> Allocation {
+  starting_point(Allocation(available, @least_buses(), @frozen), buses)
+}
+
+fn Study.usual_starts(self, available: Fleet) -> List<Allocation> {
+  claim fails == (@least_buses().sum() + available.reserve > available.size)
+  claim if succeeds {
+    result.size == 2 and every start in result { start.buses.size == @city.routes.size }
+  }
+
+  claim if succeeds and @buses_today is some(today) and keeps_rules(today, self, available) {
+    result[0].buses == today
+  }
+
+  claim every buses: List<Size> {
+    if succeeds and is_even_share(buses, @least_buses(), @frozen, available) {
+      result[1].buses == buses
+    }
+  }
+
+  [@start_at(@buses_today, available), @start_at(@even_share(available), available)]
 }
 
 // Stops once no spare would help, and nor would the `tries` most promising moves of a single bus
@@ -580,6 +725,17 @@ fn Plan.is_better_than(self, rival: Plan, study: Study, limit: LoadLimit?) -> Bo
   theirs = rival.overload(study, limit).rank()
   if ours != theirs { return ours < theirs }
   is_real_saving(rival.flows.total_minutes, @flows.total_minutes)
+}
+
+fn Plan.compare(self, rival: Plan, study: Study, limit: LoadLimit?) -> Int {
+  proved require @allocation.buses.size == study.city.routes.size, @is_worked_out_for(study)
+  proved require rival.allocation.buses.size == study.city.routes.size,
+    rival.is_worked_out_for(study)
+
+  claim result == @standing(rival.allocation.buses, study, limit)
+
+  if @is_better_than(rival, study, limit) { return 1 }
+  if rival.is_better_than(self, study, limit) { -1 } else { 0 }
 }
 
 pub fn Plan.overload(self, study: Study, limit: LoadLimit?) -> Overload {

@@ -535,3 +535,30 @@ test "by the model, a route that nobody boards gains only what its guarantee nee
     }
   }
 }
+
+fn Study.plan_of(self, buses: List<Size>) -> Plan {
+  @evaluate(@start_at(buses, Fleet { size: buses.sum(), reserve: 0 }))
+}
+
+test "the buses that come off an empty route go where they help" {
+  study = Study { ..separate_routes(900.0, 0.0), buses_today: [2, 5] }
+  expect study.without_empty_buses(study.plan_of([2, 20]), [], 1, none).allocation.buses == [19, 3]
+}
+
+// From D, the first two routes are equally quick. Which is added up first depends on the third.
+test "empty buses come off even if the total is then rounded a little higher" {
+  study = Study {
+    city: network_of([
+      Line { path: "AED", minutes: [6, 8], layover: 3 },
+      Line { path: "CDEA", minutes: [9, 4, 10], layover: 6 },
+      Line { path: "AB", minutes: [5], layover: 2 },
+    ]),
+    destinations: demand.by_destination([trip("DA", 127.5)]),
+    buses_today: [4, 4, 1],
+    frozen: [0, 1],
+  }
+
+  found = study.plan_of([4, 4, 5])
+  plan = study.without_empty_buses(found, [], 1, none)
+  expect plan.allocation.buses == [4, 4, 1] and plan.flows.total_minutes > found.flows.total_minutes
+}
