@@ -1750,3 +1750,113 @@ test "a route that nobody boards gets its minimum, if that's more than today's b
       """,
   )
 }
+
+test "a bus is parked if that keeps the load limit" with scenarios {
+  expect_report(
+    "town --fleet 10 --max-load 100 --freeze Trunk --freeze Direct --top 1",
+    stops: ["A", "B", "C"],
+    routes: """
+      route,max_headway,layover,capacity,buses_today
+      Feeder,30,0,60,3
+      Trunk,30,0,60,3
+      Direct,30,0,60,4
+      """,
+    runs: "Feeder,A,B,10\nTrunk,B,C,15\nDirect,A,C,30\n",
+    demand: "A,C,400\nB,C,100\n",
+    expected: """
+      Fleet of 10: 9 on routes, 1 spare. No use was found for 1 bus beyond the reserve.
+      Frozen at today's buses: Trunk, Direct.
+      No move of a single bus would give a better plan.
+      The load limit of 100% is kept.
+
+      Routes (times in minutes)
+      Route   Today  Buses  Min buses  Headway  Max headway  Avg wait  Boardings/h
+      Feeder      3      2          1     10.0         30.0       6.0        240.0
+      Trunk       3      3          1     10.0         30.0      10.0        340.0
+      Direct      4      4          2     15.0         30.0       6.0        160.0
+
+      Riders
+                                  Today  No limit   Plan
+      Trips served/h              500.0     500.0  500.0
+      Trips with no path/h          0.0       0.0    0.0
+      Total travel time (hours)   295.5     295.5  301.7
+      Average trip (minutes)       35.5      35.5   36.2
+        waiting                    11.2      11.2   11.6
+        on the bus                 24.2      24.2   24.6
+      Transfers/h                 276.9     276.9  240.0
+      Trips with no transfer (%)   44.6      44.6   52.0
+      Overload (hours)              4.4       4.4    0.0
+
+      Busiest transfer stops
+      Stop  Transfers/h
+      B           240.0
+
+      Most crowded segments
+      Route  From  To  Riders/h  Per bus  % full
+      Trunk  B     C      340.0     56.7    94.4
+
+      Routes over the load limit
+      None.
+
+      Trips with no path (left out of the averages)
+      None.
+
+      """,
+  )
+}
+
+test "with one try, buses are parked to lower the overload, down to the guarantee" with scenarios {
+  expect_report(
+    "town --fleet 13 --reserve 1 --max-load 100 --tries 1 --freeze Trunk --freeze Direct --top 1",
+    stops: ["A", "B", "C"],
+    routes: """
+      route,max_headway,layover,capacity,buses_today
+      Feeder,12,0,60,5
+      Trunk,30,0,60,3
+      Direct,30,0,60,4
+      """,
+    runs: "Feeder,A,B,10\nTrunk,B,C,15\nDirect,A,C,30\n",
+    demand: "A,C,400\nB,C,200\n",
+    expected: """
+      Fleet of 13: 9 on routes, 4 spare. No use was found for 3 buses beyond the reserve.
+      Frozen at today's buses: Trunk, Direct.
+      No move of a single bus would give a better plan.
+      The load limit of 100% is exceeded on 1 segment.
+
+      Routes (times in minutes)
+      Route   Today  Buses  Min buses  Headway  Max headway  Avg wait  Boardings/h
+      Feeder      5      2          2     10.0         12.0       6.0        240.0
+      Trunk       3      3          1     10.0         30.0      10.0        440.0
+      Direct      4      4          2     15.0         30.0       6.0        160.0
+
+      Riders
+                                  Today  No limit   Plan
+      Trips served/h              600.0     600.0  600.0
+      Trips with no path/h          0.0       0.0    0.0
+      Total travel time (hours)   330.7     330.7  343.3
+      Average trip (minutes)       33.1      33.1   34.3
+        waiting                    10.7      10.7   11.3
+        on the bus                 22.4      22.4   23.0
+      Transfers/h                 315.8     315.8  240.0
+      Trips with no transfer (%)   47.4      47.4   60.0
+      Overload (hours)             55.8      55.8   24.4
+
+      Busiest transfer stops
+      Stop  Transfers/h
+      B           240.0
+
+      Most crowded segments
+      Route  From  To  Riders/h  Per bus  % full
+      Trunk  B     C      440.0     73.3   122.2
+      Warning: buses are over capacity on 1 segment, so real waits will be longer.
+
+      Routes over the load limit
+      Route  Peak % full  Buses  Buses needed
+      Trunk        122.2      3             4
+
+      Trips with no path (left out of the averages)
+      None.
+
+      """,
+  )
+}
