@@ -96,6 +96,22 @@ spec fn Plan.has_no_use_for_a_spare(self, study: Study, limit: LoadLimit?) -> Bo
   }
 }
 
+spec fn Plan.has_no_bus_to_park(self, study: Study, limit: LoadLimit?) -> Bool {
+  buses = @allocation.buses
+  every from: Size, fewer: List<Size> {
+    if from < buses.size
+        and from < study.city.routes.size
+        and not study.frozen.has(from)
+        and study.city.routes[from].is_guarantee_met(buses[from] - 1)
+        and fewer.size == buses.size
+        and every at in 0..buses.size {
+          fewer[at] == buses[at] - if at == from { 1 } else { 0 }
+        } {
+      not @is_beaten_by(fewer, study, limit)
+    }
+  }
+}
+
 spec fn guaranteed_buses(route: Route) -> Int {
   route.round_trip.units.ceil_div(route.service.max_headway.units)
 }
@@ -256,6 +272,11 @@ pub fn plan_service(study: Study, available: Fleet, tries: Tries, limit: LoadLim
 
   // However few the tries, a bus that would help is never left spare.
   claim if succeeds { result.plan.has_no_use_for_a_spare(study, limit) }
+
+  // Nor is a limit exceeded by a plan that would be better with one bus fewer on an unfrozen route.
+  claim if succeeds and study.overload(result.plan.allocation.buses, limit).segments != 0 {
+    result.plan.has_no_bus_to_park(study, limit)
+  }
 
   // No driver is added to a route that nobody boards, unless its guarantee needs one.
   claim if succeeds {

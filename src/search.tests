@@ -519,6 +519,22 @@ test "without a limit or today's buses, a route that nobody boards gets only its
   expect plan.flows.routes[2].boardings == 0.0 and plan.allocation.buses[2] == 1
 }
 
+test "by the model, no plan is better with one bus fewer, whatever the tries" (seed: u64) {
+  var rng = random.new(seed)
+  for _ in 0..20 {
+    town = random_town(edit rng)
+    plan = plan_service(town.study, town.available, rng.between(1, 3), town.limit).plan.allocation
+    score = town.score(plan.buses)
+    for route, least in minimums(town.study.city) {
+      expect plan.buses[route] >= least
+      if town.study.frozen.has(route) or plan.buses[route] == least { continue }
+      var fewer = copy plan.buses
+      fewer[route] -= 1
+      expect not town.score(fewer).is_better_than(score)
+    }
+  }
+}
+
 // Scaled up, a town has moves that save too little to count, so its searches can stop anywhere.
 test "by the model, a route that nobody boards gains only what its guarantee needs" (seed: u64) {
   scale = each(1, 100_000)
