@@ -15,9 +15,10 @@ One plan is *better* than another if its total travel time is lower by over a te
 7. Whichever search it comes from, the plan's figures are for its own buses.
 8. The report says that the load limit is kept exactly when no segment of the printed plan is over it.
 9. The plan leaves each frozen route with the buses that it has today, whichever search it comes from.
-10. When the report says that no move of a single bus would help, no move to an unfrozen route would, from another or from the spares.
+10. When the report says that no move of a single bus would help, no move would. Only moves from one route to another count against `--tries` in that sentence.
 11. No spare beyond the reserve would give a better plan on any unfrozen route, whatever `--tries` is.
 12. An unfrozen route that nobody boards in the plan gets no more than its `buses_today`, or its minimum if that's more or the study has no such column. The no-limit plan keeps this too. If taking those buses off would break rule 5 or 6 or give a worse plan, which only rounding could cause, they stay.
+13. If the plan exceeds the load limit, taking one bus off an unfrozen route, within its guarantee, wouldn't give a better plan, whatever `--tries` is.
 
 ## Other rules
 - A route's guaranteed service is the longest allowed average gap between its buses. Every route has one, so the plan never closes a route. To try closing one, the planner removes it from the input.
@@ -36,7 +37,7 @@ One plan is *better* than another if its total travel time is lower by over a te
 - If today's service breaks a guarantee or doesn't fit the fleet, rules 1 and 2 come before rule 5. The first search then starts with each route's minimum and today's buses above it. If there aren't enough, every unfrozen route keeps the same share of those, rounded down.
 - The report doesn't say which search the plan came from. Its Today columns show the real service, and its sentence on the search is about the plan that's printed.
 - A run may take as long as its searches together, and no longer. There are two, or five if the no-limit plan exceeds the load limit, and another each time that empty buses come off a plan. Minutes are acceptable for a city of 100 routes.
-- A move takes buses from the spares or a route, and puts them on another route. Neither route may be frozen. No move takes a bus off the road, even under a load limit.
+- A move takes buses from the spares or a route, and puts them on another route. While a load limit is exceeded, it may also take them from a route to the spares. No move touches a frozen route.
 - The most promising moves are tried first, counting both what one route gains and what the other loses. With a load limit, overload counts before time, so on routes that don't meet, the best move is still tried first. Moves that look equally good are tried in the order of routes.csv, so in such a tie that order can change the plan.
 - While a load limit is exceeded, spares aren't spent on just saving time if they'd lower the overload on another route.
 - A route's layover is at its first stop, and riders who stay aboard there sit through it.

@@ -28,7 +28,7 @@ A route's *headway* is the average gap between its buses: its round trip divided
 | `--freeze ROUTE` | Keep ROUTE at the buses that it has today. Repeat it for several routes. See [Frozen routes](#frozen-routes). |
 | `--riders-to STOP` | Also list the routes that riders to STOP accept at each stop. |
 | `--top N` | List up to N transfer stops and crowded segments (10). |
-| `--tries N` | Stop each search after N moves in a row from one route to another that don't help (100). A spare is always tried on every route. |
+| `--tries N` | Stop each search after N moves in a row from one route to another that don't help (100). It never limits moves to or from the spares. |
 
 It exits with 1 if the fleet can't cover the guarantees, the frozen routes and the reserve, or if a frozen route would break its guarantee. It exits with 2 for a mistake in the input, and with 3 if the report couldn't be written.
 
@@ -76,6 +76,8 @@ With a limit, the searches look for a *better* plan, and not just a quicker one:
 2. Of two that don't, the lower overload is better, to the nearest thousandth of an hour.
 3. Otherwise total travel time decides, by over a ten-billionth.
 
+While the limit is exceeded, *parking* a bus is also a move: it goes from an unfrozen route to the spares, within that route's guarantee. Fewer buses on a feeder can send riders away from a full trunk. A bus is parked if that gives a better plan, however low `--tries` is, and the report counts it as spare.
+
 So the plan may be slower than today's service or the even share. If the *no-limit plan*, which the same command gives without the option, keeps the limit, it's the plan. Otherwise both searches are run again under the limit, and then a third from the no-limit plan. A later one is chosen only if it's better. That makes five searches, so a city of 50 routes that takes 13 seconds without a limit takes about a minute with one.
 
 The report says whether the limit is kept, shows the no-limit plan's figures beside the plan's, and lists the routes that are over. A plan that exceeds the limit is still printed, with exit code 0.
@@ -111,7 +113,7 @@ Proved, with or without a load limit or frozen routes:
 - **Trips with no path.** A trip that somebody wants to make is listed exactly when no chain of routes leads to its destination. So the search can't lower its total by stranding riders.
 - **The figures.** The plan's figures are worked out for its own buses.
 - **Today's service.** If it keeps the guarantees and fits the fleet and the reserve, the plan is either that service or a better one. Otherwise the plan may be worse than today's.
-- **Moving buses.** A search keeps a move only if it gives a better plan once riders have chosen again. When it finds that it has tried every move of a single bus, none of them would give a better plan. Such a move takes a bus from the spares or a route and puts it on another route, without using the reserve, breaking a guarantee or changing a frozen route.
+- **Moving buses.** A search keeps a move only if it gives a better plan once riders have chosen again. When it finds that it has tried every move of a single bus, none of them would give a better plan. Such a move takes a bus from the spares or a route and puts it on another route, or parks it if the load limit is exceeded, without using the reserve, breaking a guarantee or changing a frozen route.
 - **The spares.** Whatever `--tries` is, no spare beyond the reserve would give a better plan on any unfrozen route.
 - **Empty buses.** Neither the plan nor the no-limit plan has any, unless taking them off would change the total travel time or the overload that the program works out. Only rounding should do that, and that they come off even then is only tested.
 - **The even share** is never better than the plan.
@@ -121,12 +123,13 @@ Proved without a load limit:
 
 Proved with a load limit:
 - A plan counts as keeping the limit exactly when no segment is above it, allowing a ten-billionth of the limit for rounding.
+- Whatever `--tries` is, a plan that exceeds the limit wouldn't be better with one bus parked.
 - If the no-limit plan keeps the limit, it's the plan. Otherwise the plan that's chosen is what the two searches find under the limit, unless the third finds a better one. Again it's only changed if it has empty buses, and not for a worse one. The no-limit plan is never better than the plan.
 
 Where the proofs stop:
 - They compare plans by the times, loads and overloads that the program works out. That those are right is only tested.
 - They don't show that the plan is the best one. If the search stopped early, a move from one route to another that it didn't try may help.
-- Taking a bus off the road isn't a move, and is never tried. Under a load limit it can give a better plan, even when the report says that no move would.
+- They don't cover parking a bus when there's no limit or it's kept. That can't save time, so it isn't tried.
 
 Only tested:
 - Riders' choices, travel times, boardings, waits, transfers and loads match a slow model that tries every set of routes, on small random networks with many ties. Every trip that has a path reaches its destination, and the others stay out of the averages. Boardings and transfers also match Spiess and Florian's worked example.
@@ -134,6 +137,7 @@ Only tested:
 - On random corridors with a local and some expresses, the model agrees that neither the even share nor a search from it beats the plan.
 - The segments and routes that are over a load limit, their overload and "Buses needed" match the model. How an overload is rounded is tested on examples. The model agrees that no move of a single bus gives a better plan under the limit, and that neither the no-limit plan, the even share nor today's service is better.
 - With some routes frozen, with or without a load limit, the model agrees that neither a move of a single bus among the others, their even share nor the no-limit plan is better. That only the others share a cut is tested on an example.
+- In random towns where vans and large buses share roads, with one to three tries, the model agrees that no spare would help, that no plan is better with one bus fewer, and that a route that nobody boards gains no buses.
 - Where the first search starts doesn't depend on the order of the routes.
 - On routes that don't meet, the first move that's tried is the best one, with or without a load limit.
 - The riders to many destinations add up, as do rows of demand for the same two stops. On a made-up city of 400 stops and 30 routes, the printed trips and total travel time match a second model, in test/city.py. That city has more moves than `--tries`, keeps a load limit a tenth below its peak, and is planned again with a third of its routes frozen.

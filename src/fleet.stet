@@ -6,11 +6,11 @@ pub data Fleet {
   reserve: Size,  // These buses are part of `size`, and are never given to a route.
 }
 
-// Buses are taken from the spares, or from the route at this position.
-pub type Source = spares | route(Size)
-pub data Move { from: Source, to: Size, count: Size }
+// A bus is among the spares, or on the route at this position.
+pub type Place = spares | route(Size)
+pub data Move { from: Place, to: Place, count: Size }
 
-pub fn Move.is_between_routes(self) -> Bool { @from != :spares }
+pub fn Move.is_between_routes(self) -> Bool { @from != :spares and @to != :spares }
 
 pub data FleetTooSmall {}
 
@@ -50,8 +50,12 @@ pub fn Allocation.new(fleet: Fleet, minimums: [Size], frozen: [Size] = []) -> Al
   Allocation { fleet, minimums, frozen, buses: minimums, spares }
 }
 
+pub fn Allocation.is_frozen(self, place: Place) -> Bool {
+  place is :route(route) and @frozen.has(route)
+}
+
 // How many buses the source can give up.
-pub fn Allocation.surplus(self, source: Source) -> Int {
+pub fn Allocation.surplus(self, source: Place) -> Int {
   match source {
     :spares => @spares - @fleet.reserve
     :route(route) => @buses[route] - @minimums[route]
@@ -69,19 +73,25 @@ pub spec fn Allocation.can_grow_to(self, buses: [Size]) -> Bool {
     and every route in 0..buses.size { buses[route] >= @buses[route] }
 }
 
-// Whether the move takes buses that can be given up, and puts them on another route that isn't
+// Whether the move takes buses that can be given up, and puts them somewhere else that isn't
 // frozen. A frozen route is at its minimum, so it has none to give.
 pub spec fn Allocation.allows(self, move: Move) -> Bool {
-  move.to < @buses.size and not @frozen.has(move.to) and match move.from {
+  can_give = match move.from {
     :spares => @spares - move.count >= @fleet.reserve
-    :route(route) =>
-      route < @buses.size and route != move.to and @buses[route] - move.count >= @minimums[route]
+    :route(route) => route < @buses.size and @buses[route] - move.count >= @minimums[route]
   }
+
+  can_take = match move.to {
+    :spares => true
+    :route(route) => route < @buses.size and not @frozen.has(route)
+  }
+
+  can_give and can_take and move.from != move.to
 }
 
 // How many buses the route gains by this move, or loses if it's negative.
 pub spec fn Move.change_to(self, route: Int) -> Int {
-  gained = if route == @to { @count } else { 0 }
+  gained = if @to is :route(target) and target == route { @count } else { 0 }
   lost = if @from is :route(source) and source == route { @count } else { 0 }
   gained - lost
 }
@@ -89,21 +99,25 @@ pub spec fn Move.change_to(self, route: Int) -> Int {
 // Returns none if the source can't give up that many buses, or they'd go to a frozen route.
 pub fn Allocation.after(take self, move: Move) -> Allocation? {
   claim (result is none)
-    == (move.count > (old self).surplus(move.from) or (old @frozen).has(move.to))
+    == (move.count > (old self).surplus(move.from) or (old self).is_frozen(move.to))
   claim if (old self).allows(move) { result is not none }
   claim if result is some(moved) { moved.has_rules_of(old self) }
   claim if result is some(moved) {
     every route, buses in old @buses { moved.buses[route] == buses + move.change_to(route) }
   }
 
-  if move.count > @surplus(move.from) or @frozen.has(move.to) { return none }
+  if move.count > @surplus(move.from) or @is_frozen(move.to) { return none }
   var buses = @buses, spares = @spares
   match move.from {
     :spares => spares -= move.count
     :route(route) => buses[route] -= move.count
   }
 
-  buses[move.to] += move.count
+  match move.to {
+    :spares => spares += move.count
+    :route(route) => buses[route] += move.count
+  }
+
   Allocation { fleet: @fleet, minimums: @minimums, frozen: @frozen, buses, spares }
 }
 

@@ -7,7 +7,7 @@
 import ./assignment { Assignment, assign }
 import ./crowding { LoadLimit, Overload }
 import ./demand { Destination }
-import ./fleet { Allocation, Fleet, Move, Source }
+import ./fleet { Allocation, Fleet, Move, Place }
 import ./network { Network, Route }
 import ./paths
 
@@ -82,9 +82,15 @@ spec fn Plan.is_helped_by(self, move: Move, study: Study, limit: LoadLimit?) -> 
   @allocation.after(move) is some(moved) and @is_beaten_by(moved.buses, study, limit)
 }
 
+// Parking buses among the spares only counts as a move while the limit is exceeded.
+spec fn Plan.has_move(self, move: Move, study: Study, limit: LoadLimit?) -> Bool {
+  @allocation.allows(move)
+    and (move.to != :spares or study.overload(@allocation.buses, limit).segments != 0)
+}
+
 spec fn Plan.is_best_of_single_moves(self, study: Study, limit: LoadLimit?) -> Bool {
   every move: Move {
-    if move.count == 1 and @allocation.allows(move) { not @is_helped_by(move, study, limit) }
+    if move.count == 1 and @has_move(move, study, limit) { not @is_helped_by(move, study, limit) }
   }
 }
 
@@ -97,17 +103,9 @@ spec fn Plan.has_no_use_for_a_spare(self, study: Study, limit: LoadLimit?) -> Bo
 }
 
 spec fn Plan.has_no_bus_to_park(self, study: Study, limit: LoadLimit?) -> Bool {
-  buses = @allocation.buses
-  every from: Size, fewer: List<Size> {
-    if from < buses.size
-        and from < study.city.routes.size
-        and not study.frozen.has(from)
-        and study.city.routes[from].is_guarantee_met(buses[from] - 1)
-        and fewer.size == buses.size
-        and every at in 0..buses.size {
-          fewer[at] == buses[at] - if at == from { 1 } else { 0 }
-        } {
-      not @is_beaten_by(fewer, study, limit)
+  every move: Move {
+    if move.count == 1 and move.to == :spares and @has_move(move, study, limit) {
+      not @is_helped_by(move, study, limit)
     }
   }
 }
@@ -161,18 +159,24 @@ spec fn Plan.sends_no_bus_empty(self, study: Study, limit: LoadLimit?) -> Bool {
   }
 }
 
-// Whether the move puts a bus on an unfrozen route, and takes it from the spares beyond the reserve
-// or from another unfrozen route that still keeps its guarantee.
+// Whether the move takes a bus from the spares beyond the reserve, or from an unfrozen route that
+// still keeps its guarantee, and puts it on another unfrozen route or among the spares.
 spec fn Plan.could_make(self, move: Move, study: Study, available: Fleet) -> Bool {
   routes = study.city.routes
-  move.count == 1 and move.to < routes.size and not study.frozen.has(move.to) and match move.from {
+  can_give = match move.from {
     :spares => @allocation.spares > available.reserve
     :route(from) => from < routes.size
       and from < @allocation.buses.size
-      and from != move.to
       and not study.frozen.has(from)
       and routes[from].is_guarantee_met(@allocation.buses[from] - 1)
   }
+
+  can_take = match move.to {
+    :spares => true
+    :route(to) => to < routes.size and not study.frozen.has(to)
+  }
+
+  move.count == 1 and can_give and can_take and move.from != move.to
 }
 
 spec fn Study.is_freeze_kept(self, buses: [Size]) -> Bool {
@@ -274,9 +278,7 @@ pub fn plan_service(study: Study, available: Fleet, tries: Tries, limit: LoadLim
   claim if succeeds { result.plan.has_no_use_for_a_spare(study, limit) }
 
   // Nor is a limit exceeded by a plan that would be better with one bus fewer on an unfrozen route.
-  claim if succeeds and study.overload(result.plan.allocation.buses, limit).segments != 0 {
-    result.plan.has_no_bus_to_park(study, limit)
-  }
+  claim if succeeds { result.plan.has_no_bus_to_park(study, limit) }
 
   // No driver is added to a route that nobody boards, unless its guarantee needs one.
   claim if succeeds {
@@ -322,8 +324,38 @@ pub fn plan_service(study: Study, available: Fleet, tries: Tries, limit: LoadLim
 }
 
 fn no_limit_plan(study: Study, available: Fleet, tries: Tries) -> Plan {
+  claim fails
+    == (study.is_frozen_below_guarantee()
+      or study.least_buses().sum() + available.reserve > available.size)
   claim if succeeds {
-    result.is_finished_from(best_plan(study, available, tries), study, none)
+    result.allocation.has_rules_of(best_plan(study, available, tries).allocation)
+      and result.is_finished_from(best_plan(study, available, tries), study, none)
+  }
+
+  claim if succeeds {
+    result.allocation.fleet == available
+      and result.allocation.minimums == study.least_buses()
+      and study.sets_rules_of(result.allocation)
+  }
+
+  claim if succeeds { keeps_rules(result.allocation.buses, study, available) }
+  claim if succeeds {
+    result.is_worked_out_for(study) and result.sends_no_bus_empty(study, none)
+  }
+
+  claim every buses: List<Size> {
+    if succeeds and is_even_share(buses, study.least_buses(), study.frozen, available) {
+      not result.is_beaten_by(buses, study, none)
+    }
+  }
+
+  claim if succeeds and study.buses_today is some(today) and keeps_rules(today, study, available) {
+    study.is_same_or_better(result.allocation.buses, today, none)
+  }
+
+  claim if succeeds { result.has_no_use_for_a_spare(study, none) }
+  claim if succeeds and result.is_fully_searched(tries) {
+    result.is_best_of_single_moves(study, none)
   }
 
   found = best_plan(study, available, tries)
@@ -344,6 +376,7 @@ fn Study.without_empty_buses(
 
   claim result.allocation.has_rules_of(found.allocation) and result.is_worked_out_for(self)
   claim identical(result, found) or result.has_no_use_for_a_spare(self, limit)
+  claim identical(result, found) or result.has_no_bus_to_park(self, limit)
   claim if not identical(result, found) and result.is_fully_searched(tries) {
     result.is_best_of_single_moves(self, limit)
   }
@@ -474,6 +507,7 @@ fn best_plan(study: Study, available: Fleet, tries: Tries, limit: LoadLimit? = n
   }
 
   claim if succeeds { result.has_no_use_for_a_spare(study, limit) }
+  claim if succeeds { result.has_no_bus_to_park(study, limit) }
 
   if not study.frozen_below_guarantee().is_empty() { fail FrozenBelowGuarantee {} }
   from_today = study.plan_from(study.buses_today, available, tries, limit)
@@ -524,13 +558,13 @@ fn Study.usual_starts(self, available: Fleet) -> List<Allocation> {
   [@start_at(@buses_today, available), @start_at(@even_share(available), available)]
 }
 
-// Stops once no spare would help, and nor would the `tries` most promising moves of a single bus
-// from one route to another.
+// Stops once no move of a single bus to or from the spares helps, and nor do the `tries` most
+// promising from one route to another.
 fn Study.search_from(self, start: Allocation, tries: Tries, limit: LoadLimit?) -> Plan {
   claim result.allocation.has_rules_of(start) and result.is_worked_out_for(self)
   claim @is_same_or_better(result.allocation.buses, start.buses, limit)
   claim if result.is_fully_searched(tries) { result.is_best_of_single_moves(self, limit) }
-  claim result.has_no_use_for_a_spare(self, limit)
+  claim result.has_no_use_for_a_spare(self, limit) and result.has_no_bus_to_park(self, limit)
 
   var plan = @evaluate(start), batch = equal_part(start.minimums, start.frozen, start.fleet)
   loop {
@@ -643,7 +677,8 @@ fn starting_point(take least: Allocation, buses_today: List<Size>?) -> Allocatio
 
     if extra == 0 { continue }
     count = if wanted <= room { extra } else { Int(i128(extra) * room / wanted) }
-    start = start.after(Move { from: :spares, to: route, count }) else panic("the spares cover it")
+    start = start.after(Move { from: :spares, to: :route(route), count })
+      else panic("the spares cover it")
   }
 
   start
@@ -671,7 +706,9 @@ fn Plan.improved(self, study: Study, batch: Size, tries: Tries, limit: LoadLimit
   }
 
   claim if result is none and batch == 1 { @has_no_use_for_a_spare(study, limit) }
+  claim if result is none and batch == 1 { @has_no_bus_to_park(study, limit) }
 
+  is_limit_kept = @overload(study, limit).is_limit_kept()
   var moves = @possible_moves(batch).sorted_by(move => -@estimated_saving(move))
   if limit is some(percent) {
     // The sort is stable, so time still decides between moves that leave the same overload.
@@ -690,10 +727,14 @@ fn Plan.improved(self, study: Study, batch: Size, tries: Tries, limit: LoadLimit
 
     // No move that has been tried helps.
     invariant every earlier in moves[..done] {
-      if between_routes <= tries or not earlier.is_between_routes() {
+      if @has_move(earlier, study, limit)
+          and (between_routes <= tries or not earlier.is_between_routes()) {
         not @is_helped_by(earlier, study, limit)
       }
     }
+
+    // Parking buses never saves time, but it can send riders away from a full route.
+    if move.to == :spares and is_limit_kept { continue }
 
     // Long shots are left until buses move one at a time. Under a limit, a move that saves no time
     // may be just what's needed.
@@ -705,7 +746,9 @@ fn Plan.improved(self, study: Study, batch: Size, tries: Tries, limit: LoadLimit
 
     moved = @after(move, study)
     if not moved.is_better_than(self, study, limit) { continue }
-    if move.is_between_routes() or moved.is_less_overloaded(self, study, limit) { return moved }
+    if move.from != :spares or is_limit_kept or moved.is_less_overloaded(self, study, limit) {
+      return moved
+    }
 
     // Once spares are spent on saving time, the tries may run out before they're moved again. So
     // first see if they'd relieve a full route, as they can by drawing its riders to another.
@@ -717,9 +760,8 @@ fn Plan.improved(self, study: Study, batch: Size, tries: Tries, limit: LoadLimit
 
 // Returns the plan after the first of these moves that uses spares to lower the overload.
 fn Plan.relieved_by_spares(self, moves: [Move], study: Study, limit: LoadLimit?) -> Plan? {
-  if @overload(study, limit).is_limit_kept() { return none }
   for move in moves {
-    if move.is_between_routes() { continue }
+    if move.from != :spares { continue }
     moved = @after(move, study)
     if moved.is_less_overloaded(self, study, limit) { return moved }
   }
@@ -781,34 +823,34 @@ fn Plan.possible_moves(self, count: Size) -> List<Move> {
     if move.count == count and @allocation.allows(move) { result.has(move) }
   }
 
-  route_count = @allocation.buses.size
-  var sources: List<Source> = [:spares], moves = List<Move>()
-  for route in 0..route_count {
-    invariant every from: Source {
-      sources.has(from) == not (from is :route(at) and at >= route)
+  var places: List<Place> = [:spares], moves = List<Move>()
+  for route in 0..@allocation.buses.size {
+    invariant every place: Place {
+      places.has(place) == not (place is :route(at) and at >= route)
     }
 
-    sources.push(:route(route))
+    places.push(:route(route))
   }
 
-  for done, from in sources {
+  for done, from in places {
     invariant every move: Move {
-      if move.count == count and @allocation.allows(move) and sources[..done].has(move.from) {
+      if move.count == count and @allocation.allows(move) and places[..done].has(move.from) {
         moves.has(move)
       }
     }
 
     if @allocation.surplus(from) < count { continue }
-    for to in 0..route_count {
+    for at, to in places {
       invariant every move: Move {
-        if move.count == count and move.from == from and move.to < to and @allocation.allows(move) {
+        if move.count == count
+            and move.from == from
+            and places[..at].has(move.to)
+            and @allocation.allows(move) {
           moves.has(move)
         }
       }
 
-      if from != :route(to) and not @allocation.frozen.has(to) {
-        moves.push(Move { from, to, count })
-      }
+      if from != to and not @allocation.is_frozen(to) { moves.push(Move { from, to, count }) }
     }
   }
 
@@ -816,16 +858,13 @@ fn Plan.possible_moves(self, count: Size) -> List<Move> {
 }
 
 fn Plan.estimated_saving(self, move: Move) -> F64 {
-  gain = @estimated_saving_on(move.to, move.count)
-  match move.from {
-    :spares => gain
-    :route(route) => gain + @estimated_saving_on(route, -move.count)
-  }
+  @estimated_saving_on(move.to, move.count) + @estimated_saving_on(move.from, -move.count)
 }
 
 // Supposes that the minutes at stake on a route vary inversely with its buses, as they do if its
 // riders have no other choice.
-fn Plan.estimated_saving_on(self, route: Size, added_buses: Int) -> F64 {
+fn Plan.estimated_saving_on(self, place: Place, added_buses: Int) -> F64 {
+  :route(route) = place else return 0.0
   at_stake = @flows.routes[route].minutes_at_stake
   at_stake * F64(added_buses) / F64(@allocation.buses[route] + added_buses)
 }
@@ -850,9 +889,8 @@ fn Plan.forecast(self, city: Network, batch: Size, limit: LoadLimit) -> Forecast
 }
 
 fn Forecast.after(self, move: Move) -> Overload {
-  relieved = @total.replacing(@now[move.to], @with_more[move.to])
-  match move.from {
-    :spares => relieved
-    :route(route) => relieved.replacing(@now[route], @with_fewer[route])
-  }
+  var total = @total
+  if move.to is :route(route) { total = total.replacing(@now[route], @with_more[route]) }
+  if move.from is :route(route) { total = total.replacing(@now[route], @with_fewer[route]) }
+  total
 }

@@ -347,10 +347,12 @@ test "under a load limit that can't be kept, today's buses stay if no plan is be
 
 test "a move to or from a frozen route isn't a possible move" {
   allocation = Allocation(Fleet { size: 12, reserve: 0 }, [1, 7], frozen: [1])
-      .after(Move { from: :spares, to: 0, count: 2 })
+      .after(Move { from: :spares, to: :route(0), count: 2 })
     else panic("four are free")
-  expect separate_routes(9.0, 1.0).evaluate(allocation).possible_moves(1)
-    == [Move { from: :spares, to: 0, count: 1 }]
+  expect separate_routes(9.0, 1.0).evaluate(allocation).possible_moves(1) == [
+    Move { from: :spares, to: :route(0), count: 1 },
+    Move { from: :route(0), to: :spares, count: 1 },
+  ]
 }
 
 // With no route frozen, these get 30 and 10.
@@ -577,4 +579,28 @@ test "empty buses come off even if the total is then rounded a little higher" {
   found = study.plan_of([4, 4, 5])
   plan = study.without_empty_buses(found, [], 1, none)
   expect plan.allocation.buses == [4, 4, 1] and plan.flows.total_minutes > found.flows.total_minutes
+}
+
+// Riders from A take the feeder or the direct route, whichever comes first. At any scale, the trunk
+// is exactly full once a third of the feeder's buses are parked.
+test "a huge fleet's buses are parked in batches, and only as many as the limit needs" {
+  // At a million, a thousand more buses on the feeder save under a ten-billionth of the time.
+  (scale, slack) = each((1, 0), (10_000, 0), (1_000_000, 2_000))
+  study = Study {
+    city: network_of([
+      Line { path: "AB", minutes: [10], capacity: 60 },
+      Line { path: "BC", minutes: [15], capacity: 60 },
+      Line { path: "AC", minutes: [25], layover: 10, capacity: 60 },
+    ]),
+    destinations: demand.by_destination([
+      trip("AC", 400.0 * F64(scale)),
+      trip("BC", 120.0 * F64(scale)),
+    ]),
+    buses_today: [3 * scale, 3 * scale, 4 * scale],
+    frozen: [1, 2],
+  }
+
+  plan = plan_service(study, Fleet { size: 10 * scale, reserve: 0 }, 1, 100).plan
+  expect plan.overload(study, 100).is_limit_kept()
+  expect 2 * scale - slack <= plan.allocation.buses[0] <= 2 * scale
 }
