@@ -1860,3 +1860,48 @@ test "with one try, buses are parked to lower the overload, down to the guarante
       """,
   )
 }
+
+test "a headway of exactly its guarantee prints the same as it" with scenarios {
+  expect_report(
+    "town --fleet 5",
+    stops: ["A", "B", "C"],
+    routes: """
+      route,max_headway,layover,capacity
+      R,7.35,2.05,40
+      Q,10,0,40
+      """,
+    runs: "R,A,B,10\nQ,B,C,7.35\n",
+    demand: "A,B,100\n",
+    expected: """
+      Fleet of 5: 5 on routes, 0 spare.
+      No move of a single bus would lower total travel time.
+
+      Routes (times in minutes)
+      Route  Buses  Min buses  Headway  Max headway  Avg wait  Boardings/h
+      R          3          3      7.4          7.4       7.4        100.0
+      Q          2          2      7.4         10.0         -          0.0
+
+      Riders
+                                   Plan
+      Trips served/h              100.0
+      Trips with no path/h          0.0
+      Total travel time (hours)    28.9
+      Average trip (minutes)       17.4
+        waiting                     7.4
+        on the bus                 10.0
+      Transfers/h                   0.0
+      Trips with no transfer (%)  100.0
+
+      Busiest transfer stops
+      None.
+
+      Most crowded segments
+      Route  From  To  Riders/h  Per bus  % full
+      R      A     B      100.0     12.3    30.6
+
+      Trips with no path (left out of the averages)
+      None.
+
+      """,
+  )
+}
