@@ -1,6 +1,7 @@
 // These tests run the real main on a simulated machine.
 import random
 import server/scenarios { CommandResult, read_file, run_command, write_file }
+import ./network { Minutes }
 
 // A trunk from A to B and a feeder from B to C, which is small enough to work out by hand. No route
 // serves the island.
@@ -1904,4 +1905,31 @@ test "a headway of exactly its guarantee prints the same as it" with scenarios {
 
       """,
   )
+}
+
+// Writes thousandths of a minute, shared among some buses, as the report should.
+fn rounded(thousandths: Int, buses: Int) -> Text {
+  tenths = (thousandths + 50 * buses) / (100 * buses)
+  if tenths == 0 { "<0.1" } else { "{tenths / 10}.{tenths % 10}" }
+}
+
+// Each time is a half between two tenths, or a thousandth to either side of one.
+test "headways are rounded from their exact values, with halves going up" (seed: u64)
+    with scenarios {
+  var rng = random.new(seed)
+  buses = rng.between(1, 40)
+  headway = 100 * rng.below(each(2, 600)) + 50
+  round_trip = headway * buses + rng.between(-1, 1)
+  max_headway = round_trip.ceil_div(buses) + 100 * rng.below(2)
+  with_town(() => {
+    write_file(
+      "town/routes.csv",
+      "route,max_headway,layover,capacity\n"
+        + "R,{Minutes.units(max_headway)},{Minutes.units(round_trip - 2)},40\n",
+    )
+    write_file("town/running_times.csv", "route,from,to,minutes\nR,A,B,0.001\n")
+    row = rows_under("Routes", printed("town --fleet {buses}"))[0].words().list()
+    expect row[1] == "{buses}"
+    expect row[3] == rounded(round_trip, buses) and row[4] == rounded(max_headway, 1)
+  })
 }
