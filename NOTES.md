@@ -49,4 +49,5 @@ One plan is *better* than another if its total travel time is lower by over a te
 - When plans are compared, an overload that's halfway between two thousandths of an hour is rounded up.
 - "Routes over the load limit" goes in the order of routes.csv, and `--top` doesn't shorten it. The warning about capacity starts above 100%, whatever the limit is.
 - Trips with no path are listed with the most trips first. Ties go in the order of stops.csv, by origin and then by destination. Rows of demand add up in floating point, so rows of 0.1 and 0.2 come just before one of 0.3.
+- Headway and Max headway are rounded from their exact values, with halves going up.
 - An amount that's above 0 but would round to 0.0 prints as `<0.1`, and an average over nobody as `-`.

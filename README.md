@@ -141,6 +141,7 @@ Only tested:
 - Where the first search starts doesn't depend on the order of the routes.
 - On routes that don't meet, the first move that's tried is the best one, with or without a load limit.
 - The riders to many destinations add up, as do rows of demand for the same two stops. On a made-up city of 400 stops and 30 routes, the printed trips and total travel time match a second model, in test/city.py. That city has more moves than `--tries`, keeps a load limit a tenth below its peak, and is planned again with a third of its routes frozen.
+- Headway and Max headway are rounded as whole-number arithmetic says, on random times at and beside a half.
 - Reading the options and the files, and writing the report, on examples. That includes finding the routes that `--freeze` names, printing the whole list of trips with no path, in order, and printing the right sentences about the search and the load limit.
 
 Checked at run time, where a failure would stop the program:

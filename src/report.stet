@@ -4,7 +4,7 @@ import unicode
 import ./assignment { Assignment }
 import ./crowding { LoadLimit, Overload }
 import ./fleet { Allocation, Fleet }
-import ./network { Network, StopId }
+import ./network { Minutes, Network, StopId }
 import ./search { Outcome, Plan, Study, Tries }
 import ./strategy
 
@@ -132,8 +132,8 @@ fn routes_section(study: Study, plan: Plan) -> Text {
       route.service.name,
       "{buses}",
       "{route.minimum_buses()}",
-      average(F64(route.round_trip), F64(buses)),
-      amount(F64(route.service.max_headway)),
+      headway(route.round_trip, buses),
+      headway(route.service.max_headway, 1),
       average(usage.waiting_minutes, usage.boardings),
       amount(usage.boardings),
     ]
@@ -274,7 +274,16 @@ fn average(total: F64, count: F64) -> Text {
   if count == 0.0 { "-" } else { amount(total / count) }
 }
 
-fn exact(minutes: network.Minutes) -> Text { minutes.text().without_trailing_zeros() }
+type Tenths = Decimal(1)
+
+// A float could fall on either side of a half, and make a guarantee that's kept read as broken.
+fn headway(minutes: Minutes, buses: Size) -> Text {
+  rounded = minutes.div_to_places(buses, 1, :half_up) else panic("every route has a bus")
+  tenths = Tenths.from_decimal(rounded, :half_up) else panic("it has fewer places")
+  if tenths == 0 { "<0.1" } else { tenths.text() }
+}
+
+fn exact(minutes: Minutes) -> Text { minutes.text().without_trailing_zeros() }
 fn segment_count(count: Int) -> Text { count.with_noun("segment", "segments") }
 
 // Frozen routes can add up to more buses than an Int holds.
