@@ -51,6 +51,8 @@ Riders follow the *optimal strategies* of Spiess and Florian (1989). At each sto
 
 A route's two directions count as independent, which understates some waits. One minute from the end of a line, a rider who can use the bus either way is given half the wait, though it's the same bus two minutes later.
 
+**Any bus is taken to be able to run any route, with that route's capacity.** So a bus that's moved can change size, and a planner with a mixed fleet must check the plan against it. On the example town, `--fleet 34 --max-load 110` puts 28 buses on routes of 60 places or more, where there are 20 today.
+
 A search moves buses, and keeps a move only if total travel time falls once every rider has chosen again. There are two searches, and both begin by giving each route the buses that its guarantee needs.
 
 1. The first adds the rest of today's buses, if the study has them. If the fleet is too small for that, the routes share the cut in proportion.
