@@ -1,8 +1,5 @@
 # Notes
 
-## Open questions about the spec
-- What should `--freeze` do with a route whose `buses_today` is too few for its guarantee? Freezing it would break rule 2, and giving it more would break rule 9. For now no plan is made: the command exits with 1, and lists each such route with the buses that it needs. A planner whose contract overrides the guarantee can raise that route's `max_headway`.
-
 ## Rules that must always hold
 One plan is *better* than another if its total travel time is lower by over a ten-billionth. With `--max-load`, two things come before that: a plan that keeps the limit is better than one that doesn't, and of two that don't, the lower overload, to the nearest thousandth of an hour, is better. The *no-limit plan* is what the same command gives without that option, so it freezes the same routes. A route is *frozen* if `--freeze` names it.
 
@@ -23,6 +20,7 @@ One plan is *better* than another if its total travel time is lower by over a te
 ## Other rules
 - A route's guaranteed service is the longest allowed average gap between its buses. Every route has one, so the plan never closes a route. To try closing one, the planner removes it from the input.
 - If the fleet can't cover the guarantees, the frozen routes' buses and the reserve, no plan is made. The command says how many buses are missing and what each route needs, since choosing which promise to break is the planner's job.
+- If a frozen route has too few buses today for its guarantee, no plan is made. The command exits with 1, and lists each such route with the buses that it needs.
 - The spares are the reserve that the planner sets, plus any bus that wouldn't give a better plan on any unfrozen route. If no route can use another bus, as when no trip has a path, today's buses stay where they are, since rule 5 moves none for nothing.
 - Full buses leave nobody behind, so crowding never changes the riders' choices. It changes the plan only with `--max-load`.
 - Buses arrive at random, and a transfer costs only its wait, even though on a dense network that predicts more transfers than people really make.
