@@ -100,7 +100,7 @@ A frozen route gets its `buses_today`, so the study needs that column. Names mat
 - No move takes a bus from a frozen route or gives it one. The sentence on the search speaks only of the other moves.
 - The even share is among the other routes alone, and so is any cut from today's service. If every route is frozen, the remaining buses are spare.
 - Riders use a frozen route like any other, and it has its usual rows. Its *Min buses* is still what its guarantee needs.
-- With `--max-load`, a frozen route gets no more buses even if it's over the limit. Its overload counts, and it's listed as usual. The no-limit plan freezes the same routes. Such a run can be slower: with a third of its routes frozen, a city of 50 took nearly three minutes to plan under a limit, and not one.
+- With `--max-load`, a frozen route gets no more buses even if it's over the limit. Its overload counts, and it's listed as usual. The no-limit plan freezes the same routes. Such a run can be slower: with a third of its routes frozen, a city of 50 took five minutes to plan under a limit, and not one.
 - **Freezing never breaks a guarantee or uses the reserve.** If a frozen route has too few buses today for its own guarantee, or the frozen routes leave too few for the others and the reserve, there's no plan. The command says what the routes need, and exits with 1.
 
 ## What's proved, and what's tested

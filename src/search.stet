@@ -114,6 +114,7 @@ spec fn guaranteed_buses(route: Route) -> Int {
   route.round_trip.units.ceil_div(route.service.max_headway.units)
 }
 
+// Whether the allocation has this study's routes, with their guarantees and the same ones frozen.
 spec fn Study.sets_rules_of(self, allocation: Allocation) -> Bool {
   allocation.frozen == @frozen
     and allocation.buses.size == @city.routes.size
@@ -144,8 +145,8 @@ spec fn Plan.is_finished_from(self, found: Plan, study: Study, limit: LoadLimit?
       and not @is_beaten_by(found.allocation.buses, study, limit)
 }
 
-// Whether it has no empty buses that could be taken off with no change to its time or its overload.
-// Only rounding could change those.
+// Whether any empty buses stay only because taking them off would change the plan's time or its
+// overload, as nothing but rounding could.
 spec fn Plan.sends_no_bus_empty(self, study: Study, limit: LoadLimit?) -> Bool {
   buses = @allocation.buses
   every kept: List<Size> {
@@ -303,6 +304,15 @@ pub fn plan_service(study: Study, available: Fleet, tries: Tries, limit: LoadLim
   starts = study.usual_starts(available) + [no_limit.allocation]
   plan = study.without_empty_buses(found, starts, tries, limit)
   prove plan.allocation.has_rules_of(usual.allocation)
+  prove plan.allocation.buses.sum() + available.reserve <= available.size
+  prove study.is_freeze_kept(plan.allocation.buses)
+  prove every at, route in study.city.routes { route.is_guarantee_met(plan.allocation.buses[at]) }
+  prove every at, route in study.city.routes {
+    (plan.allocation.buses[at] > plan.allocation.minimums[at])
+      == (not study.frozen.has(at) and route.is_guarantee_met(plan.allocation.buses[at] - 1))
+  }
+
+  // The plan keeps its place against each start, so what held of `found` holds of it.
   prove starts[2].buses == no_limit.allocation.buses
   prove not found.is_beaten_by(starts[2].buses, study, limit)
   prove not plan.is_beaten_by(starts[2].buses, study, limit)
@@ -736,8 +746,8 @@ fn Plan.improved(self, study: Study, batch: Size, tries: Tries, limit: LoadLimit
     // Parking buses never saves time, but it can send riders away from a full route.
     if move.to == :spares and is_limit_kept { continue }
 
-    // Long shots are left until buses move one at a time. Under a limit, a move that saves no time
-    // may be just what's needed.
+    // Long shots, even for spares, are left until buses move one at a time. Under a limit, a move
+    // that saves no time may be just what's needed.
     if limit is none and batch > 1 and (done >= tries or @estimated_saving(move) <= 0.0) { break }
     if move.is_between_routes() {
       between_routes += 1
