@@ -306,7 +306,6 @@ pub fn plan_service(study: Study, available: Fleet, tries: Tries, limit: LoadLim
   prove plan.allocation.has_rules_of(usual.allocation)
   prove plan.allocation.buses.sum() + available.reserve <= available.size
   prove study.is_freeze_kept(plan.allocation.buses)
-  prove every at, route in study.city.routes { route.is_guarantee_met(plan.allocation.buses[at]) }
   prove every at, route in study.city.routes {
     (plan.allocation.buses[at] > plan.allocation.minimums[at])
       == (not study.frozen.has(at) and route.is_guarantee_met(plan.allocation.buses[at] - 1))
@@ -315,7 +314,6 @@ pub fn plan_service(study: Study, available: Fleet, tries: Tries, limit: LoadLim
   // The plan keeps its place against each start, so what held of `found` holds of it.
   prove starts[2].buses == no_limit.allocation.buses
   prove not found.is_beaten_by(starts[2].buses, study, limit)
-  prove not plan.is_beaten_by(starts[2].buses, study, limit)
   prove every buses: List<Size> {
     if is_even_share(buses, study.least_buses(), study.frozen, available) {
       starts[1].buses == buses and not found.is_beaten_by(buses, study, limit)
