@@ -66,6 +66,12 @@ fn best_of_all_sets(choices: [Choice], frequency: F64 = 0.0, weighted: F64 = 0.0
   )
 }
 
+// Whether boarding this bus beats waiting for the quicker ones. Comparing it with the stop's own
+// time wouldn't do, since a very frequent bus brings that within rounding of its own.
+fn Choice.beats_waiting_on(self, choices: [Choice]) -> Bool {
+  @minutes < best_of_all_sets(choices.filter(other => other.minutes < @minutes)) - rounding
+}
+
 // The least expected time from each stop, which is infinite if there's no path.
 pub fn minutes_to(destination: Int, lines: [Line], buses: [Size]) -> List<F64> {
   var minutes = List.filled(stop_names.size, F64.infinity())
@@ -110,8 +116,8 @@ pub fn flows(trips: [Trip], lines: [Line], buses: [Size]) -> Flows {
     onward = minutes_to(Int(trip.to), lines, buses)
     var waiting: List<(Int, F64)> = [(Int(trip.from), trip.per_hour)]
     while waiting.pop() is some((stop, riders)) {
-      accepted = choices_at(stop, lines, buses, onward)
-        .filter(choice => choice.minutes < onward[stop] - rounding)
+      choices = choices_at(stop, lines, buses, onward)
+      accepted = choices.filter(choice => choice.beats_waiting_on(choices))
       frequency = accepted.sum(choice => choice.frequency)
       for choice in accepted {
         boarding = riders * choice.frequency / frequency
@@ -175,4 +181,13 @@ pub fn Score.is_better_than(self, rival: Score) -> Bool {
   theirs = (rival.overload_hours + rounding).round_to(3)
   if ours != theirs { return ours < theirs }
   @total_minutes < rival.total_minutes * (1.0 - 1e-10)
+}
+
+test "a bus that comes all the time is boarded, though it only just beats the other way" {
+  lines: List<Line> = [
+    Line { path: "AB", minutes: [5] },
+    Line { path: "BC", minutes: [5] },
+    Line { path: "AC", minutes: [20] },
+  ]
+  expect flows([samples.trip("AC", 200.0)], lines, [1, 387_503, 387_504]).boardings[2] > 199.0
 }
