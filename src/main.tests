@@ -1,5 +1,4 @@
 // These tests run the real main on a simulated machine.
-import random
 import server/scenarios { CommandResult, read_file, run_command, write_file }
 
 // A trunk from A to B and a feeder from B to C, which is small enough to work out by hand. No route
@@ -180,111 +179,6 @@ test "today's buses stay where they are if an even share is just as quick" with 
   })
 }
 
-test "--top never hides a trip with no path" with scenarios {
-  with_town(() => {
-    write_file("town/demand.csv", "from,to,trips_per_hour\nA,Isla,5\nIsla,B,7\nIsla,C,0.004\n")
-    expect printed("town --fleet 9 --top 1").last_items(3).join("; ")
-      == "Isla B 7.0; A Isla 5.0; Isla C <0.1"
-  })
-}
-
-test "trips with no path go by most trips, and then by origin and destination" with scenarios {
-  with_town(() => {
-    write_file("town/stops.csv", "stop\nPlaza\nMercado\nLoma\nCerro\n")
-    write_file("town/routes.csv", "route,max_headway,layover,capacity\nCentro,20,5,80\n")
-    write_file("town/running_times.csv", "route,from,to,minutes\nCentro,Plaza,Mercado,15\n")
-    write_file(
-      "town/demand.csv",
-      "from,to,trips_per_hour\nCerro,Plaza,10\nLoma,Cerro,10\nLoma,Mercado,10\nPlaza,Cerro,10\n"
-        + "Cerro,Mercado,30\n",
-    )
-    expect rows_under("Trips with no path (", printed("town --fleet 9 --reserve 1")) == [
-      "Cerro Mercado 30.0",
-      "Plaza Cerro 10.0",
-      "Loma Mercado 10.0",
-      "Loma Cerro 10.0",
-      "Cerro Plaza 10.0",
-    ]
-  })
-}
-
-test "ties among trips with no path follow stops.csv, not demand.csv" (seed: u64) with scenarios {
-  var rng = random.new(seed)
-  var islands: List<Text> = ["W", "X", "Y", "Z"]
-  rng.shuffle(edit islands)
-
-  var trips = List<(Text, Text, Int)>()
-  for from in islands {
-    for to in islands {
-      if from != to { trips.push((from, to, rng.between(1, 3))) }
-    }
-  }
-
-  var expected = List<Text>()
-  for most in reverse 1..=3 {
-    for (from, to, count) in trips {
-      if count == most { expected.push("{from} {to} {count}.0") }
-    }
-  }
-
-  rng.shuffle(edit trips)
-  rows = trips.map(((from, to, count)) => "{from},{to},{count}\n").join("")
-  with_town(() => {
-    write_file("town/stops.csv", "stop\nA\nB\nC\n{islands.join("\n")}\n")
-    write_file("town/demand.csv", "from,to,trips_per_hour\n{rows}")
-    expect rows_under("Trips with no path (", printed("town --fleet 4")) == expected
-  })
-}
-
-test "if no trip has a path, there are no averages" with scenarios {
-  with_town(() => {
-    write_file("town/demand.csv", "from,to,trips_per_hour\nA,Isla,5\n")
-    lines = printed("town --fleet 9 --reserve 1")
-    expect lines[0]
-      == "Fleet of 9: 4 on routes, 5 spare. No use was found for 4 buses beyond the reserve."
-    expect lines.has("Average trip (minutes) -") and lines.has("A Isla 5.0")
-  })
-}
-
-test "--riders-to lists the acceptable routes at each stop" with scenarios {
-  with_town(() => {
-    write_file(
-      "town/running_times.csv",
-      "route,from,to,minutes\nTrunk,A,B,12\nTrunk,B,C,8\nFeeder,B,C,9.5\n",
-    )
-    expect printed("town --fleet 4 --riders-to c").last_items(5) == [
-      "Acceptable routes to C (times in minutes)",
-      "At Board Get off at % of riders Avg wait Avg trip",
-      "A Trunk C 100.0 30.0 50.0",
-      "B Trunk C 32.6 9.8 18.8",
-      "B Feeder C 67.4 9.8 18.8",
-    ]
-    expect run_command("town --fleet 4 --riders-to Z").exit_code == 2
-  })
-}
-
-// With 8 buses, the trunk comes every 10 minutes and the feeder every 15.
-test "--riders-to uses the plan's buses, and says where to change" with scenarios {
-  with_town(() => {
-    expect rows_under("Acceptable routes to C", printed("town --fleet 8 --riders-to C"))
-      == ["A Trunk B 100.0 10.0 55.0", "B Feeder C 100.0 15.0 25.0"]
-  })
-}
-
-test "a name is matched whatever its case, and can't send codes to the terminal" with scenarios {
-  with_town(() => {
-    write_file("town/stops.csv", "stop\nA\nB\nC\nIsla\nÁ\u{1b}c\n")
-    write_file(
-      "town/running_times.csv",
-      "route,from,to,minutes\nTrunk,A,B,20\nFeeder,B,Á\u{1b}c,10\n",
-    )
-    write_file("town/demand.csv", "from,to,trips_per_hour\nA,Á\u{1b}c,5\n")
-    lines = printed("town --fleet 4 --riders-to á\u{1b}C")
-    expect rows_under("Acceptable routes to Á", lines).size == 2
-    expect not lines.any(line => line.contains("\u{1b}"))
-  })
-}
-
 // With one try, each search stops while most of the buses are on the slow way, through C.
 test "--tries limits both searches, and --top doesn't" with scenarios {
   with_town(() => {
@@ -445,15 +339,6 @@ test "a load is compared with the limit before it's rounded" with scenarios {
     lines = printed("town --fleet 10 --max-load 100")
     expect lines[2] == "The load limit of 100% is exceeded on 1 segment."
     expect lines.has("Van A B 160.0 20.0 100.0") and lines.has("Overload (hours) <0.1 <0.1")
-  })
-}
-
-test "under a load limit, --riders-to describes the printed plan" with scenarios {
-  with_van_and_bus(() => {
-    expect rows_under("Acceptable", printed("town --fleet 12 --riders-to B"))
-      == ["A Van B 100.0 12.0 37.0"]
-    expect rows_under("Acceptable", printed("town --fleet 12 --riders-to B --max-load 100"))
-      == ["A Van B 100.0 7.5 32.5"]
   })
 }
 

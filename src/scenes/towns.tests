@@ -76,3 +76,11 @@ pub fn chain(demand: [Text]) -> Town {
     demand,
   }
 }
+
+// A van from A to B and a bus from C to D, each with a round trip of an hour.
+pub const van_and_bus = Town {
+  stops: ["A", "B", "C", "D"],
+  routes: ["Van,30,10,20", "Bus,30,10,80"],
+  runs: ["Van,A,B,25", "Bus,C,D,25"],
+  demand: ["A,B,160", "C,D,250"],
+}
