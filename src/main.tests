@@ -45,192 +45,6 @@ fn with_chain(demand: Str, scene: fn()) {
   })
 }
 
-// A local from A through B to C, and an express from B to C that's only worth changing to if it
-// comes often.
-fn with_express(demand: Str, scene: fn()) {
-  with_town(() => {
-    write_file(
-      "town/routes.csv",
-      "route,max_headway,layover,capacity\nLocal,30,16,80\nExpress,30,19,80\n",
-    )
-    write_file(
-      "town/running_times.csv",
-      "route,from,to,minutes\nLocal,A,B,8\nLocal,B,C,18\nExpress,B,C,9\n",
-    )
-    write_file("town/demand.csv", "from,to,trips_per_hour\n{demand}")
-    scene()
-  })
-}
-
-// Today every rider changes to the express at B. It's only worth taking if it comes often, so the
-// search can't bring it back once it's been cut to its minimum. The ferries, which nobody rides,
-// make the even share too thin to bring it back either.
-test "with fewer buses than today, the plan is the same whichever route is first" with scenarios {
-  local = "Local,30,16,40,15\n"
-  express = "Express,30,19,40,12\n"
-  rows = each(express + local, local + express) + "F1,30,0,40,1\nF2,30,0,40,1\nF3,30,0,40,1\n"
-  with_town(() => {
-    write_file("town/routes.csv", "route,max_headway,layover,capacity,buses_today\n{rows}")
-    write_file(
-      "town/running_times.csv",
-      "route,from,to,minutes\nLocal,A,B,8\nLocal,B,C,18\nExpress,B,C,9\n"
-        + "F1,C,Isla,5\nF2,C,Isla,5\nF3,C,Isla,5\n",
-    )
-    write_file("town/demand.csv", "from,to,trips_per_hour\nA,C,138\n")
-    expect rows_under("Routes", printed("town --fleet 22"))[..2].sorted()
-      == ["Express 12 8 2 4.6 30.0 4.6 138.0", "Local 15 11 3 6.2 30.0 6.2 138.0"]
-  })
-}
-
-test "an express that's only worth taking when it comes often gets its buses" with scenarios {
-  with_express("A,C,138\n", () => {
-    lines = printed("town --fleet 40")
-    expect rows_under("Routes", lines)
-      == ["Local 23 3 3.0 30.0 3.0 138.0", "Express 17 2 2.2 30.0 2.2 138.0"]
-    expect lines.has("Total travel time (hours) 50.9")
-  })
-}
-
-test "an express with no buses today gets them, and Today shows the real service" with scenarios {
-  expected = """
-    Fleet of 22: 20 on routes, 2 spare.
-    No move of a single bus would lower total travel time.
-
-    Routes (times in minutes)
-    Route    Today  Buses  Min buses  Headway  Max headway  Avg wait  Boardings/h
-    Local       20     12          3      5.7         30.0       5.7        138.0
-    Express      0      8          2      4.6         30.0       4.6        138.0
-
-    Riders
-                                Today   Plan
-    Trips served/h              138.0  138.0
-    Trips with no path/h          0.0    0.0
-    Total travel time (hours)    67.6   62.8
-    Average trip (minutes)       29.4   27.3
-      waiting                     3.4   10.3
-      on the bus                 26.0   17.0
-    Transfers/h                   0.0  138.0
-    Trips with no transfer (%)  100.0    0.0
-
-    Busiest transfer stops
-    Stop  Transfers/h
-    B           138.0
-
-    Most crowded segments
-    Route    From  To  Riders/h  Per bus  % full
-    Local    A     B      138.0     13.0    16.3
-    Express  B     C      138.0     10.6    13.3
-
-    Trips with no path (left out of the averages)
-    None.
-
-    """
-  with_express("A,C,138\n", () => {
-    write_file(
-      "town/routes.csv",
-      "route,max_headway,layover,capacity,buses_today\nLocal,30,16,80,20\nExpress,30,19,80,0\n",
-    )
-    expect run_command("town --fleet 22 --reserve 2") == CommandResult { stdout: expected }
-  })
-}
-
-test "a good express gets buses, and a shuttle that nobody needs gets its minimum" with scenarios {
-  with_town(() => {
-    write_file("town/stops.csv", "stop\nA\nB\nC\nD\nE\n")
-    write_file(
-      "town/routes.csv",
-      "route,max_headway,layover,capacity\nLocal,30,20,80\nExpress,60,14,60\nShuttle,20,20,80\n",
-    )
-    write_file(
-      "town/running_times.csv",
-      "route,from,to,minutes\nLocal,A,B,16\nLocal,B,C,16\nLocal,C,D,5\nLocal,D,E,20\n"
-        + "Express,B,E,19\nShuttle,B,C,10\n",
-    )
-    write_file("town/demand.csv", "from,to,trips_per_hour\nA,E,313\n")
-    lines = printed("town --fleet 34")
-    expect rows_under("Routes", lines) == [
-      "Local 20 5 6.7 30.0 6.7 313.0",
-      "Express 12 1 4.3 60.0 4.3 313.0",
-      "Shuttle 2 2 20.0 20.0 - 0.0",
-    ]
-    expect lines.has("Total travel time (hours) 240.1")
-  })
-}
-
-test "an express stays empty if the fleet is too small to make it worth taking" with scenarios {
-  with_express("A,C,138\nA,B,25\n", () => {
-    lines = printed("town --fleet 13")
-    expect rows_under("Routes", lines)
-      == ["Local 11 3 6.2 30.0 6.2 163.0", "Express 2 2 18.5 30.0 - 0.0"]
-    expect lines.has("Total travel time (hours) 79.9")
-  })
-}
-
-test "today's buses stay where they are if an even share is just as quick" with scenarios {
-  with_town(() => {
-    write_file(
-      "town/routes.csv",
-      "route,max_headway,layover,capacity,buses_today\nRed,30,6,80,9\nBlue,30,6,60,3\n",
-    )
-    write_file("town/running_times.csv", "route,from,to,minutes\nRed,A,B,12\nBlue,A,B,12\n")
-    write_file("town/demand.csv", "from,to,trips_per_hour\nA,B,200\n")
-    expect rows_under("Routes", printed("town --fleet 12"))
-      == ["Red 9 9 1 3.3 30.0 2.5 150.0", "Blue 3 3 1 10.0 30.0 2.5 50.0"]
-  })
-}
-
-// With one try, each search stops while most of the buses are on the slow way, through C.
-test "--tries limits both searches, and --top doesn't" with scenarios {
-  with_town(() => {
-    write_file(
-      "town/routes.csv",
-      "route,max_headway,layover,capacity\nR1,60,0,40\nR2,60,0,40\nR3,60,20,40\n",
-    )
-    write_file("town/running_times.csv", "route,from,to,minutes\nR1,A,B,30\nR2,A,C,10\nR3,C,B,30\n")
-    write_file("town/demand.csv", "from,to,trips_per_hour\nA,B,100\nA,C,50\n")
-    expect printed("town --fleet 6 --tries 1").has("Total travel time (hours) 133.3")
-    expect printed("town --fleet 6 --top 1").has("Total travel time (hours) 108.3")
-  })
-}
-
-test "the most promising move is tried first, so one try can be enough" with scenarios {
-  with_town(() => {
-    write_file("town/stops.csv", "stop\nA\nB\nC\nD\nE\nF\n")
-    write_file(
-      "town/routes.csv",
-      "route,max_headway,layover,capacity,buses_today\n"
-        + "North,30,6,80,8\nEast,30,6,80,8\nSouth,30,6,80,8\n",
-    )
-    write_file(
-      "town/running_times.csv",
-      "route,from,to,minutes\nNorth,A,B,27\nEast,C,D,27\nSouth,E,F,27\n",
-    )
-    write_file("town/demand.csv", "from,to,trips_per_hour\nA,B,400\nC,D,251\nE,F,20\n")
-    expect rows_under("Routes", printed("town --fleet 24 --tries 1")) == [
-      "North 8 12 2 5.0 30.0 5.0 400.0",
-      "East 8 9 2 6.7 30.0 6.7 251.0",
-      "South 8 3 2 20.0 30.0 20.0 20.0",
-    ]
-  })
-}
-
-test "a search that was cut short says so" with scenarios {
-  with_town(() => {
-    write_file("town/demand.csv", "from,to,trips_per_hour\nA,C,100\n")
-    expect printed("town --fleet 20 --tries 1")[1].contains("1 of the 2 possible moves")
-    expect printed("town --fleet 20 --tries 2")[1].starts_with("No move of a single bus")
-  })
-}
-
-// The first search ends with the express at its minimum, where there's only one possible move.
-test "the sentence on the search is about the plan that's printed" with scenarios {
-  with_express("A,C,138\n", () => {
-    lines = printed("town --fleet 40 --tries 1")
-    expect lines.has("Total travel time (hours) 50.9")
-    expect lines[1].contains("1 of the 2 possible moves")
-  })
-}
-
 test "a fleet that's too small gets no plan" with scenarios {
   expected = """
     buses: the fleet is 1 bus short: it has 4, the guarantees need 4, and the reserve is 1

@@ -84,3 +84,12 @@ pub const van_and_bus = Town {
   runs: ["Van,A,B,25", "Bus,C,D,25"],
   demand: ["A,B,160", "C,D,250"],
 }
+
+// A local from A through B to C, and an express from B to C that's only worth changing to if it
+// comes often.
+pub const local_and_express = Town {
+  stops: ["A", "B", "C"],
+  routes: ["Local,30,16,80", "Express,30,19,80"],
+  runs: ["Local,A,B,8", "Local,B,C,18", "Express,B,C,9"],
+  demand: ["A,C,138"],
+}
