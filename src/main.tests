@@ -27,24 +27,6 @@ fn rows_under(title: Str, lines: [Text]) -> List<Text> {
   copy rest[..rest.find_where(line => line.is_empty()) else rest.size]
 }
 
-// Four routes in a row, from A to E. With a fleet of 4, each has one bus that comes every 20
-// minutes.
-fn with_chain(demand: Str, scene: fn()) {
-  with_town(() => {
-    write_file("town/stops.csv", "stop\nA\nB\nC\nD\nE\n")
-    write_file(
-      "town/routes.csv",
-      "route,max_headway,layover,capacity\nR1,20,0,10\nR2,20,0,10\nR3,20,0,40\nR4,20,0,10\n",
-    )
-    write_file(
-      "town/running_times.csv",
-      "route,from,to,minutes\nR1,A,B,10\nR2,B,C,10\nR3,C,D,10\nR4,D,E,10\n",
-    )
-    write_file("town/demand.csv", "from,to,trips_per_hour\n{demand}")
-    scene()
-  })
-}
-
 test "a fleet that's too small gets no plan" with scenarios {
   expected = """
     buses: the fleet is 1 bus short: it has 4, the guarantees need 4, and the reserve is 1
@@ -113,70 +95,6 @@ test "a wrong command line or a file that can't be used exits with 2" with scena
 
     write_file("town/stops.csv", ['Z', 0xf3, 'c'])
     expect run_command("town --fleet 9").stderr.contains("save it as CSV UTF-8")
-  })
-}
-
-// A van from A to B and a bus from C to D, each with a round trip of an hour.
-fn with_van_and_bus(scene: fn()) {
-  with_town(() => {
-    write_file("town/stops.csv", "stop\nA\nB\nC\nD\n")
-    write_file(
-      "town/routes.csv",
-      "route,max_headway,layover,capacity\nVan,30,10,20\nBus,30,10,80\n",
-    )
-    write_file("town/running_times.csv", "route,from,to,minutes\nVan,A,B,25\nBus,C,D,25\n")
-    write_file("town/demand.csv", "from,to,trips_per_hour\nA,B,160\nC,D,250\n")
-    scene()
-  })
-}
-
-test "--max-load is a whole percent of at least 1" with scenarios {
-  with_van_and_bus(() => {
-    for percent in ["0", "-1", "99.5", "100%", "full", ""] {
-      run = run_command("town --fleet 12 --max-load {percent}")
-      expect run.exit_code == 2 and run.stdout == "" and run.stderr.contains("--max-load")
-    }
-
-    expect printed("town --fleet 12 --max-load 1")[2]
-      == "The load limit of 1% is exceeded on 2 segments."
-    expect printed("town --fleet 12 --max-load 9223372036854775807")[2].ends_with("% is kept.")
-  })
-}
-
-// With 10 buses, the van has the 8 that it needs to be exactly full.
-test "a load is compared with the limit before it's rounded" with scenarios {
-  with_van_and_bus(() => {
-    write_file("town/demand.csv", "from,to,trips_per_hour\nA,B,160\n")
-    expect printed("town --fleet 10 --max-load 100")[2] == "The load limit of 100% is kept."
-
-    write_file("town/demand.csv", "from,to,trips_per_hour\nA,B,160.0001\n")
-    lines = printed("town --fleet 10 --max-load 100")
-    expect lines[2] == "The load limit of 100% is exceeded on 1 segment."
-    expect lines.has("Van A B 160.0 20.0 100.0") and lines.has("Overload (hours) <0.1 <0.1")
-  })
-}
-
-// R4 is fuller than R2, which is fullest on its way back. R3 is over the limit but within capacity.
-test "every route over the load limit is listed in order, whatever --top is" with scenarios {
-  with_chain("A,B,15\nB,C,30\nC,B,45\nC,D,90\nD,E,61\n", () => {
-    lines = printed("town --fleet 4 --top 1 --max-load 50")
-    expect lines[2] == "The load limit of 50% is exceeded on 4 segments."
-    expect rows_under("Routes over", lines) == ["R2 150.0 1 3", "R3 75.0 1 2", "R4 203.3 1 5"]
-    expect lines.has(
-      "Warning: buses are over capacity on 2 segments, so real waits will be longer."
-    )
-  })
-}
-
-test "a route may need more buses than any fleet could have" with scenarios {
-  with_town(() => {
-    write_file("town/routes.csv", "route,max_headway,layover,capacity\nTrunk,1000000,1000000,1\n")
-    write_file("town/running_times.csv", "route,from,to,minutes\nTrunk,A,B,1000000\n")
-    write_file("town/demand.csv", "from,to,trips_per_hour\n" + "A,B,1000000000\n".repeat(4000))
-    [row] =
-      rows_under("Routes over", printed("town --fleet 3 --max-load 1")) else panic("it's over")
-    needed = row.words().last()?.to_float() else panic("it ends with a number")
-    expect (needed / 2e19 - 1.0).abs() < 1e-12
   })
 }
 
@@ -288,61 +206,6 @@ fn expect_example_report(arguments: Str, expected: Str) {
       """,
     expected: expected,
   )
-}
-
-test "the example town keeps a limit of 110%, and is still warned about capacity" with scenarios {
-  expect_example_report("town --fleet 36 --reserve 2 --max-load 110", expected: """
-    Fleet of 36: 34 on routes, 2 spare.
-    No move of a single bus would give a better plan.
-    The load limit of 110% is kept.
-
-    Routes (times in minutes)
-    Route       Today  Buses  Min buses  Headway  Max headway  Avg wait  Boardings/h
-    Troncal         8      5          5     14.4         15.0       5.0        333.4
-    Exprés          4      7          3      7.7         20.0       6.2        872.8
-    Industrial      8     16          5      5.2         20.0       4.7        918.6
-    Circuito        7      3          2     11.7         20.0       8.9        227.3
-    Rural           7      3          3     29.3         30.0       8.9         66.8
-
-    Riders
-                                 Today  No limit    Plan
-    Trips served/h              1972.0    1972.0  1972.0
-    Trips with no path/h          25.0      25.0    25.0
-    Total travel time (hours)   1096.1    1009.5  1027.1
-    Average trip (minutes)        33.4      30.7    31.3
-      waiting                      7.8       6.7     7.1
-      on the bus                  25.6      24.0    24.1
-    Transfers/h                  554.4     446.6   446.9
-    Trips with no transfer (%)    73.9      78.3    78.1
-    Overload (hours)             175.5      44.7     0.0
-
-    Busiest transfer stops
-    Stop            Transfers/h
-    Zócalo                362.3
-    Mercado Juárez         84.6
-
-    Most crowded segments
-    Route       From               To                 Riders/h  Per bus  % full
-    Industrial  Mercado Juárez     Zócalo                748.8     64.7   107.9
-    Rural       Las Águilas        Mercado Juárez         61.6     30.1   100.4
-    Industrial  Las Águilas        Mercado Juárez        660.4     57.1    95.2
-    Exprés      Central Camionera  Zócalo                580.5     74.6    93.3
-    Exprés      Zócalo             Universidad           542.3     69.7    87.2
-    Circuito    Mercado Juárez     Zócalo                174.3     33.9    84.7
-    Circuito    Los Pinos          Mercado Juárez        154.3     30.0    75.0
-    Industrial  Zócalo             Parque Industrial     520.0     45.0    74.9
-    Troncal     Zócalo             Hospital Civil        171.9     41.3    51.6
-    Troncal     Mercado Juárez     Zócalo                171.4     41.1    51.4
-    Warning: buses are over capacity on 2 segments, so real waits will be longer.
-
-    Routes over the load limit
-    None.
-
-    Trips with no path (left out of the averages)
-    From        To      Trips/h
-    El Mirador  Zócalo     25.0
-
-    """)
 }
 
 test "a limit that can't be kept gives the least overload, and costs no guarantee or reserve"

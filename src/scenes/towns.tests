@@ -93,3 +93,52 @@ pub const local_and_express = Town {
   runs: ["Local,A,B,8", "Local,B,C,18", "Express,B,C,9"],
   demand: ["A,C,138"],
 }
+
+// The town in example/, which README.md uses.
+pub const example = Town {
+  stops: [
+    "Central Camionera", "Mercado Juárez", "Zócalo", "Hospital Civil", "Universidad",
+    "Las Águilas", "Los Pinos", "Parque Industrial", "San Isidro", "El Mirador",
+  ],
+  routes: [
+    "Troncal,15,8,80",
+    "Exprés,20,8,80",
+    "Industrial,20,6,60",
+    "Circuito,20,5,40",
+    "Rural,30,10,30",
+  ],
+  buses_today: [8, 4, 8, 7, 7],
+  runs: [
+    "Troncal,Central Camionera,Mercado Juárez,9",
+    "Troncal,Mercado Juárez,Zócalo,6",
+    "Troncal,Zócalo,Hospital Civil,7",
+    "Troncal,Hospital Civil,Universidad,10",
+    "Exprés,Central Camionera,Zócalo,11",
+    "Exprés,Zócalo,Universidad,12",
+    "Industrial,Las Águilas,Mercado Juárez,14",
+    "Industrial,Mercado Juárez,Zócalo,6",
+    "Industrial,Zócalo,Parque Industrial,18.5",
+    "Circuito,Zócalo,Hospital Civil,7",
+    "Circuito,Hospital Civil,Los Pinos,8",
+    "Circuito,Los Pinos,Mercado Juárez,9",
+    "Circuito,Mercado Juárez,Zócalo,6",
+    "Rural,San Isidro,Las Águilas,25",
+    "Rural,Las Águilas,Mercado Juárez,14",
+  ],
+  demand: [
+    "Central Camionera,Universidad,320",
+    "Central Camionera,Zócalo,260",
+    "Central Camionera,Parque Industrial,140",
+    "Mercado Juárez,Hospital Civil,110",
+    "Las Águilas,Parque Industrial,380",
+    "Las Águilas,Zócalo,210",
+    "Las Águilas,Universidad,120",
+    "Los Pinos,Zócalo,90",
+    "Los Pinos,Universidad,45",
+    "San Isidro,Mercado Juárez,12",
+    "Zócalo,Universidad,180",
+    "Universidad,Central Camionera,70",
+    "Hospital Civil,Las Águilas,35",
+    "El Mirador,Zócalo,25",
+  ],
+}
