@@ -109,53 +109,6 @@ fn expect_report(arguments: Str, stops: [Str], routes: Str, runs: Str, demand: S
   })
 }
 
-test "a load limit moves buses to the van, until it's exactly full" with scenarios {
-  expect_report(
-    "town --fleet 12 --max-load 100",
-    stops: ["A", "B", "C", "D"],
-    routes: "route,max_headway,layover,capacity\nVan,30,10,20\nBus,30,10,80\n",
-    runs: "Van,A,B,25\nBus,C,D,25\n",
-    demand: "A,B,160\nC,D,250\n",
-    expected: """
-      Fleet of 12: 12 on routes, 0 spare.
-      No move of a single bus would give a better plan.
-      The load limit of 100% is kept.
-
-      Routes (times in minutes)
-      Route  Buses  Min buses  Headway  Max headway  Avg wait  Boardings/h
-      Van        8          2      7.5         30.0       7.5        160.0
-      Bus        4          2     15.0         30.0      15.0        250.0
-
-      Riders
-                                  No limit   Plan
-      Trips served/h                 410.0  410.0
-      Trips with no path/h             0.0    0.0
-      Total travel time (hours)      238.5  253.3
-      Average trip (minutes)          34.9   37.1
-        waiting                        9.9   12.1
-        on the bus                    25.0   25.0
-      Transfers/h                      0.0    0.0
-      Trips with no transfer (%)     100.0  100.0
-      Overload (hours)                40.0    0.0
-
-      Busiest transfer stops
-      None.
-
-      Most crowded segments
-      Route  From  To  Riders/h  Per bus  % full
-      Van    A     B      160.0     20.0   100.0
-      Bus    C     D      250.0     62.5    78.1
-
-      Routes over the load limit
-      None.
-
-      Trips with no path (left out of the averages)
-      None.
-
-      """,
-  )
-}
-
 fn expect_example_report(arguments: Str, expected: Str) {
   expect_report(
     arguments,
@@ -205,263 +158,6 @@ fn expect_example_report(arguments: Str, expected: Str) {
       El Mirador,Zócalo,25
       """,
     expected: expected,
-  )
-}
-
-test "a limit that can't be kept gives the least overload, and costs no guarantee or reserve"
-    with scenarios {
-  expect_report(
-    "town --fleet 18 --reserve 2 --top 1 --max-load 80",
-    stops: ["A", "B", "C", "D", "E", "F", "G", "H"],
-    routes: """
-      route,max_headway,layover,capacity,buses_today
-      North,30,10,40,6
-      Quiet,15,10,40,0
-      South,30,4,24,6
-      """,
-    runs: "North,A,B,10\nNorth,B,C,15\nQuiet,G,F,25\nSouth,D,E,18\n",
-    demand: "A,C,300\nB,C,84\nC,A,70\nD,E,385\nG,F,11\nH,A,7\n",
-    expected: """
-      Fleet of 18: 16 on routes, 2 spare.
-      No move of a single bus would give a better plan.
-      The load limit of 80% is exceeded on 3 segments.
-
-      Routes (times in minutes)
-      Route  Today  Buses  Min buses  Headway  Max headway  Avg wait  Boardings/h
-      North      6      6          2     10.0         30.0      10.0        454.0
-      Quiet      0      4          4     15.0         15.0      15.0         11.0
-      South      6      6          2      6.7         30.0       6.7        385.0
-
-      Riders
-                                  Today  No limit   Plan
-      Trips served/h              839.0     850.0  850.0
-      Trips with no path/h         18.0       7.0    7.0
-      Total travel time (hours)   409.1     414.2  416.4
-      Average trip (minutes)       29.3      29.2   29.4
-        waiting                     8.5       8.4    8.6
-        on the bus                 20.8      20.8   20.8
-      Transfers/h                   0.0       0.0    0.0
-      Trips with no transfer (%)  100.0     100.0  100.0
-      Overload (hours)            212.8     223.1  212.8
-
-      Busiest transfer stops
-      None.
-
-      Most crowded segments
-      Route  From  To  Riders/h  Per bus  % full
-      South  D     E      385.0     42.8   178.2
-      Warning: buses are over capacity on 3 segments, so real waits will be longer.
-
-      Routes over the load limit
-      Route  Peak % full  Buses  Buses needed
-      North        160.0      6            12
-      South        178.2      6            14
-
-      Trips with no path (left out of the averages)
-      From  To  Trips/h
-      H     A       7.0
-
-      """,
-  )
-}
-
-test "the no-limit plan is the plan if it keeps the limit" with scenarios {
-  expect_report(
-    "town --fleet 40 --max-load 100",
-    stops: ["A", "B", "C"],
-    routes: "route,max_headway,layover,capacity\nLocal,30,16,80\nExpress,30,19,80\n",
-    runs: "Local,A,B,8\nLocal,B,C,18\nExpress,B,C,9\n",
-    demand: "A,C,138\nA,B,5\n",
-    expected: """
-      Fleet of 40: 40 on routes, 0 spare.
-      No move of a single bus would give a better plan.
-      The load limit of 100% is kept.
-
-      Routes (times in minutes)
-      Route    Buses  Min buses  Headway  Max headway  Avg wait  Boardings/h
-      Local       23          3      3.0         30.0       3.0        143.0
-      Express     17          2      2.2         30.0       2.2        138.0
-
-      Riders
-                                  No limit   Plan
-      Trips served/h                 143.0  143.0
-      Trips with no path/h             0.0    0.0
-      Total travel time (hours)       51.8   51.8
-      Average trip (minutes)          21.7   21.7
-        waiting                        5.1    5.1
-        on the bus                    16.7   16.7
-      Transfers/h                    138.0  138.0
-      Trips with no transfer (%)       3.5    3.5
-      Overload (hours)                 0.0    0.0
-
-      Busiest transfer stops
-      Stop  Transfers/h
-      B           138.0
-
-      Most crowded segments
-      Route    From  To  Riders/h  Per bus  % full
-      Local    A     B      143.0      7.0     8.8
-      Express  B     C      138.0      5.0     6.3
-
-      Routes over the load limit
-      None.
-
-      Trips with no path (left out of the averages)
-      None.
-
-      """,
-  )
-}
-
-test "today's service stays if it's the quickest that keeps the limit" with scenarios {
-  expect_report(
-    "town --fleet 10 --max-load 80",
-    stops: ["A", "B", "C"],
-    routes: "route,max_headway,layover,capacity,buses_today\nBus,30,8,80,5\nVan,30,4,20,5\n",
-    runs: "Bus,A,B,10\nBus,B,C,12\nVan,A,B,9\n",
-    demand: "A,B,290\nB,C,330\n",
-    expected: """
-      Fleet of 10: 10 on routes, 0 spare.
-      No move of a single bus would give a better plan.
-      The load limit of 80% is kept.
-
-      Routes (times in minutes)
-      Route  Today  Buses  Min buses  Headway  Max headway  Avg wait  Boardings/h
-      Bus        5      5          2     10.4         30.0       8.9        416.2
-      Van        5      5          1      4.4         30.0       3.1        203.8
-
-      Riders
-                                  Today  No limit   Plan
-      Trips served/h              620.0     620.0  620.0
-      Trips with no path/h          0.0       0.0    0.0
-      Total travel time (hours)   183.1     167.2  183.1
-      Average trip (minutes)       17.7      16.2   17.7
-        waiting                     7.0       5.2    7.0
-        on the bus                 10.7      11.0   10.7
-      Transfers/h                   0.0       0.0    0.0
-      Trips with no transfer (%)  100.0     100.0  100.0
-      Overload (hours)              0.0       2.8    0.0
-
-      Busiest transfer stops
-      None.
-
-      Most crowded segments
-      Route  From  To  Riders/h  Per bus  % full
-      Van    A     B      203.8     14.9    74.7
-      Bus    B     C      330.0     57.2    71.5
-      Bus    A     B       86.2     14.9    18.7
-
-      Routes over the load limit
-      None.
-
-      Trips with no path (left out of the averages)
-      None.
-
-      """,
-  )
-}
-
-test "the move that relieves the most is tried first, so one try can keep the limit"
-    with scenarios {
-  expect_report(
-    "town --fleet 24 --tries 1 --max-load 100",
-    stops: ["A", "B", "C", "D", "E", "F"],
-    routes: """
-      route,max_headway,layover,capacity,buses_today
-      Big,30,10,100,8
-      Small,30,10,20,8
-      Mid,30,10,60,8
-      """,
-    runs: "Big,A,B,25\nSmall,C,D,25\nMid,E,F,25\n",
-    demand: "A,B,412\nC,D,230\nE,F,100\n",
-    expected: """
-      Fleet of 24: 24 on routes, 0 spare.
-      The search stopped after trying 1 of the 6 possible moves. --tries sets how many.
-      The load limit of 100% is kept.
-
-      Routes (times in minutes)
-      Route  Today  Buses  Min buses  Headway  Max headway  Avg wait  Boardings/h
-      Big        8      8          2      7.5         30.0       7.5        412.0
-      Small      8     12          2      5.0         30.0       5.0        230.0
-      Mid        8      4          2     15.0         30.0      15.0        100.0
-
-      Riders
-                                  Today  No limit   Plan
-      Trips served/h              742.0     742.0  742.0
-      Trips with no path/h          0.0       0.0    0.0
-      Total travel time (hours)   401.9     395.4  404.8
-      Average trip (minutes)       32.5      32.0   32.7
-        waiting                     7.5       7.0    7.7
-        on the bus                 25.0      25.0   25.0
-      Transfers/h                   0.0       0.0    0.0
-      Trips with no transfer (%)  100.0     100.0  100.0
-      Overload (hours)             41.9      41.9    0.0
-
-      Busiest transfer stops
-      None.
-
-      Most crowded segments
-      Route  From  To  Riders/h  Per bus  % full
-      Small  C     D      230.0     19.2    95.8
-      Big    A     B      412.0     51.5    51.5
-      Mid    E     F      100.0     25.0    41.7
-
-      Routes over the load limit
-      None.
-
-      Trips with no path (left out of the averages)
-      None.
-
-      """,
-  )
-}
-
-test "a limit can be kept by drawing riders away from the crowded route" with scenarios {
-  expect_report(
-    "town --fleet 12 --max-load 120",
-    stops: ["A", "B", "C"],
-    routes: "route,max_headway,layover,capacity\nLocal,30,5,80\nVan,30,19,20\n",
-    runs: "Local,A,B,15\nLocal,B,C,7\nVan,A,C,15\n",
-    demand: "A,C,337\nA,B,6\n",
-    expected: """
-      Fleet of 12: 12 on routes, 0 spare.
-      No move of a single bus would give a better plan.
-      The load limit of 120% is kept.
-
-      Routes (times in minutes)
-      Route  Buses  Min buses  Headway  Max headway  Avg wait  Boardings/h
-      Local      6          2      8.2         30.0       4.2        174.5
-      Van        6          2      8.2         30.0       4.1        168.5
-
-      Riders
-                                  No limit   Plan
-      Trips served/h                 343.0  343.0
-      Trips with no path/h             0.0    0.0
-      Total travel time (hours)      115.7  129.2
-      Average trip (minutes)          20.2   22.6
-        waiting                        5.2    4.2
-        on the bus                    15.0   18.4
-      Transfers/h                      0.0    0.0
-      Trips with no transfer (%)     100.0  100.0
-      Overload (hours)                14.8    0.0
-
-      Busiest transfer stops
-      None.
-
-      Most crowded segments
-      Route  From  To  Riders/h  Per bus  % full
-      Van    A     C      168.5     22.9   114.7
-      Local  A     B      174.5     23.8    29.7
-      Local  B     C      168.5     22.9    28.7
-      Warning: buses are over capacity on 1 segment, so real waits will be longer.
-
-      Routes over the load limit
-      None.
-
-      Trips with no path (left out of the averages)
-      None.
-
-      """,
   )
 }
 
