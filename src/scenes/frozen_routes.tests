@@ -109,6 +109,14 @@ test "a fleet that can't cover the frozen buses gets no plan" {
     == "Fleet of 8: 7 on routes, 1 spare."
 }
 
+test "freezing takes only the buses that a route has above its minimum" {
+  run = example.run("--fleet 21 --freeze Rural")
+  expect run.exit_code == 1 and run.stdout == ""
+  expect run.stderr.contains(
+    "1 bus short: it has 21, the guarantees need 18, freezing takes 4 more"
+  )
+}
+
 test "a route that's frozen below its guarantee gets no plan, whatever the fleet" {
   (feeder, fleet) = (each(0, 1), each(3, 40))
   town = Town { ..trunk_and_feeder, buses_today: [2, feeder] }

@@ -286,3 +286,46 @@ test "the move that relieves the most is tried first, so one try can keep the li
 
     """
 }
+
+// The no-limit plan is today's service, which has 6 possible moves. The plan leaves Mid at its
+// minimum, and so has 4.
+test "the possible moves that are counted are the plan's, and not the no-limit plan's" {
+  town = Town { ..three_sizes, buses_today: [8, 5, 3], demand: ["A,B,413", "C,D,173", "E,F,47"] }
+  expect town.report("--fleet 16 --max-load 100 --tries 1 --top 1") == """
+    Fleet of 16: 16 on routes, 0 spare.
+    The search stopped after trying 1 of the 4 possible moves. --tries sets how many.
+    The load limit of 100% is kept.
+
+    Routes (times in minutes)
+    Route  Today  Buses  Min buses  Headway  Max headway  Avg wait  Boardings/h
+    Big        8      5          2     12.0         30.0      12.0        413.0
+    Small      5      9          2      6.7         30.0       6.7        173.0
+    Mid        3      2          2     30.0         30.0      30.0         47.0
+
+    Riders
+                                Today  No limit   Plan
+    Trips served/h              633.0     633.0  633.0
+    Trips with no path/h          0.0       0.0    0.0
+    Total travel time (hours)   365.6     365.6  389.1
+    Average trip (minutes)       34.7      34.7   36.9
+      waiting                     9.7       9.7   11.9
+      on the bus                 25.0      25.0   25.0
+    Transfers/h                   0.0       0.0    0.0
+    Trips with no transfer (%)  100.0     100.0  100.0
+    Overload (hours)             52.6      52.6    0.0
+
+    Busiest transfer stops
+    None.
+
+    Most crowded segments
+    Route  From  To  Riders/h  Per bus  % full
+    Small  C     D      173.0     19.2    96.1
+
+    Routes over the load limit
+    None.
+
+    Trips with no path (left out of the averages)
+    None.
+
+    """
+}

@@ -65,3 +65,39 @@ test "if no trip has a path, there are no averages" {
     == "Fleet of 9: 4 on routes, 5 spare. No use was found for 4 buses beyond the reserve."
   expect lines.has("Average trip (minutes) -") and lines.has("A Isla 5.0")
 }
+
+test "if no trip has a path, today's buses stay, and a route is brought up to its guarantee" {
+  town = Town { ..trunk_and_feeder, buses_today: [5, 1], demand: ["A,Isla,5", "Isla,C,0.004"] }
+  expect town.report("--fleet 10 --reserve 1") == """
+    Fleet of 10: 7 on routes, 3 spare. No use was found for 2 buses beyond the reserve.
+    No move of a single bus would lower total travel time.
+
+    Routes (times in minutes)
+    Route   Today  Buses  Min buses  Headway  Max headway  Avg wait  Boardings/h
+    Trunk       5      5          2     12.0         30.0         -          0.0
+    Feeder      1      2          2     15.0         15.0         -          0.0
+
+    Riders
+                                Today  Plan
+    Trips served/h                0.0   0.0
+    Trips with no path/h          5.0   5.0
+    Total travel time (hours)     0.0   0.0
+    Average trip (minutes)          -     -
+      waiting                       -     -
+      on the bus                    -     -
+    Transfers/h                   0.0   0.0
+    Trips with no transfer (%)      -     -
+
+    Busiest transfer stops
+    None.
+
+    Most crowded segments
+    None.
+
+    Trips with no path (left out of the averages)
+    From  To    Trips/h
+    A     Isla      5.0
+    Isla  C        <0.1
+
+    """
+}

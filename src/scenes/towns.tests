@@ -23,13 +23,18 @@ fn csv_file(headings: Str, rows: [Text]) -> Text { "{headings}\n{rows.join("\n")
 
 // Plays the scene on a machine that has the town's files in the folder "town".
 pub fn Town.on_disk(self, scene: fn()) {
-  files = [
+  files: List<(Text, Text)> = [
     ("town/stops.csv", csv_file("stop", @stops)),
     ("town/routes.csv", @routes_file()),
     ("town/running_times.csv", csv_file("route,from,to,minutes", @runs)),
     ("town/demand.csv", csv_file("from,to,trips_per_hour", @demand)),
   ]
-  scenarios.run(main.main, autostart: false, files: files.map(x => (x.0, x.1.bytes)), scene)
+  with_files(files, scene)
+}
+
+// Each file is a path and its text.
+pub fn with_files(files: [(Text, Text)], scene: fn()) {
+  scenarios.run(main.main, autostart: false, files: files.map(x => (x.0[..], x.1.bytes)), scene)
 }
 
 pub fn Town.run(self, options: Str) -> CommandResult {
