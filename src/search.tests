@@ -3,6 +3,7 @@ import ./demand { Trip }
 import ./model
 import ./network { Minutes, Span }
 import ./samples { Line, is_near, network_of, random_corridor, random_lines, random_trips, trip }
+import ./trials { Trial, minimums_of, random_fleet, random_mixed_town, random_service, study_of }
 
 fn Study.allocate(self, size: Size, reserve: Size = 0) -> Allocation {
   best_plan(self, Fleet { size, reserve }, 100).allocation
@@ -116,38 +117,23 @@ test "a move that saves nothing isn't made" {
   }
 }
 
-fn one_bus_away(allocation: Allocation, city: Network) -> List<List<Size>> {
-  var rivals = List<List<Size>>()
-  for to in 0..city.routes.size {
-    var added = allocation.buses
-    added[to] += 1
-    if allocation.spares > allocation.fleet.reserve { rivals.push(added) }
-    for from, least in minimums(city) {
-      var moved = added
-      moved[from] -= 1
-      if moved[from] >= least { rivals.push(moved) }
-    }
-  }
-
-  rivals
-}
-
 test "by the model, no move of one bus improves the plan, and today's isn't better" (seed: u64) {
   var rng = random.new(seed)
   lines = random_lines(edit rng)
-  trips = random_trips(edit rng)
-  city = network_of(lines)
-  today: List<Size> = minimums(city).map(least => least + rng.below(8))
-  reserve = rng.below(3)
-  study = Study { city, destinations: demand.by_destination(trips), buses_today: today }
-  plan = best_plan(study, Fleet { size: today.sum() + reserve + rng.below(3), reserve }, 100)
-
-  total = model.total_minutes(trips, lines, plan.allocation.buses)
-  expect is_near(plan.flows.total_minutes, total)
-
-  for rival in one_bus_away(plan.allocation, city) + [today] {
-    expect model.total_minutes(trips, lines, rival) >= total * (1.0 - 1e-9)
+  today = random_service(lines, edit rng, extra: 8)
+  trial = Trial {
+    lines,
+    trips: random_trips(edit rng),
+    buses_today: today,
+    available: random_fleet(today, edit rng, extra: 3),
   }
+
+  plan = trial.outcome().plan
+  expect is_near(plan.flows.total_minutes, trial.score(plan.allocation.buses).total_minutes)
+  trial.expect_none_better(
+    trial.one_bus_away(plan.allocation) + [today],
+    than: plan.allocation.buses,
+  )
 }
 
 // Riders on these routes have no other choice, so it's plain which move is the most promising.
@@ -172,39 +158,24 @@ test "on separate routes, the first move that's tried is the one that saves most
   expect is_near(after_one_try.flows.total_minutes, quickest)
 }
 
-// Deals the buses out a round at a time, for as long as every route can have another.
-fn dealt_evenly(city: Network, available: Fleet) -> List<Size> {
-  var buses = minimums(city)
-  while buses.sum() + buses.size + available.reserve <= available.size {
-    for edit count in buses { count += 1 }
-  }
-
-  buses
-}
-
 test "on a corridor, neither the even share nor a search from it beats the plan" (seed: u64) {
   var rng = random.new(seed)
   lines = random_corridor(edit rng)
-  trips = [trip("AF", 200.0), trip("BE", F64(rng.below(50)))]
-  city = network_of(lines)
   today: List<Size> = lines.map(_ => rng.below(20))
-  study = Study {
-    city,
-    destinations: demand.by_destination(trips),
+  trial = Trial {
+    lines,
+    trips: [trip("AF", 200.0), trip("BE", F64(rng.below(50)))],
     buses_today: each(none, some(today)),
+    available: random_fleet(minimums_of(lines), edit rng, extra: 55),
   }
 
-  available = Fleet { size: minimums(city).sum() + 5 + rng.below(50), reserve: rng.below(6) }
   tries = each(1, 100)
-  plan = best_plan(study, available, tries)
-  total = model.total_minutes(trips, lines, plan.allocation.buses)
-  expect is_near(plan.flows.total_minutes, total)
+  plan = trial.outcome(tries).plan
+  expect is_near(plan.flows.total_minutes, trial.score(plan.allocation.buses).total_minutes)
 
-  even = dealt_evenly(city, available)
-  from_even = best_plan(Study { ..study, buses_today: even }, available, tries)
-  for rival in [even, from_even.allocation.buses] {
-    expect model.total_minutes(trips, lines, rival) >= total * (1.0 - 1e-9)
-  }
+  even = trial.dealt_evenly()
+  from_even = trial.study().plan_from(even, trial.available, tries, none)
+  trial.expect_none_better([even, from_even.allocation.buses], than: plan.allocation.buses)
 }
 
 // With 30 and 10 buses, which is quickest, the busy route's buses are 60% full.
@@ -220,17 +191,15 @@ test "a load limit takes buses from a quiet route, but never its guarantee or th
 test "by the model, no move of one bus gives a better plan under a load limit" (seed: u64) {
   var rng = random.new(seed)
   lines = samples.with_random_capacities(random_lines(edit rng), edit rng)
-  trips = random_trips(edit rng)
-  city = network_of(lines)
-  study = Study { city, destinations: demand.by_destination(trips) }
-  available = Fleet { size: minimums(city).sum() + 2 + rng.below(20), reserve: rng.below(3) }
-  limit = rng.between(1, 150)
-  plan = best_plan(study, available, 100, limit)
-
-  score = model.score(limit, trips, lines, plan.allocation.buses)
-  for rival in one_bus_away(plan.allocation, city) {
-    expect not model.score(limit, trips, lines, rival).is_better_than(score)
+  trial = Trial {
+    lines,
+    trips: random_trips(edit rng),
+    available: random_fleet(minimums_of(lines), edit rng, extra: 22),
+    limit: rng.between(1, 150),
   }
+
+  plan = trial.outcome().plan.allocation
+  trial.expect_none_better(trial.one_bus_away(plan), than: plan.buses)
 }
 
 // With only a trickle of riders, whether a plan keeps the limit counts, but its overload is too
@@ -268,24 +237,21 @@ test "a fleet of the largest size is shared under a load limit" {
 test "by the model, no rival plan is better under a load limit" (seed: u64) {
   var rng = random.new(seed)
   lines = samples.with_random_capacities(random_corridor(edit rng), edit rng)
-  trips = [trip("AF", 200.0)] + random_trips(edit rng)
-  city = network_of(lines)
-  today: List<Size> = minimums(city).map(least => least + rng.below(10))
-  study = Study { city, destinations: demand.by_destination(trips), buses_today: today }
-  reserve = rng.below(3)
-  available = Fleet { size: today.sum() + reserve + rng.below(10), reserve }
-  limit = rng.between(30, 250)
-  tries = each(1, 100)
-  plan = plan_service(study, available, tries, limit).plan.allocation
-
-  score = model.score(limit, trips, lines, plan.buses)
-  no_limit = plan_service(study, available, tries, none).plan.allocation
-  if model.score(limit, trips, lines, no_limit.buses).is_kept { expect plan == no_limit }
-  for rival in [no_limit.buses, dealt_evenly(city, available)] {
-    expect not model.score(limit, trips, lines, rival).is_better_than(score)
+  today = random_service(lines, edit rng, extra: 10)
+  trial = Trial {
+    lines,
+    trips: [trip("AF", 200.0)] + random_trips(edit rng),
+    buses_today: today,
+    available: random_fleet(today, edit rng, extra: 10),
+    limit: rng.between(30, 250),
   }
 
-  expect plan.buses == today or score.is_better_than(model.score(limit, trips, lines, today))
+  tries = each(1, 100)
+  plan = trial.outcome(tries).plan.allocation
+  no_limit = Trial { ..trial, limit: none }.outcome(tries).plan.allocation
+  if trial.score(no_limit.buses).is_kept { expect plan == no_limit }
+  trial.expect_none_better([no_limit.buses, trial.dealt_evenly()], than: plan.buses)
+  expect plan.buses == today or trial.score(plan.buses).is_better_than(trial.score(today))
 }
 
 test "the search from the no-limit plan can find what the usual two miss" {
@@ -395,89 +361,39 @@ test "only the unfrozen routes share a cut, or the even share" {
 test "by the model, no rival that leaves the frozen routes alone is better" (seed: u64) {
   var rng = random.new(seed)
   lines = samples.with_random_capacities(random_corridor(edit rng), edit rng)
-  trips = [trip("AF", 200.0)] + random_trips(edit rng)
-  city = network_of(lines)
-  var least = minimums(city), today = List<Size>(), frozen = List<Size>(), others = List<Size>()
-  for route in 0..lines.size {
-    if rng.below(3) == 0 {
-      least[route] += rng.below(8)
-      today.push(least[route])
-      frozen.push(route)
-    } else {
-      today.push(rng.below(20))
-      others.push(route)
-    }
+  frozen = trials.random_frozen(lines, edit rng)
+  var needed = minimums_of(lines), today: List<Size> = lines.map(_ => rng.below(20))
+  for route in frozen {
+    needed[route] += rng.below(8)
+    today[route] = needed[route]
   }
 
-  study = Study { city, destinations: demand.by_destination(trips), buses_today: today, frozen }
-  reserve = rng.below(3)
-  available = Fleet { size: least.sum() + reserve + rng.below(30), reserve }
-  limit: LoadLimit? = each(none, some(rng.between(30, 250)))
-  outcome = plan_service(study, available, 100, limit)
+  trial = Trial {
+    lines,
+    trips: [trip("AF", 200.0)] + random_trips(edit rng),
+    buses_today: today,
+    frozen,
+    available: random_fleet(needed, edit rng, extra: 30),
+    limit: each(none, some(rng.between(30, 250))),
+  }
+
+  outcome = trial.outcome()
   plan = outcome.plan.allocation
   no_limit = outcome.no_limit.allocation
   for route in frozen {
     expect plan.buses[route] == today[route] and no_limit.buses[route] == today[route]
   }
 
-  var even = least
-  while not others.is_empty() and even.sum() + others.size + reserve <= available.size {
-    for route in others { even[route] += 1 }
-  }
-
-  percent = limit else Int.max_value()
-  score = model.score(percent, trips, lines, plan.buses)
-  for rival in one_bus_away(plan, city) + [even, no_limit.buses] {
-    if frozen.any(route => rival[route] != today[route]) { continue }
-    expect not model.score(percent, trips, lines, rival).is_better_than(score)
-  }
+  rivals = trial.one_bus_away(plan) + [trial.dealt_evenly(), no_limit.buses]
+  trial.expect_none_better(rivals, than: plan.buses)
 }
-
-data Town { lines: List<Line>, trips: List<Trip>, study: Study, available: Fleet, limit: LoadLimit }
-
-// Vans and large buses share the roads between a few stops, and some routes are frozen. So another
-// bus often does harm, by drawing riders to a route that's full.
-fn random_town(edit rng: random.Rng) -> Town {
-  roads: List<Text> = ["AB", "BC", "AC", "ABC", "BCD"]
-  var lines = List<Line>()
-  for _ in 0..rng.between(3, 5) {
-    path = roads[rng.below(roads.size)]
-    minutes: List<Span> = List.filled_by(path.size - 1, _ => Minutes(5 * rng.between(1, 6)))
-    lines.push(Line { path, minutes, capacity: 10 * rng.between(1, 8) })
-  }
-
-  trips = ["AB", "AC", "BD"].map(pair => trip(pair, 100.0 * F64(rng.below(4))))
-  city = network_of(lines)
-  today: List<Size> = minimums(city).map(least => least + rng.below(5))
-  var frozen = List<Size>()
-  for route in 0..lines.size {
-    if rng.below(3) == 0 { frozen.push(route) }
-  }
-
-  reserve = rng.below(3)
-  Town {
-    lines,
-    trips,
-    study: Study { city, destinations: demand.by_destination(trips), buses_today: today, frozen },
-    available: Fleet { size: today.sum() + reserve + rng.below(15), reserve },
-    limit: 50 * rng.between(1, 3),
-  }
-}
-
-fn Town.score(self, buses: [Size]) -> model.Score { model.score(@limit, @trips, @lines, buses) }
 
 test "by the model, no spare would give a better plan, whatever the tries" (seed: u64) {
   var rng = random.new(seed)
   for _ in 0..20 {
-    town = random_town(edit rng)
-    plan = plan_service(town.study, town.available, rng.between(1, 3), town.limit).plan.allocation
-    if plan.spares == town.available.reserve { continue }
-    for route in 0..town.lines.size {
-      if town.study.frozen.has(route) { continue }
-      var more = copy plan.buses
-      more[route] += 1
-      expect not town.score(more).is_better_than(town.score(plan.buses))
-    }
+    trial = random_mixed_town(edit rng)
+    plan = trial.outcome(rng.between(1, 3)).plan.allocation
+    trial.expect_none_better(trial.with_a_spare(plan), than: plan.buses)
   }
 }
 
@@ -524,16 +440,10 @@ test "without a limit or today's buses, a route that nobody boards gets only its
 test "by the model, no plan is better with one bus fewer, whatever the tries" (seed: u64) {
   var rng = random.new(seed)
   for _ in 0..20 {
-    town = random_town(edit rng)
-    plan = plan_service(town.study, town.available, rng.between(1, 3), town.limit).plan.allocation
-    score = town.score(plan.buses)
-    for route, least in minimums(town.study.city) {
-      expect plan.buses[route] >= least
-      if town.study.frozen.has(route) or plan.buses[route] == least { continue }
-      var fewer = copy plan.buses
-      fewer[route] -= 1
-      expect not town.score(fewer).is_better_than(score)
-    }
+    trial = random_mixed_town(edit rng)
+    plan = trial.outcome(rng.between(1, 3)).plan.allocation
+    for route, minimum in minimums_of(trial.lines) { expect plan.buses[route] >= minimum }
+    trial.expect_none_better(trial.with_one_parked(plan), than: plan.buses)
   }
 }
 
@@ -542,12 +452,12 @@ test "by the model, a route that nobody boards gains only what its guarantee nee
   scale = each(1, 100_000)
   var rng = random.new(seed)
   for _ in 0..10 {
-    town = random_town(edit rng)
-    available = Fleet { ..town.available, size: town.available.size * scale }
-    outcome = plan_service(town.study, available, rng.between(1, 3), town.limit)
-    today = town.study.buses_today else panic("the town has it")
+    var trial = random_mixed_town(edit rng)
+    trial.available.size *= scale
+    outcome = trial.outcome(rng.between(1, 3))
+    today = trial.buses_today else panic("the town has it")
     for buses in [outcome.plan.allocation.buses, outcome.no_limit.allocation.buses] {
-      for route, boardings in model.flows(town.trips, town.lines, buses).boardings {
+      for route, boardings in model.flows(trial.trips, trial.lines, buses).boardings {
         expect boardings > 0.0 or buses[route] <= today[route]
       }
     }
