@@ -5,19 +5,27 @@ import ./network { Minutes, Span }
 import ./samples { Line, is_near, network_of, random_corridor, random_lines, random_trips, trip }
 import ./trials { Trial, minimums_of, random_fleet, random_mixed_town, random_service, study_of }
 
-fn Study.allocate(self, size: Size, reserve: Size = 0) -> Allocation {
-  best_plan(self, Fleet { size, reserve }, 100).allocation
+// The plan that main would print.
+fn Study.plan(
+  self,
+  size: Size,
+  reserve: Size = 0,
+  limit: LoadLimit? = none,
+  tries: Tries = 100,
+) -> Plan {
+  plan_service(self, Fleet { size, reserve }, tries, limit).plan
+}
+
+fn Study.allocate(self, size: Size, reserve: Size = 0, limit: LoadLimit? = none) -> Allocation {
+  @plan(size, reserve, limit).allocation
 }
 
 // Two routes that don't meet, each with a round trip of an hour.
 fn separate_routes(busy_trips: F64, quiet_trips: F64) -> Study {
-  Study {
-    city: network_of([
-      Line { path: "AB", minutes: [30] },
-      Line { path: "CD", minutes: [30], max_headway: 20 },
-    ]),
-    destinations: demand.by_destination([trip("AB", busy_trips), trip("CD", quiet_trips)]),
-  }
+  study_of(
+    [Line { path: "AB", minutes: [30] }, Line { path: "CD", minutes: [30], max_headway: 20 }],
+    [trip("AB", busy_trips), trip("CD", quiet_trips)],
+  )
 }
 
 test "separate routes share buses by the square root of their demand" {
@@ -29,7 +37,7 @@ test "separate routes share buses by the square root of their demand" {
 // rounding.
 test "a huge fleet is shared quickly, for the least total time" {
   size = each(40_000, 4_000_000_000_000)
-  plan = best_plan(separate_routes(900.0, 100.0), Fleet { size, reserve: 0 }, 100)
+  plan = separate_routes(900.0, 100.0).plan(size)
   waiting = 900.0 * 60.0 / (0.75 * F64(size)) + 100.0 * 60.0 / (0.25 * F64(size))
   expect is_near(plan.flows.total_minutes, 1000.0 * 30.0 + waiting)
 }
@@ -68,15 +76,12 @@ test "the search starts from today's buses, so it keeps a service that it wouldn
     Line { path: "AC", minutes: [5], layover: 50 },
     Line { path: "CB", minutes: [5], layover: 50 },
   ]
-  study = Study {
-    city: network_of(ridden + List.filled(8, Line { path: "DE", minutes: [5] })),
-    destinations: demand.by_destination([trip("AB", 100.0)]),
-  }
+  study = study_of(ridden + List.filled(8, Line { path: "DE", minutes: [5] }), [trip("AB", 100.0)])
 
   var today: List<Size> = [1, 6, 6]
   today.grow_by(8, 1)
   expect is_near(assign(study.city, study.destinations, today).total_minutes, 100.0 * 30.0)
-  expect best_plan(study, Fleet { size: 21, reserve: 0 }, 100).flows.total_minutes > 100.0 * 35.0
+  expect study.plan(21).flows.total_minutes > 100.0 * 35.0
   expect Study { ..study, buses_today: today }.allocate(21).buses == today
 }
 
@@ -106,11 +111,7 @@ test "a move that saves nothing isn't made" {
   expect Study { ..separate_routes(0.0, 0.0), buses_today: [4, 5] }.allocate(12).buses == [4, 5]
 
   // A bus is as useful on either of these routes, though rounding may say otherwise.
-  twins = Study {
-    city: network_of([Line { path: "AB", minutes: [7] }, Line { path: "AB", minutes: [7] }]),
-    destinations: demand.by_destination([trip("AB", 100.0)]),
-  }
-
+  twins = study_of(List.filled(2, Line { path: "AB", minutes: [7] }), [trip("AB", 100.0)])
   for first in 1..20 {
     today: List<Size> = [first, 20 - first]
     expect Study { ..twins, buses_today: today }.allocate(20).buses == today
@@ -137,25 +138,52 @@ test "by the model, no move of one bus improves the plan, and today's isn't bett
 }
 
 // Riders on these routes have no other choice, so it's plain which move is the most promising.
+fn random_separate_lines(edit rng: random.Rng) -> List<Line> {
+  pairs: List<Text> = ["AB", "CD", "EF"]
+  pairs.map(path => Line { path, minutes: [Minutes(rng.between(5, 30))] })
+}
+
+// A plan after one try, and the buses that it could have had: those that it began with, and those
+// after each possible move.
+data OneTry { trial: Trial, plan: Plan, rivals: List<List<Size>> }
+
+fn try_once(
+  lines: [Line],
+  trips: [Trip],
+  buses: [Size],
+  limit: LoadLimit?,
+  edit rng: random.Rng,
+) -> OneTry {
+  trial = Trial { lines, trips, available: random_fleet(buses, edit rng, extra: 3), limit }
+  study = trial.study()
+  start = study.evaluate(study.start_at(copy buses, trial.available))
+  batch = each(1, 2, 5)
+  moved = start.possible_moves(batch).map(move => start.after(move, study).allocation.buses)
+  OneTry {
+    trial,
+    plan: start.improved(study, batch, 1, limit) else start,
+    rivals: moved + [copy buses],
+  }
+}
+
 test "on separate routes, the first move that's tried is the one that saves most" (seed: u64) {
   var rng = random.new(seed)
-  pairs: List<Text> = ["AB", "CD", "EF"]
-  lines = pairs.map(path => Line { path, minutes: [Minutes(rng.between(5, 30))] })
-  trips = pairs.map(pair => trip(pair, F64(rng.between(1, 400))))
-  study = Study { city: network_of(lines), destinations: demand.by_destination(trips) }
-  buses: List<Size> = lines.map(_ => rng.between(1, 20))
-  least = Allocation(Fleet { size: buses.sum() + rng.below(3), reserve: 0 }, minimums(study.city))
-  plan = study.evaluate(starting_point(least, buses))
+  lines = random_separate_lines(edit rng)
+  trips = lines.map(line => trip(line.path, F64(rng.between(1, 400))))
+  tried = try_once(lines, trips, lines.map(_ => rng.between(1, 20)), none, edit rng)
+  quickest = tried.rivals.map(buses => model.total_minutes(trips, lines, buses)).min()
+  expect quickest is some(minutes) and is_near(tried.plan.flows.total_minutes, minutes)
+}
 
-  batch = each(1, 2, 5)
-  var quickest = plan.flows.total_minutes
-  for move in plan.possible_moves(batch) {
-    moved = (copy plan.allocation).after(move) else panic("the move is possible")
-    quickest = min(quickest, model.total_minutes(trips, lines, moved.buses))
-  }
-
-  after_one_try = plan.improved(study, batch, 1, none) else plan
-  expect is_near(after_one_try.flows.total_minutes, quickest)
+// With only a trickle of riders, whether a plan keeps the limit counts, but its overload is too
+// small to.
+test "on separate routes, the first move that's tried under a load limit is the best" (seed: u64) {
+  var rng = random.new(seed)
+  lines = samples.with_random_capacities(random_separate_lines(edit rng), edit rng)
+  (scale, limit) = each((1.0, rng.between(20, 150)), (0.005, 1))
+  trips = ["AB", "BA", "CD", "EF"].map(pair => trip(pair, scale * F64(rng.between(1, 400))))
+  tried = try_once(lines, trips, lines.map(_ => rng.between(1, 12)), limit, edit rng)
+  tried.trial.expect_none_better(tried.rivals, than: tried.plan.allocation.buses)
 }
 
 test "on a corridor, neither the even share nor a search from it beats the plan" (seed: u64) {
@@ -181,11 +209,10 @@ test "on a corridor, neither the even share nor a search from it beats the plan"
 // With 30 and 10 buses, which is quickest, the busy route's buses are 60% full.
 test "a load limit takes buses from a quiet route, but never its guarantee or the reserve" {
   study = separate_routes(900.0, 100.0)
-  available = Fleet { size: 42, reserve: 2 }
-  expect best_plan(study, available, 100, 60).allocation.buses == [30, 10]
-  expect best_plan(study, available, 100, 59).allocation.buses == [31, 9]
-  expect best_plan(study, available, 100, 50).allocation.buses == [36, 4]
-  expect best_plan(separate_routes(1e9, 1.0), available, 100, 1).allocation.buses == [37, 3]
+  expect study.allocate(42, reserve: 2, limit: 60).buses == [30, 10]
+  expect study.allocate(42, reserve: 2, limit: 59).buses == [31, 9]
+  expect study.allocate(42, reserve: 2, limit: 50).buses == [36, 4]
+  expect separate_routes(1e9, 1.0).allocate(42, reserve: 2, limit: 1).buses == [37, 3]
 }
 
 test "by the model, no move of one bus gives a better plan under a load limit" (seed: u64) {
@@ -202,36 +229,13 @@ test "by the model, no move of one bus gives a better plan under a load limit" (
   trial.expect_none_better(trial.one_bus_away(plan), than: plan.buses)
 }
 
-// With only a trickle of riders, whether a plan keeps the limit counts, but its overload is too
-// small to.
-test "on separate routes, the first move that's tried under a load limit is the best" (seed: u64) {
-  var rng = random.new(seed)
-  pairs: List<Text> = ["AB", "CD", "EF"]
-  lines = samples.with_random_capacities(
-    pairs.map(path => Line { path, minutes: [Minutes(rng.between(5, 30))] }),
-    edit rng,
-  )
-  (scale, limit) = each((1.0, rng.between(20, 150)), (0.005, 1))
-  trips = ["AB", "BA", "CD", "EF"].map(pair => trip(pair, scale * F64(rng.between(1, 400))))
-  study = Study { city: network_of(lines), destinations: demand.by_destination(trips) }
-  buses: List<Size> = lines.map(_ => rng.between(1, 12))
-  least = Allocation(Fleet { size: buses.sum() + rng.below(3), reserve: 0 }, minimums(study.city))
-  plan = study.evaluate(starting_point(least, buses))
-
-  batch = each(1, 2, 5)
-  after_one_try = plan.improved(study, batch, 1, limit) else plan
-  score = model.score(limit, trips, lines, after_one_try.allocation.buses)
-  for move in plan.possible_moves(batch) {
-    moved = (copy plan.allocation).after(move) else panic("the move is possible")
-    expect not model.score(limit, trips, lines, moved.buses).is_better_than(score)
-  }
-}
-
+// The no-limit plan keeps this limit, so only a direct call runs the searches under it.
 test "a fleet of the largest size is shared under a load limit" {
   size = 1 << 56
   study = Study { ..separate_routes(900.0, 100.0), buses_today: [size - 3, 3] }
-  plan = best_plan(study, Fleet { size, reserve: 0 }, 100, 1)
-  expect plan.overload(study, 1).is_limit_kept()
+  for plan in [study.plan(size, limit: 1), best_plan(study, Fleet { size, reserve: 0 }, 100, 1)] {
+    expect plan.overload(study, 1).is_limit_kept()
+  }
 }
 
 test "by the model, no rival plan is better under a load limit" (seed: u64) {
@@ -255,20 +259,11 @@ test "by the model, no rival plan is better under a load limit" (seed: u64) {
 }
 
 test "the search from the no-limit plan can find what the usual two miss" {
-  study = Study {
-    city: network_of([
-      Line {
-        path: "ABCDEF",
-        minutes: [12, 6, 11, 8, 16],
-        layover: 6,
-        max_headway: 47,
-        capacity: 30,
-      },
-      Line { path: "BF", minutes: [8], layover: 18, capacity: 40 },
-    ]),
-    destinations: demand.by_destination([trip("AF", 200.0), trip("BE", 10.0)]),
-  }
-
+  lines: List<Line> = [
+    Line { path: "ABCDEF", minutes: [12, 6, 11, 8, 16], layover: 6, max_headway: 47, capacity: 30 },
+    Line { path: "BF", minutes: [8], layover: 18, capacity: 40 },
+  ]
+  study = study_of(lines, [trip("AF", 200.0), trip("BE", 10.0)])
   available = Fleet { size: 15, reserve: 0 }
   outcome = plan_service(study, available, 100, 90)
   expect outcome.no_limit.allocation.buses == [10, 5]
@@ -283,8 +278,7 @@ test "under a load limit, a bus stays spare if it would add to the overload wher
     Line { path: "BE", minutes: [12], layover: 19, max_headway: 31, capacity: 10 },
   ]
   trips = [trip("AF", 200.0), trip("BE", 30.0)]
-  study = Study { city: network_of(lines), destinations: demand.by_destination(trips) }
-  plan = plan_service(study, Fleet { size: 19, reserve: 0 }, 100, 90).plan.allocation
+  plan = study_of(lines, trips).allocate(19, limit: 90)
   expect plan.buses == [16, 2] and plan.spares == 1
 
   score = model.score(90, trips, lines, plan.buses)
@@ -297,16 +291,10 @@ test "under a load limit, a bus stays spare if it would add to the overload wher
 test "under a load limit that can't be kept, today's buses stay if no plan is better" {
   twin = Line { path: "AB", minutes: [15], capacity: 10 }
   for riders in 401..=420 {
-    study = Study {
-      city: network_of([twin, twin]),
-      destinations: demand.by_destination([trip("AB", F64(riders))]),
-    }
-
+    twins = study_of([twin, twin], [trip("AB", F64(riders))])
     for first in 1..20 {
       today: List<Size> = [first, 20 - first]
-      available = Fleet { size: 20, reserve: 0 }
-      outcome = plan_service(Study { ..study, buses_today: today }, available, 100, 100)
-      expect outcome.plan.allocation.buses == today
+      expect Study { ..twins, buses_today: today }.allocate(20, limit: 100).buses == today
     }
   }
 }
@@ -346,8 +334,7 @@ test "a route can be frozen at its minimum, but not below it" {
 // Eight buses are left above the minimums, and the unfrozen routes have 16 of those today.
 test "only the unfrozen routes share a cut, or the even share" {
   study = Study {
-    city: network_of(List.filled(3, Line { path: "AB", minutes: [30] })),
-    destinations: [],
+    ..study_of(List.filled(3, Line { path: "AB", minutes: [30] }), []),
     buses_today: [13, 9, 5],
     frozen: [1],
   }
@@ -400,40 +387,33 @@ test "by the model, no spare would give a better plan, whatever the tries" (seed
 // With this many buses, a batch can save too little to count on the two routes that look best,
 // though it would count on the second route here. No single spare would help this plan.
 test "without a limit, batches of spares are only tried where they look best" {
+  lines: List<Line> = [
+    Line { path: "ABD", minutes: [20, 30], layover: 10 },
+    Line { path: "AB", minutes: [5] },
+    Line { path: "CD", minutes: [30] },
+    Line { path: "DBA", minutes: [25, 10] },
+    Line { path: "DBA", minutes: [30, 30], layover: 10 },
+  ]
+  trips = [trip("AB", 3e8), trip("BC", 3.7e8), trip("CB", 3.3e8), trip("DB", 1.8e8)]
   study = Study {
-    city: network_of([
-      Line { path: "ABD", minutes: [20, 30], layover: 10 },
-      Line { path: "AB", minutes: [5] },
-      Line { path: "CD", minutes: [30] },
-      Line { path: "DBA", minutes: [25, 10] },
-      Line { path: "DBA", minutes: [30, 30], layover: 10 },
-    ]),
-    destinations: demand.by_destination([
-      trip("AB", 3e8),
-      trip("BC", 3.7e8),
-      trip("CB", 3.3e8),
-      trip("DB", 1.8e8),
-    ]),
+    ..study_of(lines, trips),
     buses_today: [2_000_000_002, 1, 4_000_000_001, 4_000_000_002, 4_000_000_003],
   }
 
-  plan = plan_service(study, Fleet { size: 27_000_000_009, reserve: 0 }, 2, none).plan
+  plan = study.plan(27_000_000_009, tries: 2)
   expect plan.allocation.buses
     == [2_000_000_002, 675_000_001, 4_000_000_001, 6_700_000_002, 4_000_000_003]
 }
 
 // Moving the last bus off the empty route saves too little to count.
 test "without a limit or today's buses, a route that nobody boards gets only its minimum" {
-  study = Study {
-    city: network_of([
-      Line { path: "BCA", minutes: [30, 5], max_headway: 30 },
-      Line { path: "CAEB", minutes: [15, 5, 5], layover: 10, max_headway: 30 },
-      Line { path: "BED", minutes: [25, 5] },
-    ]),
-    destinations: demand.by_destination([trip("AB", 170.0), trip("EA", 10.0), trip("BC", 260.0)]),
-  }
-
-  plan = plan_service(study, Fleet { size: 1_000_006, reserve: 0 }, 100, none).plan
+  lines: List<Line> = [
+    Line { path: "BCA", minutes: [30, 5], max_headway: 30 },
+    Line { path: "CAEB", minutes: [15, 5, 5], layover: 10, max_headway: 30 },
+    Line { path: "BED", minutes: [25, 5] },
+  ]
+  trips = [trip("AB", 170.0), trip("EA", 10.0), trip("BC", 260.0)]
+  plan = study_of(lines, trips).plan(1_000_006)
   expect plan.flows.routes[2].boardings == 0.0 and plan.allocation.buses[2] == 1
 }
 
@@ -475,16 +455,13 @@ test "the buses that come off an empty route go where they help" {
 
 // From D, the first two routes are equally quick. Which is added up first depends on the third.
 test "empty buses come off even if the total is then rounded a little higher" {
-  study = Study {
-    city: network_of([
-      Line { path: "AED", minutes: [6, 8], layover: 3 },
-      Line { path: "CDEA", minutes: [9, 4, 10], layover: 6 },
-      Line { path: "AB", minutes: [5], layover: 2 },
-    ]),
-    destinations: demand.by_destination([trip("DA", 127.5)]),
-    buses_today: [4, 4, 1],
-    frozen: [0, 1],
-  }
+  lines: List<Line> = [
+    Line { path: "AED", minutes: [6, 8], layover: 3 },
+    Line { path: "CDEA", minutes: [9, 4, 10], layover: 6 },
+    Line { path: "AB", minutes: [5], layover: 2 },
+  ]
+  trips = [trip("DA", 127.5)]
+  study = Study { ..study_of(lines, trips), buses_today: [4, 4, 1], frozen: [0, 1] }
 
   found = study.plan_of([4, 4, 5])
   plan = study.without_empty_buses(found, [], 1, none)
@@ -496,21 +473,19 @@ test "empty buses come off even if the total is then rounded a little higher" {
 test "a huge fleet's buses are parked in batches, and only as many as the limit needs" {
   // At a million, a thousand more buses on the feeder save under a ten-billionth of the time.
   (scale, slack) = each((1, 0), (10_000, 0), (1_000_000, 2_000))
+  lines: List<Line> = [
+    Line { path: "AB", minutes: [10], capacity: 60 },
+    Line { path: "BC", minutes: [15], capacity: 60 },
+    Line { path: "AC", minutes: [25], layover: 10, capacity: 60 },
+  ]
+  trips = [trip("AC", 400.0 * F64(scale)), trip("BC", 120.0 * F64(scale))]
   study = Study {
-    city: network_of([
-      Line { path: "AB", minutes: [10], capacity: 60 },
-      Line { path: "BC", minutes: [15], capacity: 60 },
-      Line { path: "AC", minutes: [25], layover: 10, capacity: 60 },
-    ]),
-    destinations: demand.by_destination([
-      trip("AC", 400.0 * F64(scale)),
-      trip("BC", 120.0 * F64(scale)),
-    ]),
+    ..study_of(lines, trips),
     buses_today: [3 * scale, 3 * scale, 4 * scale],
     frozen: [1, 2],
   }
 
-  plan = plan_service(study, Fleet { size: 10 * scale, reserve: 0 }, 1, 100).plan
+  plan = study.plan(10 * scale, limit: 100, tries: 1)
   expect plan.overload(study, 100).is_limit_kept()
   expect 2 * scale - slack <= plan.allocation.buses[0] <= 2 * scale
 }
