@@ -14,40 +14,41 @@ pub fn Move.is_between_routes(self) -> Bool { @from != :spares and @to != :spare
 
 pub data FleetTooSmall {}
 
-// `buses` and `minimums` have an item for each route.
+// `buses` and `floors` have an item for each route. A route's floor is the fewest buses that it may
+// have, which is what its guarantee needs, or today's buses if it's frozen.
 pub type Allocation {
   pub readonly fleet: Fleet,
-  pub readonly minimums: List<Size>,
-  pub readonly frozen: List<Size>,  // the positions of the routes that stay at their minimums
+  pub readonly floors: List<Size>,
+  pub readonly frozen: List<Size>,  // the positions of the routes that stay at their floors
   pub readonly buses: List<Size>,
   pub readonly spares: Size,
 }
-  claim @buses.size == @minimums.size
+  claim @buses.size == @floors.size
   claim @buses.sum() + @spares == @fleet.size
   claim @spares >= @fleet.reserve
-  claim every route in 0..@buses.size { @buses[route] >= @minimums[route] }
+  claim every route in 0..@buses.size { @buses[route] >= @floors[route] }
   claim every route in 0..@buses.size {
-    if @frozen.has(route) { @buses[route] == @minimums[route] }
+    if @frozen.has(route) { @buses[route] == @floors[route] }
   }
 
-// Gives each route its minimum, and leaves the other buses spare.
-pub fn Allocation.new(fleet: Fleet, minimums: [Size], frozen: [Size] = []) -> Allocation {
-  claim fails == (minimums.sum() + fleet.reserve > fleet.size)
+// Gives each route its floor, and leaves the other buses spare.
+pub fn Allocation.new(fleet: Fleet, floors: [Size], frozen: [Size] = []) -> Allocation {
+  claim fails == (floors.sum() + fleet.reserve > fleet.size)
   claim if succeeds {
     result.fleet == fleet
-      and result.minimums == minimums
-      and result.buses == minimums
+      and result.floors == floors
+      and result.buses == floors
       and result.frozen == frozen
   }
 
   var spares = fleet.size
-  for minimum in minimums {
-    if minimum > spares { fail FleetTooSmall {} }
-    spares -= minimum
+  for floor in floors {
+    if floor > spares { fail FleetTooSmall {} }
+    spares -= floor
   }
 
   if spares < fleet.reserve { fail FleetTooSmall {} }
-  Allocation { fleet, minimums, frozen, buses: minimums, spares }
+  Allocation { fleet, floors, frozen, buses: floors, spares }
 }
 
 pub fn Allocation.is_frozen(self, place: Place) -> Bool {
@@ -58,12 +59,12 @@ pub fn Allocation.is_frozen(self, place: Place) -> Bool {
 pub fn Allocation.surplus(self, source: Place) -> Int {
   match source {
     :spares => @spares - @fleet.reserve
-    :route(route) => @buses[route] - @minimums[route]
+    :route(route) => @buses[route] - @floors[route]
   }
 }
 
 pub spec fn Allocation.has_rules_of(self, other: Allocation) -> Bool {
-  @fleet == other.fleet and @minimums == other.minimums and @frozen == other.frozen
+  @fleet == other.fleet and @floors == other.floors and @frozen == other.frozen
 }
 
 // Whether the spares beyond the reserve can bring every route up to these buses.
@@ -74,11 +75,11 @@ pub spec fn Allocation.can_grow_to(self, buses: [Size]) -> Bool {
 }
 
 // Whether the move takes buses that can be given up, and puts them somewhere else that isn't
-// frozen. A frozen route is at its minimum, so it has none to give.
+// frozen. A frozen route is at its floor, so it has none to give.
 pub spec fn Allocation.allows(self, move: Move) -> Bool {
   can_give = match move.from {
     :spares => @spares - move.count >= @fleet.reserve
-    :route(route) => route < @buses.size and @buses[route] - move.count >= @minimums[route]
+    :route(route) => route < @buses.size and @buses[route] - move.count >= @floors[route]
   }
 
   can_take = match move.to {
@@ -118,16 +119,16 @@ pub fn Allocation.after(take self, move: Move) -> Allocation? {
     :route(route) => buses[route] += move.count
   }
 
-  Allocation { fleet: @fleet, minimums: @minimums, frozen: @frozen, buses, spares }
+  Allocation { fleet: @fleet, floors: @floors, frozen: @frozen, buses, spares }
 }
 
 // Leaves each route with these buses, and makes the others spare.
 pub fn Allocation.cut_to(self, take buses: List<Size>) -> Allocation {
   require buses.size == @buses.size
-  require every route in 0..buses.size { @minimums[route] <= buses[route] <= @buses[route] }
+  require every route in 0..buses.size { @floors[route] <= buses[route] <= @buses[route] }
 
   claim result.has_rules_of(self) and result.buses == old buses
 
   spares = @fleet.size - buses.sum()
-  Allocation { fleet: @fleet, minimums: @minimums, frozen: @frozen, buses, spares }
+  Allocation { fleet: @fleet, floors: @floors, frozen: @frozen, buses, spares }
 }

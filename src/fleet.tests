@@ -1,10 +1,10 @@
-test "a fleet has to cover the minimums and the reserve" {
+test "a fleet has to cover the floors and the reserve" {
   expect Allocation(Fleet { size: 6, reserve: 1 }, [2, 3]).spares == 1
   expect Allocation(Fleet { size: 5, reserve: 1 }, [2, 3]) fails FleetTooSmall {}
   expect Allocation(Fleet { size: 4, reserve: 0 }, [2, 3]) fails FleetTooSmall {}
 }
 
-test "buses move, but not out of the reserve or a route's minimum" {
+test "buses move, but not out of the reserve or a route's floor" {
   start = Allocation(Fleet { size: 8, reserve: 1 }, [2, 3])
   expect start.after(Move { from: :spares, to: :route(0), count: 3 }) is none
 
@@ -36,7 +36,7 @@ test "the buses that are cut from the routes become spare" {
   expect cut.buses == [3, 3] and cut.spares == 3
 }
 
-test "buses can be parked, but not out of a route's minimum" {
+test "buses can be parked, but not out of a route's floor" {
   start = Allocation(Fleet { size: 8, reserve: 1 }, [2, 3])
   deployed = start.after(Move { from: :spares, to: :route(0), count: 2 }) else panic("two are free")
   expect deployed.after(Move { from: :route(0), to: :spares, count: 3 }) is none

@@ -31,15 +31,15 @@ const optional_columns: [Str] = ["buses_today"]
 
 pub fn read_study(sheets: Sheets) -> Study {
   var stops = Names { sheet: :stops }, routes = Names { sheet: :routes }
-  each_row<StopRow>(:stops, sheets.stops, (place, row) => stops.add(row.stop, place))
+  each_row<StopRow>(:stops, sheets.stops, (location, row) => stops.add(row.stop, location))
 
   route_rows = read_routes(sheets.routes, edit routes)
   legs = read_legs(sheets.running_times, stops, routes)
   var city = Network(stops.spellings)
-  for at, (place, row) in route_rows {
+  for at, (location, row) in route_rows {
     name = routes.spellings[at]
     if legs[at].is_empty() {
-      fail place.mistake("\"{name}\" has no rows in running_times.csv")
+      fail location.mistake("\"{name}\" has no rows in running_times.csv")
     }
 
     service = Service {
@@ -61,16 +61,16 @@ pub fn read_study(sheets: Sheets) -> Study {
 }
 
 // Returns the rows, and adds their names to `routes`.
-fn read_routes(text: Str, edit routes: Names) -> List<(Place, RouteRow)> {
-  var found = List<(Place, RouteRow)>()
-  each_row<RouteRow>(:routes, text, (place, row) => {
-    routes.add(row.route, place)
+fn read_routes(text: Str, edit routes: Names) -> List<(Location, RouteRow)> {
+  var found = List<(Location, RouteRow)>()
+  each_row<RouteRow>(:routes, text, (location, row) => {
+    routes.add(row.route, location)
     if found.first() is some((_, first))
         and (first.buses_today is none) != (row.buses_today is none) {
-      fail place.mistake("give buses_today for every route, or for none")
+      fail location.mistake("give buses_today for every route, or for none")
     }
 
-    found.push((place, row))
+    found.push((location, row))
   })
 
   found
@@ -79,14 +79,14 @@ fn read_routes(text: Str, edit routes: Names) -> List<(Place, RouteRow)> {
 // Returns each route's legs, in the order of their rows.
 fn read_legs(text: Str, stops: Names, routes: Names) -> List<List<Leg>> {
   var by_route = List.filled(routes.spellings.size, List<Leg>())
-  each_row<LegRow>(:running_times, text, (place, row) => {
-    edit legs = by_route[routes.find(row.route, place)]
-    from = StopId(stops.find(row.from, place))
-    to = StopId(stops.find(row.to, place))
-    if from == to { fail place.mistake("from and to are the same stop") }
+  each_row<LegRow>(:running_times, text, (location, row) => {
+    edit legs = by_route[routes.find(row.route, location)]
+    from = StopId(stops.find(row.from, location))
+    to = StopId(stops.find(row.to, location))
+    if from == to { fail location.mistake("from and to are the same stop") }
     if legs.last() is some(before) and before.to != from {
       expected = stops.spellings[Int(before.to)]
-      fail place.mistake("must start at \"{expected}\", where the route's previous row ends")
+      fail location.mistake("must start at \"{expected}\", where the route's previous row ends")
     }
 
     legs.push(Leg { from, to, minutes: row.minutes })
@@ -97,27 +97,28 @@ fn read_legs(text: Str, stops: Names, routes: Names) -> List<List<Leg>> {
 
 fn read_trips(text: Str, stops: Names) -> List<Trip> {
   var trips = List<Trip>()
-  each_row<TripRow>(:demand, text, (place, row) => {
-    from = StopId(stops.find(row.from, place))
-    to = StopId(stops.find(row.to, place))
+  each_row<TripRow>(:demand, text, (location, row) => {
+    from = StopId(stops.find(row.from, location))
+    to = StopId(stops.find(row.to, location))
     if from != to {
       trips.push(Trip { from, to, per_hour: row.trips_per_hour })
     } else if row.trips_per_hour > 0.0 {  // A whole matrix has zeros on its diagonal.
-      fail place.mistake("from and to are the same stop")
+      fail location.mistake("from and to are the same stop")
     }
   })
 
   trips
 }
 
-data Place { sheet: Sheet, line: Size }
+// A line of one of the files.
+data Location { sheet: Sheet, line: Size }
 
-fn Place.mistake(self, problem: Str) -> BadInput {
+fn Location.mistake(self, problem: Str) -> BadInput {
   BadInput { sheet: @sheet, problem: "line {@line}: {problem}" }
 }
 
 // Each row is handled before the next is parsed, so a later mistake can't hide an earlier one.
-fn each_row<T: csv.Csv + Owned>(sheet: Sheet, text: Str, handle: fn(Place, T) fails BadInput) {
+fn each_row<T: csv.Csv + Owned>(sheet: Sheet, text: Str, handle: fn(Location, T) fails BadInput) {
   options = csv.RecordOptions { allow_missing: optional_columns, trim_cells: true }
   var has_rows = false
   {
@@ -126,14 +127,15 @@ fn each_row<T: csv.Csv + Owned>(sheet: Sheet, text: Str, handle: fn(Place, T) fa
     while reader.next() {
       // Spreadsheets save a row that's been cleared as a line of commas.
       if reader.row.all(cell => cell.is_blank()) { continue }
-      handle(Place { sheet, line: reader.line }, reader.decode<T>(options))
+      handle(Location { sheet, line: reader.line }, reader.decode<T>(options))
       has_rows = true
     }
   } catch e {
     fail match e {
       BadInput(bad) => bad
-      csv.ParseError(bad) => Place { sheet, line: bad.line }.mistake("{bad.kind.message()}")
-      csv.RecordError(bad) => Place { sheet, line: bad.line }.mistake("{bad.column}: {bad.message}")
+      csv.ParseError(bad) => Location { sheet, line: bad.line }.mistake("{bad.kind.message()}")
+      csv.RecordError(bad) =>
+        Location { sheet, line: bad.line }.mistake("{bad.column}: {bad.message}")
     }
   }
 
@@ -152,7 +154,9 @@ fn with_tidy_header<T: csv.Csv>(sheet: Sheet, text: Str) -> Text {
   headings = header.row.map(cell => cell.trim().lower_ascii())
   for column in columns {
     if not headings.has(column) and not optional_columns.has(column) {
-      fail Place { sheet, line: header.line }.mistake("{column}: there's no column with this name")
+      fail Location { sheet, line: header.line }.mistake(
+        "{column}: there's no column with this name"
+      )
     }
   }
 
@@ -169,15 +173,15 @@ fn with_tidy_header<T: csv.Csv>(sheet: Sheet, text: Str) -> Text {
 // The names that a sheet declares. Case and surrounding spaces don't matter, but accents do.
 type Names { sheet: Sheet, spellings: List<Text> = [], positions: Map<Text, Size> = Map() }
 
-fn Names.add(edit self, name: Str, place: Place) {
+fn Names.add(edit self, name: Str, location: Location) {
   key = unicode.name_key(name)
-  if key.is_empty() { fail place.mistake("the name is blank") }
-  if @positions.has(key) { fail place.mistake("\"{name}\" is listed twice") }
+  if key.is_empty() { fail location.mistake("the name is blank") }
+  if @positions.has(key) { fail location.mistake("\"{name}\" is listed twice") }
   @positions[key] = @spellings.size
   @spellings.push(unicode.trim(name))
 }
 
-fn Names.find(self, name: Str, place: Place) -> Size {
+fn Names.find(self, name: Str, location: Location) -> Size {
   @positions.get(unicode.name_key(name))
-    else fail place.mistake("\"{name}\" isn't in {@sheet.name}.csv")
+    else fail location.mistake("\"{name}\" isn't in {@sheet.name}.csv")
 }

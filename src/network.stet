@@ -170,6 +170,9 @@ pub fn Route.minimum_buses(self) -> Size {
   @round_trip.units.ceil_div(@service.max_headway.units)
 }
 
+// For each route, the buses that its guarantee needs.
+pub fn Network.minimum_buses(self) -> List<Size> { @routes.map(route => route.minimum_buses()) }
+
 // For each route, how many buses run each of its segments in a minute.
 pub fn Network.frequencies(self, buses: [Size]) -> List<F64> {
   claim result.size == @routes.size

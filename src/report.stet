@@ -53,7 +53,7 @@ pub fn choices_report(city: Network, allocation: Allocation, destination: StopId
 // Says why a fleet is too small.
 pub fn shortfall_report(study: Study, available: Fleet) -> Text {
   guaranteed = study.city.routes.sum(route => route.minimum_buses())
-  needed = study.least_buses().sum(buses => i128(buses))
+  needed = study.floors().sum(buses => i128(buses))
   frozen = if study.frozen.is_empty() { "" } else { "freezing takes {needed - guaranteed} more, " }
   title = "the fleet is {bus_count(needed + available.reserve - available.size)} short: "
     + "it has {available.size}, the guarantees need {guaranteed}, {frozen}"

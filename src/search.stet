@@ -119,7 +119,7 @@ spec fn Study.sets_rules_of(self, allocation: Allocation) -> Bool {
   allocation.frozen == @frozen
     and allocation.buses.size == @city.routes.size
     and every at, route in @city.routes {
-      @frozen.has(at) or allocation.minimums.get(at) == guaranteed_buses(route)
+      @frozen.has(at) or allocation.floors.get(at) == guaranteed_buses(route)
     }
 }
 
@@ -204,13 +204,13 @@ spec fn unfrozen_count(route_count: Int, frozen: [Size]) -> Int {
   range_list(0, route_count).count(at => not frozen.any(route => route == at))
 }
 
-// Each route has the least that it can. The unfrozen ones also have an equal part of the other
+// Each route has its floor. The unfrozen ones also have an equal part of the other
 // buses, less the reserve, rounded down.
-spec fn is_even_share(buses: [Size], least: [Size], frozen: [Size], available: Fleet) -> Bool {
-  others = available.size - available.reserve - least.sum()
-  part = others / max(unfrozen_count(least.size, frozen), 1)
-  buses.size == least.size and every at in 0..buses.size {
-    buses[at] == least[at] + if frozen.has(at) { 0 } else { part }
+spec fn is_even_share(buses: [Size], floors: [Size], frozen: [Size], available: Fleet) -> Bool {
+  others = available.size - available.reserve - floors.sum()
+  part = others / max(unfrozen_count(floors.size, frozen), 1)
+  buses.size == floors.size and every at in 0..buses.size {
+    buses[at] == floors[at] + if frozen.has(at) { 0 } else { part }
   }
 }
 
@@ -220,7 +220,7 @@ pub fn plan_service(study: Study, available: Fleet, tries: Tries, limit: LoadLim
   // A limit is never a reason to refuse, or to break a guarantee or use the reserve.
   claim fails
     == (study.is_frozen_below_guarantee()
-      or study.least_buses().sum() + available.reserve > available.size)
+      or study.floors().sum() + available.reserve > available.size)
   claim if succeeds {
     keeps_rules(result.plan.allocation.buses, study, available)
       and result.plan.allocation.buses.sum() + result.plan.allocation.spares == available.size
@@ -260,7 +260,7 @@ pub fn plan_service(study: Study, available: Fleet, tries: Tries, limit: LoadLim
   }
 
   claim every buses: List<Size> {
-    if succeeds and is_even_share(buses, study.least_buses(), study.frozen, available) {
+    if succeeds and is_even_share(buses, study.floors(), study.frozen, available) {
       not result.plan.is_beaten_by(buses, study, limit)
     }
   }
@@ -307,7 +307,7 @@ pub fn plan_service(study: Study, available: Fleet, tries: Tries, limit: LoadLim
   prove plan.allocation.buses.sum() + available.reserve <= available.size
   prove study.is_freeze_kept(plan.allocation.buses)
   prove every at, route in study.city.routes {
-    (plan.allocation.buses[at] > plan.allocation.minimums[at])
+    (plan.allocation.buses[at] > plan.allocation.floors[at])
       == (not study.frozen.has(at) and route.is_guarantee_met(plan.allocation.buses[at] - 1))
   }
 
@@ -315,7 +315,7 @@ pub fn plan_service(study: Study, available: Fleet, tries: Tries, limit: LoadLim
   prove starts[2].buses == no_limit.allocation.buses
   prove not found.is_beaten_by(starts[2].buses, study, limit)
   prove every buses: List<Size> {
-    if is_even_share(buses, study.least_buses(), study.frozen, available) {
+    if is_even_share(buses, study.floors(), study.frozen, available) {
       starts[1].buses == buses and not found.is_beaten_by(buses, study, limit)
     }
   }
@@ -334,7 +334,7 @@ pub fn plan_service(study: Study, available: Fleet, tries: Tries, limit: LoadLim
 fn no_limit_plan(study: Study, available: Fleet, tries: Tries) -> Plan {
   claim fails
     == (study.is_frozen_below_guarantee()
-      or study.least_buses().sum() + available.reserve > available.size)
+      or study.floors().sum() + available.reserve > available.size)
   claim if succeeds {
     result.allocation.has_rules_of(best_plan(study, available, tries).allocation)
       and result.is_finished_from(best_plan(study, available, tries), study, none)
@@ -342,7 +342,7 @@ fn no_limit_plan(study: Study, available: Fleet, tries: Tries) -> Plan {
 
   claim if succeeds {
     result.allocation.fleet == available
-      and result.allocation.minimums == study.least_buses()
+      and result.allocation.floors == study.floors()
       and study.sets_rules_of(result.allocation)
   }
 
@@ -352,7 +352,7 @@ fn no_limit_plan(study: Study, available: Fleet, tries: Tries) -> Plan {
   }
 
   claim every buses: List<Size> {
-    if succeeds and is_even_share(buses, study.least_buses(), study.frozen, available) {
+    if succeeds and is_even_share(buses, study.floors(), study.frozen, available) {
       not result.is_beaten_by(buses, study, none)
     }
   }
@@ -432,7 +432,7 @@ fn Plan.needed_buses(self, study: Study) -> List<Size> {
     buses = @allocation.buses[route]
     if @flows.routes[route].boardings != 0.0 { return buses }
     today = if study.buses_today is some(all) { all[route] } else { 0 }
-    min(buses, max(today, @allocation.minimums[route]))
+    min(buses, max(today, @allocation.floors[route]))
   })
 }
 
@@ -444,7 +444,7 @@ fn best_plan(study: Study, available: Fleet, tries: Tries, limit: LoadLimit? = n
   // frozen routes and the reserve take more buses than there are.
   claim fails
     == (study.is_frozen_below_guarantee()
-      or study.least_buses().sum() + available.reserve > available.size)
+      or study.floors().sum() + available.reserve > available.size)
   claim every buses: List<Size> {
     if keeps_rules(buses, study, available) { succeeds }
   }
@@ -457,7 +457,7 @@ fn best_plan(study: Study, available: Fleet, tries: Tries, limit: LoadLimit? = n
 
   claim if succeeds {
     result.allocation.fleet == available
-      and result.allocation.minimums == study.least_buses()
+      and result.allocation.floors == study.floors()
       and result.allocation.frozen == study.frozen
   }
 
@@ -487,7 +487,7 @@ fn best_plan(study: Study, available: Fleet, tries: Tries, limit: LoadLimit? = n
 
   // Without today's service, the same goes for running only what's guaranteed.
   claim if succeeds and study.buses_today is none {
-    study.is_same_or_better(result.allocation.buses, minimums(study.city), limit)
+    study.is_same_or_better(result.allocation.buses, study.city.minimum_buses(), limit)
   }
 
   // The plan from today's service is only given up for a better one.
@@ -498,7 +498,7 @@ fn best_plan(study: Study, available: Fleet, tries: Tries, limit: LoadLimit? = n
 
   // A planner couldn't do better by just sharing the buses evenly.
   claim every buses: List<Size> {
-    if succeeds and is_even_share(buses, study.least_buses(), study.frozen, available) {
+    if succeeds and is_even_share(buses, study.floors(), study.frozen, available) {
       not result.is_beaten_by(buses, study, limit)
     }
   }
@@ -524,7 +524,7 @@ fn best_plan(study: Study, available: Fleet, tries: Tries, limit: LoadLimit? = n
   // There's only one even share, and it keeps the rules, so the second search starts right at it.
   spec even = study.even_share(available)
   prove every buses: List<Size> {
-    if is_even_share(buses, study.least_buses(), study.frozen, available) { buses == even }
+    if is_even_share(buses, study.floors(), study.frozen, available) { buses == even }
   }
 
   prove study.is_same_or_better(from_even.allocation.buses, even, limit)
@@ -544,11 +544,11 @@ fn Study.plan_from(
 }
 
 fn Study.start_at(self, buses: List<Size>?, available: Fleet) -> Allocation {
-  starting_point(Allocation(available, @least_buses(), @frozen), buses)
+  starting_point(Allocation(available, @floors(), @frozen), buses)
 }
 
 fn Study.usual_starts(self, available: Fleet) -> List<Allocation> {
-  claim fails == (@least_buses().sum() + available.reserve > available.size)
+  claim fails == (@floors().sum() + available.reserve > available.size)
   claim if succeeds {
     result.size == 2 and every start in result { start.buses.size == @city.routes.size }
   }
@@ -558,9 +558,7 @@ fn Study.usual_starts(self, available: Fleet) -> List<Allocation> {
   }
 
   claim every buses: List<Size> {
-    if succeeds and is_even_share(buses, @least_buses(), @frozen, available) {
-      result[1].buses == buses
-    }
+    if succeeds and is_even_share(buses, @floors(), @frozen, available) { result[1].buses == buses }
   }
 
   [@start_at(@buses_today, available), @start_at(@even_share(available), available)]
@@ -574,7 +572,7 @@ fn Study.search_from(self, start: Allocation, tries: Tries, limit: LoadLimit?) -
   claim if result.is_fully_searched(tries) { result.is_best_of_single_moves(self, limit) }
   claim result.has_no_use_for_a_spare(self, limit) and result.has_no_bus_to_park(self, limit)
 
-  var plan = @evaluate(start), batch = equal_part(start.minimums, start.frozen, start.fleet)
+  var plan = @evaluate(start), batch = equal_part(start.floors, start.frozen, start.fleet)
   loop {
     invariant plan.allocation.has_rules_of(start) and plan.is_worked_out_for(self)
     invariant @is_same_or_better(plan.allocation.buses, start.buses, limit)
@@ -585,21 +583,20 @@ fn Study.search_from(self, start: Allocation, tries: Tries, limit: LoadLimit?) -
   }
 }
 
-fn minimums(city: Network) -> List<Size> { city.routes.map(route => route.minimum_buses()) }
-
 // Returns none if the route isn't frozen.
 pub fn Study.frozen_at(self, route: Size) -> Size? {
   if @frozen.has(route) { (try @buses_today)[route] } else { none }
 }
 
-// The fewest buses that a plan can give each route.
-pub fn Study.least_buses(self) -> List<Size> {
+// The fewest buses that a plan can give each route: today's if it's frozen, and otherwise the
+// minimum that its guarantee needs.
+pub fn Study.floors(self) -> List<Size> {
   claim result.size == @city.routes.size and @is_freeze_kept(result)
   claim every at, route in @city.routes {
     if not @frozen.has(at) { result[at] == route.minimum_buses() }
   }
 
-  claim if @frozen.is_empty() { result == minimums(@city) }
+  claim if @frozen.is_empty() { result == @city.minimum_buses() }
   claim if not @is_frozen_below_guarantee() {
     every at, route in @city.routes { result[at] >= route.minimum_buses() }
   }
@@ -610,12 +607,12 @@ pub fn Study.least_buses(self) -> List<Size> {
     }
   }
 
-  var least = minimums(@city)
-  for route in 0..least.size {
-    if @frozen_at(route) is some(buses) { least[route] = buses }
+  var floors = @city.minimum_buses()
+  for route in 0..floors.size {
+    if @frozen_at(route) is some(buses) { floors[route] = buses }
   }
 
-  least
+  floors
 }
 
 // The frozen routes that have too few buses today for their guarantees, in order.
@@ -630,31 +627,31 @@ pub fn Study.frozen_below_guarantee(self) -> List<Size> {
   below
 }
 
-// How many buses each unfrozen route could have above its minimum, if they all had the same.
-fn equal_part(least: [Size], frozen: [Size], available: Fleet) -> Size {
+// How many buses each unfrozen route could have above its floor, if they all had the same.
+fn equal_part(floors: [Size], frozen: [Size], available: Fleet) -> Size {
   var sharing = 0
-  for route in 0..least.size {
+  for route in 0..floors.size {
     invariant sharing == unfrozen_count(route, frozen)
 
     if not frozen.has(route) { sharing += 1 }
   }
 
-  (available.size - available.reserve - least.sum()) / max(sharing, 1)
+  (available.size - available.reserve - floors.sum()) / max(sharing, 1)
 }
 
 fn Study.even_share(self, available: Fleet) -> List<Size> {
-  claim is_even_share(result, @least_buses(), @frozen, available)
-  claim if @least_buses().sum() + available.reserve <= available.size {
+  claim is_even_share(result, @floors(), @frozen, available)
+  claim if @floors().sum() + available.reserve <= available.size {
     result.sum() + available.reserve <= available.size
   }
 
-  least = @least_buses()
-  extra = equal_part(least, @frozen, available)
-  var even = least
-  for route in 0..least.size {
-    invariant even.sum() == least.sum() + extra * unfrozen_count(route, @frozen)
-    invariant every at in 0..least.size {
-      even[at] == least[at] + if at < route and not @frozen.has(at) { extra } else { 0 }
+  floors = @floors()
+  extra = equal_part(floors, @frozen, available)
+  var even = floors
+  for route in 0..floors.size {
+    invariant even.sum() == floors.sum() + extra * unfrozen_count(route, @frozen)
+    invariant every at in 0..floors.size {
+      even[at] == floors[at] + if at < route and not @frozen.has(at) { extra } else { 0 }
     }
 
     if not @frozen.has(route) { even[route] += extra }
@@ -665,22 +662,24 @@ fn Study.even_share(self, available: Fleet) -> List<Size> {
 
 // Gives each route the buses that it has today. So if today's service keeps the rules, the search
 // starts from it, and can only improve on it. If there are too few buses, every route keeps the
-// same share of those above its minimum, rounded down, and the search places the rest. A frozen
-// route has none above its minimum, so it takes no part in the cut.
-fn starting_point(take least: Allocation, buses_today: List<Size>?) -> Allocation {
-  claim result.has_rules_of(old least)
-  claim if buses_today is none { result == old least }
-  claim if buses_today is some(today) and (old least).can_grow_to(today) { result.buses == today }
+// same share of those above its floor, rounded down, and the search places the rest. A frozen
+// route has none above its floor, so it takes no part in the cut.
+fn starting_point(take at_floors: Allocation, buses_today: List<Size>?) -> Allocation {
+  claim result.has_rules_of(old at_floors)
+  claim if buses_today is none { result == old at_floors }
+  claim if buses_today is some(today) and (old at_floors).can_grow_to(today) {
+    result.buses == today
+  }
 
-  today = buses_today else return least
-  extras = List.filled_by(today.size, route => max(today[route] - least.buses[route], 0))
+  today = buses_today else return at_floors
+  extras = List.filled_by(today.size, route => max(today[route] - at_floors.buses[route], 0))
   wanted = extras.sum(extra => i128(extra))
-  room = i128(least.surplus(:spares))
+  room = i128(at_floors.surplus(:spares))
 
-  var start = least
+  var start = at_floors
   for route, extra in extras {
-    invariant if (old least).can_grow_to(today) {
-      start.buses == today[..route] + (old least).buses[route..]
+    invariant if (old at_floors).can_grow_to(today) {
+      start.buses == today[..route] + (old at_floors).buses[route..]
     }
 
     if extra == 0 { continue }

@@ -14,9 +14,7 @@ pub fn study_of(lines: [Line], trips: [Trip]) -> Study {
 }
 
 // The buses that each line's guarantee needs.
-pub fn minimums_of(lines: [Line]) -> List<Size> {
-  network_of(lines).routes.map(route => route.minimum_buses())
-}
+pub fn minimums_of(lines: [Line]) -> List<Size> { network_of(lines).minimum_buses() }
 
 pub data Trial {
   lines: List<Line>,
