@@ -2,8 +2,12 @@
 import ./assignment { Assignment }
 import ./network { Network, Segment, SegmentId }
 
-// A load that's above the limit by less than this share of it may be only rounding.
-const least_excess = 1e-10
+// Floats can leave a load that's exactly at a bound a little above it, so each bound has a margin.
+// The two are meant to differ. The load limit's decides between plans, so it's as fine as their
+// travel times are compared, and it's a share since a limit can be any size. Capacity is always
+// 100%, and its margin, a hundred times as wide, only decides whether a warning is printed.
+const limit_margin = 1e-10    // as a share of the limit
+const capacity_margin = 1e-6  // in percentage points
 
 pub type LoadLimit = Int where it >= 1  // in percent of a bus's capacity
 
@@ -27,7 +31,7 @@ pub spec fn is_segment_over(
 // The segments that have riders, and how full they are if each route has these buses.
 pub fn by_segment(city: Network, flows: Assignment, buses: [Size]) -> List<Crowding> {
   claim every limit: LoadLimit {
-    result.any(item => is_over(item.percent_full, limit))
+    result.any(item => is_over_limit(item.percent_full, limit))
       == any at in 0..city.segments.size { is_segment_over(at, city, flows, buses, limit) }
   }
 
@@ -35,7 +39,7 @@ pub fn by_segment(city: Network, flows: Assignment, buses: [Size]) -> List<Crowd
   var used = List<Crowding>()
   for id: SegmentId, segment in city.segments {
     invariant every limit: LoadLimit {
-      used.any(item => is_over(item.percent_full, limit))
+      used.any(item => is_over_limit(item.percent_full, limit))
         == any at in 0..Int(id) { is_segment_over(at, city, flows, buses, limit) }
     }
 
@@ -49,11 +53,10 @@ pub fn by_segment(city: Network, flows: Assignment, buses: [Size]) -> List<Crowd
   used
 }
 
-// A bus that's exactly full mustn't count because of rounding.
-pub fn Crowding.is_over_capacity(self) -> Bool { @percent_full > 100.0 + 1e-6 }
+pub fn Crowding.is_over_capacity(self) -> Bool { @percent_full > 100.0 + capacity_margin }
 
-fn is_over(percent_full: F64, limit: LoadLimit) -> Bool {
-  percent_full > F64(limit) * (1.0 + least_excess)
+fn is_over_limit(percent_full: F64, limit: LoadLimit) -> Bool {
+  percent_full > F64(limit) * (1.0 + limit_margin)
 }
 
 fn segments_over(
@@ -62,7 +65,7 @@ fn segments_over(
   buses: [Size],
   limit: LoadLimit,
 ) -> List<Crowding> {
-  by_segment(city, flows, buses).filter(item => is_over(item.percent_full, limit))
+  by_segment(city, flows, buses).filter(item => is_over_limit(item.percent_full, limit))
 }
 
 fn Crowding.overload_hours(self, percent_full: F64, limit: LoadLimit) -> F64 {
@@ -98,7 +101,7 @@ pub fn overload_by_route(
     route = item.segment.route
     if buses[route] + added <= 0 { continue }
     percent_full = item.percent_full * F64(buses[route]) / F64(buses[route] + added)
-    if is_over(percent_full, limit) {
+    if is_over_limit(percent_full, limit) {
       by_route[route].segments += 1
       by_route[route].hours += item.overload_hours(percent_full, limit)
     }
@@ -156,5 +159,5 @@ pub fn routes_over(
 fn buses_needed(percent_full: F64, buses: Size, limit: LoadLimit) -> F64 {
   in_one_bus = percent_full * F64(buses)
   nearest = (in_one_bus / F64(limit)).round()
-  if is_over(in_one_bus / nearest, limit) { nearest + 1.0 } else { nearest }
+  if is_over_limit(in_one_bus / nearest, limit) { nearest + 1.0 } else { nearest }
 }

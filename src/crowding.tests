@@ -32,6 +32,20 @@ test "exactly the limit isn't over it, but a millionth of a rider more is" {
   }
 }
 
+// The bus has 100 places an hour, so each rider is a percentage point.
+test "a load can be over a limit of 100%, and still too near it to be over capacity" {
+  city = network_of([Line { path: "AB", minutes: [30], capacity: 100 }])
+  (excess, expected) = each(
+    (0.5e-8, (false, false)),
+    (2e-8, (true, false)),
+    (0.5e-6, (true, false)),
+    (2e-6, (true, true)),
+  )
+  flows = assignment.assign(city, demand.by_destination([trip("AB", 100.0 + excess)]), [1])
+  load = by_segment(city, flows, [1])[0]
+  expect (is_over_limit(load.percent_full, 100), load.is_over_capacity()) == expected
+}
+
 fn rank_of(hours: F64) -> (Bool, F64) { Overload { segments: 1, hours }.rank() }
 
 test "overloads are compared to the nearest thousandth, but the least is worse than none" {
