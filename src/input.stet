@@ -3,7 +3,7 @@ import csv
 import unicode
 import ./demand { Trip, TripRate }
 import ./network { Capacity, Layover, Leg, Network, Service, Span, StopId }
-import ./search { Study }
+import ./study { Study }
 
 pub type Sheet = stops | routes | running_times | demand
 

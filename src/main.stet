@@ -7,7 +7,8 @@ import ./fleet { Fleet, FleetTooSmall }
 import ./input { Sheet, Sheets }
 import ./network { StopId }
 import ./report
-import ./search { FrozenBelowGuarantee }
+import ./search
+import ./study { FrozenBelowGuarantee }
 
 // Shares a fleet of buses among routes, to lower the riders' total travel time.
 data Options {

@@ -5,8 +5,9 @@ import ./assignment { Assignment }
 import ./crowding { LoadLimit, Overload }
 import ./fleet { Allocation, Fleet }
 import ./network { Minutes, Network, StopId }
-import ./search { Outcome, Plan, Study, Tries }
+import ./search { Outcome, Plan, Tries }
 import ./strategy
+import ./study { Study }
 
 pub type RowLimit = Int where it >= 1
 

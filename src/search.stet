@@ -10,50 +10,17 @@ import ./demand { Destination }
 import ./fleet { Allocation, Fleet, Move, Place }
 import ./network { Network, Route }
 import ./paths
+import ./study { FrozenBelowGuarantee, Study, guaranteed_buses, keeps_rules }
 
 // A saving of less than this share of the total may be only rounding.
 const least_saving = 1e-10
 
 pub type Tries = Int where it >= 1
 
-pub data Study {
-  city: Network,
-  destinations: List<Destination>,
-  buses_today: List<Size>? = none,  // for each route
-  frozen: List<Size> = [],          // the positions of the routes that keep today's buses
-} where every route in frozen { buses_today is some(today) and route < today.size }
-
-pub data FrozenBelowGuarantee {}
-
 pub data Plan { allocation: Allocation, flows: Assignment }
 
 // The plan to print, and what it would have been without its load limit, if it has one.
 pub data Outcome { plan: Plan, limit: LoadLimit?, no_limit: Plan }
-
-// The riders' total travel time, once they've chosen their routes for these buses.
-spec fn Study.total_minutes(self, buses: [Size]) -> F64 {
-  assign(@city, @destinations, buses).total_minutes
-}
-
-// Without a limit, no segment is over.
-spec fn Study.overload(self, buses: [Size], limit: LoadLimit?) -> Overload {
-  percent = limit else return Overload {}
-  crowding.overload(@city, assign(@city, @destinations, buses), buses, percent)
-}
-
-// Whether these buses make a better plan than the rival ones, once riders have chosen their routes.
-spec fn Study.is_better(self, buses: [Size], rival: [Size], limit: LoadLimit?) -> Bool {
-  if buses.size != @city.routes.size or rival.size != @city.routes.size { return false }
-  ours = @overload(buses, limit)
-  theirs = @overload(rival, limit)
-  if (ours.segments == 0) != (theirs.segments == 0) { return ours.segments == 0 }
-  if ours.segments != 0 and ours.thousandths() != theirs.thousandths() {
-    return ours.thousandths() < theirs.thousandths()
-  }
-
-  @total_minutes(buses) < @total_minutes(rival)
-    and @total_minutes(buses) < @total_minutes(rival) * (1.0 - 1e-10)
-}
 
 spec fn Plan.is_worked_out_for(self, study: Study) -> Bool {
   identical(@flows, assign(study.city, study.destinations, @allocation.buses))
@@ -62,10 +29,6 @@ spec fn Plan.is_worked_out_for(self, study: Study) -> Bool {
 
 spec fn Plan.lists_the_stranded(self, study: Study, running: [Bool]) -> Bool {
   assignment.lists_the_stranded(@flows.no_path, study.city, running, study.destinations)
-}
-
-spec fn Study.is_same_or_better(self, buses: [Size], rival: [Size], limit: LoadLimit?) -> Bool {
-  buses == rival or @is_better(buses, rival, limit)
 }
 
 // 1 if this plan is better than these buses, -1 if they're better, and 0 in a tie.
@@ -108,19 +71,6 @@ spec fn Plan.has_no_bus_to_park(self, study: Study, limit: LoadLimit?) -> Bool {
       not @is_helped_by(move, study, limit)
     }
   }
-}
-
-spec fn guaranteed_buses(route: Route) -> Int {
-  route.round_trip.units.ceil_div(route.service.max_headway.units)
-}
-
-// Whether the allocation has this study's routes, with their guarantees and the same ones frozen.
-spec fn Study.sets_rules_of(self, allocation: Allocation) -> Bool {
-  allocation.frozen == @frozen
-    and allocation.buses.size == @city.routes.size
-    and every at, route in @city.routes {
-      @frozen.has(at) or allocation.floors.get(at) == guaranteed_buses(route)
-    }
 }
 
 // The buses that a route would keep if it had none to send out empty. An unfrozen route that nobody
@@ -180,26 +130,6 @@ spec fn Plan.could_make(self, move: Move, study: Study, available: Fleet) -> Boo
   move.count == 1 and can_give and can_take and move.from != move.to
 }
 
-spec fn Study.is_freeze_kept(self, buses: [Size]) -> Bool {
-  every at in 0..buses.size {
-    if @frozen.has(at) { @buses_today is some(today) and today.get(at) == buses[at] }
-  }
-}
-
-spec fn Study.is_frozen_below_guarantee(self) -> Bool {
-  today = @buses_today else return false
-  any at, route in @city.routes {
-    @frozen.has(at) and at < today.size and not route.is_guarantee_met(today[at])
-  }
-}
-
-spec fn keeps_rules(buses: [Size], study: Study, available: Fleet) -> Bool {
-  buses.size == study.city.routes.size
-    and buses.sum() + available.reserve <= available.size
-    and study.is_freeze_kept(buses)
-    and every at, route in study.city.routes { route.is_guarantee_met(buses[at]) }
-}
-
 spec fn unfrozen_count(route_count: Int, frozen: [Size]) -> Int {
   range_list(0, route_count).count(at => not frozen.any(route => route == at))
 }
@@ -249,7 +179,7 @@ pub fn plan_service(study: Study, available: Fleet, tries: Tries, limit: LoadLim
 
   claim if succeeds and study.overload(result.no_limit.allocation.buses, limit).segments != 0 {
     usual = best_plan(study, available, tries, limit)
-    third = study.search_from(result.no_limit.allocation, tries, limit)
+    third = search_from(study, result.no_limit.allocation, tries, limit)
     found = if usual.is_beaten_by(third.allocation.buses, study, limit) { third } else { usual }
     result.plan.is_finished_from(found, study, limit)
   }
@@ -299,10 +229,10 @@ pub fn plan_service(study: Study, available: Fleet, tries: Tries, limit: LoadLim
   }
 
   usual = best_plan(study, available, tries, limit)
-  third = study.search_from(no_limit.allocation, tries, limit)
+  third = search_from(study, no_limit.allocation, tries, limit)
   found = if third.is_better_than(usual, study, limit) { third } else { usual }
-  starts = study.usual_starts(available) + [no_limit.allocation]
-  plan = study.without_empty_buses(found, starts, tries, limit)
+  starts = usual_starts(study, available) + [no_limit.allocation]
+  plan = without_empty_buses(study, found, starts, tries, limit)
   prove plan.allocation.has_rules_of(usual.allocation)
   prove plan.allocation.buses.sum() + available.reserve <= available.size
   prove study.is_freeze_kept(plan.allocation.buses)
@@ -367,40 +297,40 @@ fn no_limit_plan(study: Study, available: Fleet, tries: Tries) -> Plan {
   }
 
   found = best_plan(study, available, tries)
-  study.without_empty_buses(found, study.usual_starts(available), tries, none)
+  without_empty_buses(study, found, usual_starts(study, available), tries, none)
 }
 
 // Makes the empty buses spare, and searches on from there in case they'd help elsewhere. That can
 // empty another route, so it repeats. The result does as well as `found` against each rival.
-fn Study.without_empty_buses(
-  self,
+fn without_empty_buses(
+  study: Study,
   found: Plan,
   rivals: [Allocation],
   tries: Tries,
   limit: LoadLimit?,
 ) -> Plan {
-  proved require @sets_rules_of(found.allocation), found.is_worked_out_for(self)
-  proved require every rival in rivals { rival.buses.size == @city.routes.size }
+  proved require study.sets_rules_of(found.allocation), found.is_worked_out_for(study)
+  proved require every rival in rivals { rival.buses.size == study.city.routes.size }
 
-  claim result.allocation.has_rules_of(found.allocation) and result.is_worked_out_for(self)
-  claim identical(result, found) or result.has_no_use_for_a_spare(self, limit)
-  claim identical(result, found) or result.has_no_bus_to_park(self, limit)
+  claim result.allocation.has_rules_of(found.allocation) and result.is_worked_out_for(study)
+  claim identical(result, found) or result.has_no_use_for_a_spare(study, limit)
+  claim identical(result, found) or result.has_no_bus_to_park(study, limit)
   claim if not identical(result, found) and result.is_fully_searched(tries) {
-    result.is_best_of_single_moves(self, limit)
+    result.is_best_of_single_moves(study, limit)
   }
 
-  claim result.sends_no_bus_empty(self, limit)
-  claim result.is_finished_from(found, self, limit)
+  claim result.sends_no_bus_empty(study, limit)
+  claim result.is_finished_from(found, study, limit)
   claim every rival in rivals {
-    result.standing(rival.buses, self, limit) >= found.standing(rival.buses, self, limit)
+    result.standing(rival.buses, study, limit) >= found.standing(rival.buses, study, limit)
   }
 
-  kept = found.needed_buses(self)
+  kept = found.needed_buses(study)
   if kept == found.allocation.buses { return found }
-  cut = @evaluate(found.allocation.cut_to(kept))
+  cut = evaluate(study, found.allocation.cut_to(kept))
   prove every buses: List<Size> {
     if buses.size == cut.allocation.buses.size
-        and (every at in 0..buses.size { buses[at] == found.buses_to_keep(at, self) }) {
+        and (every at in 0..buses.size { buses[at] == found.buses_to_keep(at, study) }) {
       buses == cut.allocation.buses
     }
   }
@@ -410,14 +340,20 @@ fn Study.without_empty_buses(
   earlier = rivals + [found.allocation]
   for done, allocation in earlier {
     invariant every other in earlier[..done] {
-      cut.standing(other.buses, self, limit) >= found.standing(other.buses, self, limit)
+      cut.standing(other.buses, study, limit) >= found.standing(other.buses, study, limit)
     }
 
-    rival = @evaluate(allocation)
-    if cut.compare(rival, self, limit) < found.compare(rival, self, limit) { return found }
+    rival = evaluate(study, allocation)
+    if cut.compare(rival, study, limit) < found.compare(rival, study, limit) { return found }
   }
 
-  @without_empty_buses(@search_from(cut.allocation, tries, limit), earlier, tries, limit)
+  without_empty_buses(
+    study,
+    search_from(study, cut.allocation, tries, limit),
+    earlier,
+    tries,
+    limit,
+  )
 }
 
 // Each route's buses, less those that it has gained though nobody boards it and its guarantee
@@ -492,7 +428,7 @@ fn best_plan(study: Study, available: Fleet, tries: Tries, limit: LoadLimit? = n
 
   // The plan from today's service is only given up for a better one.
   claim if succeeds {
-    first = study.plan_from(study.buses_today, available, tries, limit)
+    first = plan_from(study, study.buses_today, available, tries, limit)
     identical(result, first) or first.is_beaten_by(result.allocation.buses, study, limit)
   }
 
@@ -505,7 +441,7 @@ fn best_plan(study: Study, available: Fleet, tries: Tries, limit: LoadLimit? = n
 
   // Nor by putting that share in `buses_today`.
   claim if succeeds {
-    second = study.plan_from(study.even_share(available), available, tries, limit)
+    second = plan_from(study, even_share(study, available), available, tries, limit)
     not result.is_beaten_by(second.allocation.buses, study, limit)
   }
 
@@ -518,11 +454,11 @@ fn best_plan(study: Study, available: Fleet, tries: Tries, limit: LoadLimit? = n
   claim if succeeds { result.has_no_bus_to_park(study, limit) }
 
   if not study.frozen_below_guarantee().is_empty() { fail FrozenBelowGuarantee {} }
-  from_today = study.plan_from(study.buses_today, available, tries, limit)
-  from_even = study.plan_from(study.even_share(available), available, tries, limit)
+  from_today = plan_from(study, study.buses_today, available, tries, limit)
+  from_even = plan_from(study, even_share(study, available), available, tries, limit)
 
   // There's only one even share, and it keeps the rules, so the second search starts right at it.
-  spec even = study.even_share(available)
+  spec even = even_share(study, available)
   prove every buses: List<Size> {
     if is_even_share(buses, study.floors(), study.frozen, available) { buses == even }
   }
@@ -533,98 +469,59 @@ fn best_plan(study: Study, available: Fleet, tries: Tries, limit: LoadLimit? = n
 }
 
 // What one search would find if `buses_today` held these buses.
-fn Study.plan_from(
-  self,
+fn plan_from(
+  study: Study,
   buses: List<Size>?,
   available: Fleet,
   tries: Tries,
   limit: LoadLimit?,
 ) -> Plan {
-  @search_from(@start_at(buses, available), tries, limit)
+  search_from(study, start_at(study, buses, available), tries, limit)
 }
 
-fn Study.start_at(self, buses: List<Size>?, available: Fleet) -> Allocation {
-  starting_point(Allocation(available, @floors(), @frozen), buses)
+fn start_at(study: Study, buses: List<Size>?, available: Fleet) -> Allocation {
+  starting_point(Allocation(available, study.floors(), study.frozen), buses)
 }
 
-fn Study.usual_starts(self, available: Fleet) -> List<Allocation> {
-  claim fails == (@floors().sum() + available.reserve > available.size)
+fn usual_starts(study: Study, available: Fleet) -> List<Allocation> {
+  claim fails == (study.floors().sum() + available.reserve > available.size)
   claim if succeeds {
-    result.size == 2 and every start in result { start.buses.size == @city.routes.size }
+    result.size == 2 and every start in result { start.buses.size == study.city.routes.size }
   }
 
-  claim if succeeds and @buses_today is some(today) and keeps_rules(today, self, available) {
+  claim if succeeds and study.buses_today is some(today) and keeps_rules(today, study, available) {
     result[0].buses == today
   }
 
   claim every buses: List<Size> {
-    if succeeds and is_even_share(buses, @floors(), @frozen, available) { result[1].buses == buses }
+    if succeeds and is_even_share(buses, study.floors(), study.frozen, available) {
+      result[1].buses == buses
+    }
   }
 
-  [@start_at(@buses_today, available), @start_at(@even_share(available), available)]
+  [
+    start_at(study, study.buses_today, available),
+    start_at(study, even_share(study, available), available),
+  ]
 }
 
 // Stops once no move of a single bus to or from the spares helps, and nor do the `tries` most
 // promising from one route to another.
-fn Study.search_from(self, start: Allocation, tries: Tries, limit: LoadLimit?) -> Plan {
-  claim result.allocation.has_rules_of(start) and result.is_worked_out_for(self)
-  claim @is_same_or_better(result.allocation.buses, start.buses, limit)
-  claim if result.is_fully_searched(tries) { result.is_best_of_single_moves(self, limit) }
-  claim result.has_no_use_for_a_spare(self, limit) and result.has_no_bus_to_park(self, limit)
+fn search_from(study: Study, start: Allocation, tries: Tries, limit: LoadLimit?) -> Plan {
+  claim result.allocation.has_rules_of(start) and result.is_worked_out_for(study)
+  claim study.is_same_or_better(result.allocation.buses, start.buses, limit)
+  claim if result.is_fully_searched(tries) { result.is_best_of_single_moves(study, limit) }
+  claim result.has_no_use_for_a_spare(study, limit) and result.has_no_bus_to_park(study, limit)
 
-  var plan = @evaluate(start), batch = equal_part(start.floors, start.frozen, start.fleet)
+  var plan = evaluate(study, start), batch = equal_part(start.floors, start.frozen, start.fleet)
   loop {
-    invariant plan.allocation.has_rules_of(start) and plan.is_worked_out_for(self)
-    invariant @is_same_or_better(plan.allocation.buses, start.buses, limit)
+    invariant plan.allocation.has_rules_of(start) and plan.is_worked_out_for(study)
+    invariant study.is_same_or_better(plan.allocation.buses, start.buses, limit)
 
     batch = max(batch / 2, 1)
-    while plan.improved(self, batch, tries, limit) is some(better) { plan = better }
+    while plan.improved(study, batch, tries, limit) is some(better) { plan = better }
     if batch == 1 { return plan }
   }
-}
-
-// Returns none if the route isn't frozen.
-pub fn Study.frozen_at(self, route: Size) -> Size? {
-  if @frozen.has(route) { (try @buses_today)[route] } else { none }
-}
-
-// The fewest buses that a plan can give each route: today's if it's frozen, and otherwise the
-// minimum that its guarantee needs.
-pub fn Study.floors(self) -> List<Size> {
-  claim result.size == @city.routes.size and @is_freeze_kept(result)
-  claim every at, route in @city.routes {
-    if not @frozen.has(at) { result[at] == route.minimum_buses() }
-  }
-
-  claim if @frozen.is_empty() { result == @city.minimum_buses() }
-  claim if not @is_frozen_below_guarantee() {
-    every at, route in @city.routes { result[at] >= route.minimum_buses() }
-  }
-
-  claim every buses: List<Size>, available: Fleet {
-    if keeps_rules(buses, self, available) {
-      every at in 0..result.size { result[at] <= buses[at] }
-    }
-  }
-
-  var floors = @city.minimum_buses()
-  for route in 0..floors.size {
-    if @frozen_at(route) is some(buses) { floors[route] = buses }
-  }
-
-  floors
-}
-
-// The frozen routes that have too few buses today for their guarantees, in order.
-pub fn Study.frozen_below_guarantee(self) -> List<Size> {
-  claim result.is_empty() == not @is_frozen_below_guarantee()
-
-  var below = List<Size>()
-  for at, route in @city.routes {
-    if @frozen_at(at) is some(buses) and buses < route.minimum_buses() { below.push(at) }
-  }
-
-  below
 }
 
 // How many buses each unfrozen route could have above its floor, if they all had the same.
@@ -639,22 +536,22 @@ fn equal_part(floors: [Size], frozen: [Size], available: Fleet) -> Size {
   (available.size - available.reserve - floors.sum()) / max(sharing, 1)
 }
 
-fn Study.even_share(self, available: Fleet) -> List<Size> {
-  claim is_even_share(result, @floors(), @frozen, available)
-  claim if @floors().sum() + available.reserve <= available.size {
+fn even_share(study: Study, available: Fleet) -> List<Size> {
+  claim is_even_share(result, study.floors(), study.frozen, available)
+  claim if study.floors().sum() + available.reserve <= available.size {
     result.sum() + available.reserve <= available.size
   }
 
-  floors = @floors()
-  extra = equal_part(floors, @frozen, available)
+  floors = study.floors()
+  extra = equal_part(floors, study.frozen, available)
   var even = floors
   for route in 0..floors.size {
-    invariant even.sum() == floors.sum() + extra * unfrozen_count(route, @frozen)
+    invariant even.sum() == floors.sum() + extra * unfrozen_count(route, study.frozen)
     invariant every at in 0..floors.size {
-      even[at] == floors[at] + if at < route and not @frozen.has(at) { extra } else { 0 }
+      even[at] == floors[at] + if at < route and not study.frozen.has(at) { extra } else { 0 }
     }
 
-    if not @frozen.has(route) { even[route] += extra }
+    if not study.frozen.has(route) { even[route] += extra }
   }
 
   even
@@ -691,8 +588,8 @@ fn starting_point(take at_floors: Allocation, buses_today: List<Size>?) -> Alloc
   start
 }
 
-fn Study.evaluate(self, take allocation: Allocation) -> Plan {
-  flows = assign(@city, @destinations, allocation.buses)
+fn evaluate(study: Study, take allocation: Allocation) -> Plan {
+  flows = assign(study.city, study.destinations, allocation.buses)
   Plan { allocation, flows }
 }
 
@@ -777,7 +674,7 @@ fn Plan.relieved_by_spares(self, moves: [Move], study: Study, limit: LoadLimit?)
 }
 
 fn Plan.after(self, move: Move, study: Study) -> Plan {
-  study.evaluate((copy @allocation).after(move) else panic("the move is possible"))
+  evaluate(study, (copy @allocation).after(move) else panic("the move is possible"))
 }
 
 fn Plan.is_less_overloaded(self, rival: Plan, study: Study, limit: LoadLimit?) -> Bool {

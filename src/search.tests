@@ -156,7 +156,7 @@ fn try_once(
 ) -> OneTry {
   trial = Trial { lines, trips, available: random_fleet(buses, edit rng, extra: 3), limit }
   study = trial.study()
-  start = study.evaluate(study.start_at(copy buses, trial.available))
+  start = evaluate(study, start_at(study, copy buses, trial.available))
   batch = each(1, 2, 5)
   moved = start.possible_moves(batch).map(move => start.after(move, study).allocation.buses)
   OneTry {
@@ -202,7 +202,7 @@ test "on a corridor, neither the even share nor a search from it beats the plan"
   expect is_near(plan.flows.total_minutes, trial.score(plan.allocation.buses).total_minutes)
 
   even = trial.dealt_evenly()
-  from_even = trial.study().plan_from(even, trial.available, tries, none)
+  from_even = plan_from(trial.study(), even, trial.available, tries, none)
   trial.expect_none_better([even, from_even.allocation.buses], than: plan.allocation.buses)
 }
 
@@ -303,7 +303,7 @@ test "a move to or from a frozen route isn't a possible move" {
   allocation = Allocation(Fleet { size: 12, reserve: 0 }, [1, 7], frozen: [1])
       .after(Move { from: :spares, to: :route(0), count: 2 })
     else panic("four are free")
-  expect separate_routes(9.0, 1.0).evaluate(allocation).possible_moves(1) == [
+  expect evaluate(separate_routes(9.0, 1.0), allocation).possible_moves(1) == [
     Move { from: :spares, to: :route(0), count: 1 },
     Move { from: :route(0), to: :spares, count: 1 },
   ]
@@ -340,7 +340,7 @@ test "only the unfrozen routes share a cut, or the even share" {
   }
 
   expect study.allocate(20, reserve: 1).buses == [7, 9, 3]
-  expect study.even_share(Fleet { size: 20, reserve: 1 }) == [5, 9, 5]
+  expect even_share(study, Fleet { size: 20, reserve: 1 }) == [5, 9, 5]
 }
 
 // The other routes may be below their guarantees today, and the fleet smaller or larger than
@@ -445,12 +445,12 @@ test "by the model, a route that nobody boards gains only what its guarantee nee
 }
 
 fn Study.plan_of(self, buses: List<Size>) -> Plan {
-  @evaluate(@start_at(buses, Fleet { size: buses.sum(), reserve: 0 }))
+  evaluate(self, start_at(self, buses, Fleet { size: buses.sum(), reserve: 0 }))
 }
 
 test "the buses that come off an empty route go where they help" {
   study = Study { ..separate_routes(900.0, 0.0), buses_today: [2, 5] }
-  expect study.without_empty_buses(study.plan_of([2, 20]), [], 1, none).allocation.buses == [19, 3]
+  expect without_empty_buses(study, study.plan_of([2, 20]), [], 1, none).allocation.buses == [19, 3]
 }
 
 // From D, the first two routes are equally quick. Which is added up first depends on the third.
@@ -464,7 +464,7 @@ test "empty buses come off even if the total is then rounded a little higher" {
   study = Study { ..study_of(lines, trips), buses_today: [4, 4, 1], frozen: [0, 1] }
 
   found = study.plan_of([4, 4, 5])
-  plan = study.without_empty_buses(found, [], 1, none)
+  plan = without_empty_buses(study, found, [], 1, none)
   expect plan.allocation.buses == [4, 4, 1] and plan.flows.total_minutes > found.flows.total_minutes
 }
 

@@ -7,7 +7,8 @@ import ./fleet { Allocation, Fleet }
 import ./model { Score }
 import ./network { Minutes, Span }
 import ./samples { Line, network_of, trip }
-import ./search { Outcome, Study, Tries }
+import ./search { Outcome, Tries }
+import ./study { Study }
 
 pub fn study_of(lines: [Line], trips: [Trip]) -> Study {
   Study { city: network_of(lines), destinations: demand.by_destination(trips) }
