@@ -5,7 +5,8 @@ import ./assignment { Assignment }
 import ./crowding { LoadLimit, Overload }
 import ./fleet { Allocation, Fleet }
 import ./network { Minutes, Network, StopId }
-import ./search { Outcome, Plan, Tries }
+import ./plan { Plan }
+import ./search { Outcome, Tries }
 import ./strategy
 import ./study { Study }
 
@@ -103,12 +104,12 @@ fn frozen_line(study: Study) -> Text {
 }
 
 fn search_line(outcome: Outcome, tries: Tries) -> Text {
-  if outcome.plan.is_fully_searched(tries) {
+  if search.is_fully_searched(outcome.plan, tries) {
     help = if outcome.limit is none { "lower total travel time" } else { "give a better plan" }
     return "No move of a single bus would {help}.\n"
   }
 
-  possible = outcome.plan.moves_between_routes()
+  possible = search.moves_between_routes(outcome.plan)
   "The search stopped after trying {tries} of the {possible} possible moves. --tries sets how many.\n"
 }
 

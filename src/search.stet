@@ -9,100 +9,74 @@ import ./crowding { LoadLimit, Overload }
 import ./demand { Destination }
 import ./fleet { Allocation, Fleet, Move, Place }
 import ./network { Network, Route }
-import ./paths
+import ./plan { Plan }
 import ./study { FrozenBelowGuarantee, Study, guaranteed_buses, keeps_rules }
 
-// A saving of less than this share of the total may be only rounding.
-const least_saving = 1e-10
-
 pub type Tries = Int where it >= 1
-
-pub data Plan { allocation: Allocation, flows: Assignment }
 
 // The plan to print, and what it would have been without its load limit, if it has one.
 pub data Outcome { plan: Plan, limit: LoadLimit?, no_limit: Plan }
 
-spec fn Plan.is_worked_out_for(self, study: Study) -> Bool {
-  identical(@flows, assign(study.city, study.destinations, @allocation.buses))
-    and @lists_the_stranded(study, paths.routes_running(@allocation.buses))
-}
-
-spec fn Plan.lists_the_stranded(self, study: Study, running: [Bool]) -> Bool {
-  assignment.lists_the_stranded(@flows.no_path, study.city, running, study.destinations)
-}
-
-// 1 if this plan is better than these buses, -1 if they're better, and 0 in a tie.
-spec fn Plan.standing(self, buses: [Size], study: Study, limit: LoadLimit?) -> Int {
-  if study.is_better(@allocation.buses, buses, limit) { return 1 }
-  if study.is_better(buses, @allocation.buses, limit) { -1 } else { 0 }
-}
-
-spec fn Plan.is_beaten_by(self, buses: [Size], study: Study, limit: LoadLimit?) -> Bool {
-  study.is_better(buses, @allocation.buses, limit)
-}
-
-spec fn Plan.is_helped_by(self, move: Move, study: Study, limit: LoadLimit?) -> Bool {
-  @allocation.after(move) is some(moved) and @is_beaten_by(moved.buses, study, limit)
-}
-
 // Parking buses among the spares only counts as a move while the limit is exceeded.
-spec fn Plan.has_move(self, move: Move, study: Study, limit: LoadLimit?) -> Bool {
-  @allocation.allows(move)
-    and (move.to != :spares or study.overload(@allocation.buses, limit).segments != 0)
+spec fn has_move(plan: Plan, move: Move, study: Study, limit: LoadLimit?) -> Bool {
+  plan.allocation.allows(move)
+    and (move.to != :spares or study.overload(plan.allocation.buses, limit).segments != 0)
 }
 
-spec fn Plan.is_best_of_single_moves(self, study: Study, limit: LoadLimit?) -> Bool {
+spec fn is_best_of_single_moves(plan: Plan, study: Study, limit: LoadLimit?) -> Bool {
   every move: Move {
-    if move.count == 1 and @has_move(move, study, limit) { not @is_helped_by(move, study, limit) }
-  }
-}
-
-spec fn Plan.has_no_use_for_a_spare(self, study: Study, limit: LoadLimit?) -> Bool {
-  every move: Move {
-    if move.count == 1 and move.from == :spares and @allocation.allows(move) {
-      not @is_helped_by(move, study, limit)
+    if move.count == 1 and has_move(plan, move, study, limit) {
+      not plan.is_helped_by(move, study, limit)
     }
   }
 }
 
-spec fn Plan.has_no_bus_to_park(self, study: Study, limit: LoadLimit?) -> Bool {
+spec fn has_no_use_for_a_spare(plan: Plan, study: Study, limit: LoadLimit?) -> Bool {
   every move: Move {
-    if move.count == 1 and move.to == :spares and @has_move(move, study, limit) {
-      not @is_helped_by(move, study, limit)
+    if move.count == 1 and move.from == :spares and plan.allocation.allows(move) {
+      not plan.is_helped_by(move, study, limit)
+    }
+  }
+}
+
+spec fn has_no_bus_to_park(plan: Plan, study: Study, limit: LoadLimit?) -> Bool {
+  every move: Move {
+    if move.count == 1 and move.to == :spares and has_move(plan, move, study, limit) {
+      not plan.is_helped_by(move, study, limit)
     }
   }
 }
 
 // The buses that a route would keep if it had none to send out empty. An unfrozen route that nobody
 // boards keeps no more than it has today, or than its guarantee needs if that's more.
-spec fn Plan.buses_to_keep(self, at: Int, study: Study) -> Int {
-  buses = @allocation.buses.get(at) else return 0
+spec fn buses_to_keep(plan: Plan, at: Int, study: Study) -> Int {
+  buses = plan.allocation.buses.get(at) else return 0
   route = study.city.routes.get(at) else return buses
-  usage = @flows.routes.get(at) else return buses
+  usage = plan.flows.routes.get(at) else return buses
   if study.frozen.has(at) or usage.boardings != 0.0 { return buses }
   today = study.buses_today?.get(at) else 0
   min(buses, max(today, guaranteed_buses(route)))
 }
 
-spec fn Plan.has_no_empty_buses(self, study: Study) -> Bool {
-  every at, buses in @allocation.buses { buses == @buses_to_keep(at, study) }
+spec fn has_no_empty_buses(plan: Plan, study: Study) -> Bool {
+  every at, buses in plan.allocation.buses { buses == buses_to_keep(plan, at, study) }
 }
 
 // What the searches found is only changed if it has empty buses, and then not for a worse plan.
-spec fn Plan.is_finished_from(self, found: Plan, study: Study, limit: LoadLimit?) -> Bool {
-  identical(self, found)
-    or not found.has_no_empty_buses(study)
-      and not @is_beaten_by(found.allocation.buses, study, limit)
+spec fn is_finished_from(plan: Plan, found: Plan, study: Study, limit: LoadLimit?) -> Bool {
+  identical(plan, found)
+    or not has_no_empty_buses(found, study)
+      and not plan.is_beaten_by(found.allocation.buses, study, limit)
 }
 
 // Whether any empty buses stay only because taking them off would change the plan's time or its
 // overload, as nothing but rounding could.
-spec fn Plan.sends_no_bus_empty(self, study: Study, limit: LoadLimit?) -> Bool {
-  buses = @allocation.buses
+spec fn sends_no_bus_empty(plan: Plan, study: Study, limit: LoadLimit?) -> Bool {
+  buses = plan.allocation.buses
   every kept: List<Size> {
     if kept.size == buses.size
         and kept.size == study.city.routes.size
-        and (every at in 0..kept.size { kept[at] == @buses_to_keep(at, study) })
+        and (every at in 0..kept.size { kept[at] == buses_to_keep(plan, at, study) })
         and identical(study.total_minutes(kept), study.total_minutes(buses))
         and identical(study.overload(kept, limit), study.overload(buses, limit)) {
       kept == buses
@@ -112,14 +86,14 @@ spec fn Plan.sends_no_bus_empty(self, study: Study, limit: LoadLimit?) -> Bool {
 
 // Whether the move takes a bus from the spares beyond the reserve, or from an unfrozen route that
 // still keeps its guarantee, and puts it on another unfrozen route or among the spares.
-spec fn Plan.could_make(self, move: Move, study: Study, available: Fleet) -> Bool {
+spec fn could_make(plan: Plan, move: Move, study: Study, available: Fleet) -> Bool {
   routes = study.city.routes
   can_give = match move.from {
-    :spares => @allocation.spares > available.reserve
+    :spares => plan.allocation.spares > available.reserve
     :route(from) => from < routes.size
-      and from < @allocation.buses.size
+      and from < plan.allocation.buses.size
       and not study.frozen.has(from)
-      and routes[from].is_guarantee_met(@allocation.buses[from] - 1)
+      and routes[from].is_guarantee_met(plan.allocation.buses[from] - 1)
   }
 
   can_take = match move.to {
@@ -181,7 +155,7 @@ pub fn plan_service(study: Study, available: Fleet, tries: Tries, limit: LoadLim
     usual = best_plan(study, available, tries, limit)
     third = search_from(study, result.no_limit.allocation, tries, limit)
     found = if usual.is_beaten_by(third.allocation.buses, study, limit) { third } else { usual }
-    result.plan.is_finished_from(found, study, limit)
+    is_finished_from(result.plan, found, study, limit)
   }
 
   // Neither the no-limit plan nor the even share is better.
@@ -201,25 +175,26 @@ pub fn plan_service(study: Study, available: Fleet, tries: Tries, limit: LoadLim
       and not result.plan.is_beaten_by(today, study, limit)
   }
 
-  claim if succeeds and result.plan.is_fully_searched(tries) {
-    result.plan.is_best_of_single_moves(study, limit)
+  claim if succeeds and is_fully_searched(result.plan, tries) {
+    is_best_of_single_moves(result.plan, study, limit)
   }
 
   // However few the tries, a bus that would help is never left spare.
-  claim if succeeds { result.plan.has_no_use_for_a_spare(study, limit) }
+  claim if succeeds { has_no_use_for_a_spare(result.plan, study, limit) }
 
   // Nor is a limit exceeded by a plan that would be better with one bus fewer on an unfrozen route.
-  claim if succeeds { result.plan.has_no_bus_to_park(study, limit) }
+  claim if succeeds { has_no_bus_to_park(result.plan, study, limit) }
 
   // No driver is added to a route that nobody boards, unless its guarantee needs one.
   claim if succeeds {
-    result.plan.sends_no_bus_empty(study, limit) and result.no_limit.sends_no_bus_empty(study, none)
+    sends_no_bus_empty(result.plan, study, limit)
+      and sends_no_bus_empty(result.no_limit, study, none)
   }
 
   // The possible moves are exactly those that keep the rules and leave the frozen routes alone.
   claim every move: Move {
     if succeeds and move.count == 1 {
-      result.plan.allocation.allows(move) == result.plan.could_make(move, study, available)
+      result.plan.allocation.allows(move) == could_make(result.plan, move, study, available)
     }
   }
 
@@ -255,7 +230,7 @@ pub fn plan_service(study: Study, available: Fleet, tries: Tries, limit: LoadLim
   }
 
   prove if study.buses_today is some(today) and found.allocation.buses == today {
-    found.has_no_empty_buses(study)
+    has_no_empty_buses(found, study)
   }
 
   Outcome { plan, limit, no_limit }
@@ -267,7 +242,7 @@ fn no_limit_plan(study: Study, available: Fleet, tries: Tries) -> Plan {
       or study.floors().sum() + available.reserve > available.size)
   claim if succeeds {
     result.allocation.has_rules_of(best_plan(study, available, tries).allocation)
-      and result.is_finished_from(best_plan(study, available, tries), study, none)
+      and is_finished_from(result, best_plan(study, available, tries), study, none)
   }
 
   claim if succeeds {
@@ -278,7 +253,7 @@ fn no_limit_plan(study: Study, available: Fleet, tries: Tries) -> Plan {
 
   claim if succeeds { keeps_rules(result.allocation.buses, study, available) }
   claim if succeeds {
-    result.is_worked_out_for(study) and result.sends_no_bus_empty(study, none)
+    result.is_worked_out_for(study) and sends_no_bus_empty(result, study, none)
   }
 
   claim every buses: List<Size> {
@@ -291,9 +266,9 @@ fn no_limit_plan(study: Study, available: Fleet, tries: Tries) -> Plan {
     study.is_same_or_better(result.allocation.buses, today, none)
   }
 
-  claim if succeeds { result.has_no_use_for_a_spare(study, none) }
-  claim if succeeds and result.is_fully_searched(tries) {
-    result.is_best_of_single_moves(study, none)
+  claim if succeeds { has_no_use_for_a_spare(result, study, none) }
+  claim if succeeds and is_fully_searched(result, tries) {
+    is_best_of_single_moves(result, study, none)
   }
 
   found = best_plan(study, available, tries)
@@ -313,24 +288,24 @@ fn without_empty_buses(
   proved require every rival in rivals { rival.buses.size == study.city.routes.size }
 
   claim result.allocation.has_rules_of(found.allocation) and result.is_worked_out_for(study)
-  claim identical(result, found) or result.has_no_use_for_a_spare(study, limit)
-  claim identical(result, found) or result.has_no_bus_to_park(study, limit)
-  claim if not identical(result, found) and result.is_fully_searched(tries) {
-    result.is_best_of_single_moves(study, limit)
+  claim identical(result, found) or has_no_use_for_a_spare(result, study, limit)
+  claim identical(result, found) or has_no_bus_to_park(result, study, limit)
+  claim if not identical(result, found) and is_fully_searched(result, tries) {
+    is_best_of_single_moves(result, study, limit)
   }
 
-  claim result.sends_no_bus_empty(study, limit)
-  claim result.is_finished_from(found, study, limit)
+  claim sends_no_bus_empty(result, study, limit)
+  claim is_finished_from(result, found, study, limit)
   claim every rival in rivals {
     result.standing(rival.buses, study, limit) >= found.standing(rival.buses, study, limit)
   }
 
-  kept = found.needed_buses(study)
+  kept = needed_buses(found, study)
   if kept == found.allocation.buses { return found }
-  cut = evaluate(study, found.allocation.cut_to(kept))
+  cut = Plan(study, found.allocation.cut_to(kept))
   prove every buses: List<Size> {
     if buses.size == cut.allocation.buses.size
-        and (every at in 0..buses.size { buses[at] == found.buses_to_keep(at, study) }) {
+        and (every at in 0..buses.size { buses[at] == buses_to_keep(found, at, study) }) {
       buses == cut.allocation.buses
     }
   }
@@ -343,7 +318,7 @@ fn without_empty_buses(
       cut.standing(other.buses, study, limit) >= found.standing(other.buses, study, limit)
     }
 
-    rival = evaluate(study, allocation)
+    rival = Plan(study, allocation)
     if cut.compare(rival, study, limit) < found.compare(rival, study, limit) { return found }
   }
 
@@ -358,17 +333,17 @@ fn without_empty_buses(
 
 // Each route's buses, less those that it has gained though nobody boards it and its guarantee
 // doesn't need them.
-fn Plan.needed_buses(self, study: Study) -> List<Size> {
-  proved require study.sets_rules_of(@allocation)
+fn needed_buses(plan: Plan, study: Study) -> List<Size> {
+  proved require study.sets_rules_of(plan.allocation)
 
-  claim result.size == @allocation.buses.size
-  claim every at in 0..result.size { result[at] == @buses_to_keep(at, study) }
+  claim result.size == plan.allocation.buses.size
+  claim every at in 0..result.size { result[at] == buses_to_keep(plan, at, study) }
 
-  List.filled_by(@allocation.buses.size, route => {
-    buses = @allocation.buses[route]
-    if @flows.routes[route].boardings != 0.0 { return buses }
+  List.filled_by(plan.allocation.buses.size, route => {
+    buses = plan.allocation.buses[route]
+    if plan.flows.routes[route].boardings != 0.0 { return buses }
     today = if study.buses_today is some(all) { all[route] } else { 0 }
-    min(buses, max(today, @allocation.floors[route]))
+    min(buses, max(today, plan.allocation.floors[route]))
   })
 }
 
@@ -446,12 +421,12 @@ fn best_plan(study: Study, available: Fleet, tries: Tries, limit: LoadLimit? = n
   }
 
   // When the report says that no move of a single bus would help, none would.
-  claim if succeeds and result.is_fully_searched(tries) {
-    result.is_best_of_single_moves(study, limit)
+  claim if succeeds and is_fully_searched(result, tries) {
+    is_best_of_single_moves(result, study, limit)
   }
 
-  claim if succeeds { result.has_no_use_for_a_spare(study, limit) }
-  claim if succeeds { result.has_no_bus_to_park(study, limit) }
+  claim if succeeds { has_no_use_for_a_spare(result, study, limit) }
+  claim if succeeds { has_no_bus_to_park(result, study, limit) }
 
   if not study.frozen_below_guarantee().is_empty() { fail FrozenBelowGuarantee {} }
   from_today = plan_from(study, study.buses_today, available, tries, limit)
@@ -510,16 +485,16 @@ fn usual_starts(study: Study, available: Fleet) -> List<Allocation> {
 fn search_from(study: Study, start: Allocation, tries: Tries, limit: LoadLimit?) -> Plan {
   claim result.allocation.has_rules_of(start) and result.is_worked_out_for(study)
   claim study.is_same_or_better(result.allocation.buses, start.buses, limit)
-  claim if result.is_fully_searched(tries) { result.is_best_of_single_moves(study, limit) }
-  claim result.has_no_use_for_a_spare(study, limit) and result.has_no_bus_to_park(study, limit)
+  claim if is_fully_searched(result, tries) { is_best_of_single_moves(result, study, limit) }
+  claim has_no_use_for_a_spare(result, study, limit) and has_no_bus_to_park(result, study, limit)
 
-  var plan = evaluate(study, start), batch = equal_part(start.floors, start.frozen, start.fleet)
+  var plan = Plan(study, start), batch = equal_part(start.floors, start.frozen, start.fleet)
   loop {
     invariant plan.allocation.has_rules_of(start) and plan.is_worked_out_for(study)
     invariant study.is_same_or_better(plan.allocation.buses, start.buses, limit)
 
     batch = max(batch / 2, 1)
-    while plan.improved(study, batch, tries, limit) is some(better) { plan = better }
+    while improved(plan, study, batch, tries, limit) is some(better) { plan = better }
     if batch == 1 { return plan }
   }
 }
@@ -588,41 +563,36 @@ fn starting_point(take at_floors: Allocation, buses_today: List<Size>?) -> Alloc
   start
 }
 
-fn evaluate(study: Study, take allocation: Allocation) -> Plan {
-  flows = assign(study.city, study.destinations, allocation.buses)
-  Plan { allocation, flows }
-}
-
 // Returns the plan after the first move of `batch` buses that helps. It tries at most `tries` moves
 // from one route to another.
-fn Plan.improved(self, study: Study, batch: Size, tries: Tries, limit: LoadLimit?) -> Plan? {
-  proved require @allocation.buses.size == study.city.routes.size, @is_worked_out_for(study)
+fn improved(plan: Plan, study: Study, batch: Size, tries: Tries, limit: LoadLimit?) -> Plan? {
+  proved require plan.allocation.buses.size == study.city.routes.size, plan.is_worked_out_for(study)
 
-  claim if result is some(moved) { moved.allocation.has_rules_of(@allocation) }
+  claim if result is some(moved) { moved.allocation.has_rules_of(plan.allocation) }
 
   // A move is made only if it gives a better plan, once riders have chosen their routes again.
   claim if result is some(moved) {
-    moved.is_worked_out_for(study) and @is_beaten_by(moved.allocation.buses, study, limit)
+    moved.is_worked_out_for(study) and plan.is_beaten_by(moved.allocation.buses, study, limit)
   }
 
-  claim if result is none and batch == 1 and @is_fully_searched(tries) {
-    @is_best_of_single_moves(study, limit)
+  claim if result is none and batch == 1 and is_fully_searched(plan, tries) {
+    is_best_of_single_moves(plan, study, limit)
   }
 
-  claim if result is none and batch == 1 { @has_no_use_for_a_spare(study, limit) }
-  claim if result is none and batch == 1 { @has_no_bus_to_park(study, limit) }
+  claim if result is none and batch == 1 { has_no_use_for_a_spare(plan, study, limit) }
+  claim if result is none and batch == 1 { has_no_bus_to_park(plan, study, limit) }
 
-  is_limit_kept = @overload(study, limit).is_limit_kept()
-  var moves = @possible_moves(batch).sorted_by(move => -@estimated_saving(move))
+  is_limit_kept = plan.overload(study, limit).is_limit_kept()
+  var moves = possible_moves(plan, batch).sorted_by(move => -estimated_saving(plan, move))
   if limit is some(percent) {
     // The sort is stable, so time still decides between moves that leave the same overload.
-    forecast = @forecast(study.city, batch, percent)
+    forecast = forecast_for(plan, study.city, batch, percent)
     moves = moves.sorted_by(move => forecast.after(move).rank())
   }
 
   // Sorting loses no move.
   prove every move: Move {
-    if move.count == batch and @allocation.allows(move) { moves.has(move) }
+    if move.count == batch and plan.allocation.allows(move) { moves.has(move) }
   }
 
   var between_routes = 0
@@ -631,9 +601,9 @@ fn Plan.improved(self, study: Study, batch: Size, tries: Tries, limit: LoadLimit
 
     // No move that has been tried helps.
     invariant every earlier in moves[..done] {
-      if @has_move(earlier, study, limit)
+      if has_move(plan, earlier, study, limit)
           and (between_routes <= tries or not earlier.is_between_routes()) {
-        not @is_helped_by(earlier, study, limit)
+        not plan.is_helped_by(earlier, study, limit)
       }
     }
 
@@ -642,93 +612,55 @@ fn Plan.improved(self, study: Study, batch: Size, tries: Tries, limit: LoadLimit
 
     // Long shots, even for spares, are left until buses move one at a time. Under a limit, a move
     // that saves no time may be just what's needed.
-    if limit is none and batch > 1 and (done >= tries or @estimated_saving(move) <= 0.0) { break }
+    if limit is none and batch > 1 and (done >= tries or estimated_saving(plan, move) <= 0.0) {
+      break
+    }
+
     if move.is_between_routes() {
       between_routes += 1
       if between_routes > tries { continue }
     }
 
-    moved = @after(move, study)
-    if not moved.is_better_than(self, study, limit) { continue }
-    if move.from != :spares or is_limit_kept or moved.is_less_overloaded(self, study, limit) {
+    moved = plan.after(move, study)
+    if not moved.is_better_than(plan, study, limit) { continue }
+    if move.from != :spares or is_limit_kept or moved.is_less_overloaded(plan, study, limit) {
       return moved
     }
 
     // Once spares are spent on saving time, the tries may run out before they're moved again. So
     // first see if they'd relieve a full route, as they can by drawing its riders to another.
-    return @relieved_by_spares(moves[done + 1..], study, limit) else moved
+    return relieved_by_spares(plan, moves[done + 1..], study, limit) else moved
   }
 
   none
 }
 
 // Returns the plan after the first of these moves that uses spares to lower the overload.
-fn Plan.relieved_by_spares(self, moves: [Move], study: Study, limit: LoadLimit?) -> Plan? {
+fn relieved_by_spares(plan: Plan, moves: [Move], study: Study, limit: LoadLimit?) -> Plan? {
   for move in moves {
     if move.from != :spares { continue }
-    moved = @after(move, study)
-    if moved.is_less_overloaded(self, study, limit) { return moved }
+    moved = plan.after(move, study)
+    if moved.is_less_overloaded(plan, study, limit) { return moved }
   }
 
   none
 }
 
-fn Plan.after(self, move: Move, study: Study) -> Plan {
-  evaluate(study, (copy @allocation).after(move) else panic("the move is possible"))
-}
-
-fn Plan.is_less_overloaded(self, rival: Plan, study: Study, limit: LoadLimit?) -> Bool {
-  @overload(study, limit).rank() < rival.overload(study, limit).rank()
-}
-
-fn Plan.is_better_than(self, rival: Plan, study: Study, limit: LoadLimit?) -> Bool {
-  proved require @allocation.buses.size == study.city.routes.size, @is_worked_out_for(study)
-  proved require rival.allocation.buses.size == study.city.routes.size,
-    rival.is_worked_out_for(study)
-
-  claim result == rival.is_beaten_by(@allocation.buses, study, limit)
-
-  ours = @overload(study, limit).rank()
-  theirs = rival.overload(study, limit).rank()
-  if ours != theirs { return ours < theirs }
-  is_real_saving(rival.flows.total_minutes, @flows.total_minutes)
-}
-
-fn Plan.compare(self, rival: Plan, study: Study, limit: LoadLimit?) -> Int {
-  proved require @allocation.buses.size == study.city.routes.size, @is_worked_out_for(study)
-  proved require rival.allocation.buses.size == study.city.routes.size,
-    rival.is_worked_out_for(study)
-
-  claim result == @standing(rival.allocation.buses, study, limit)
-
-  if @is_better_than(rival, study, limit) { return 1 }
-  if rival.is_better_than(self, study, limit) { -1 } else { 0 }
-}
-
-pub fn Plan.overload(self, study: Study, limit: LoadLimit?) -> Overload {
-  percent = limit else return Overload {}
-  crowding.overload(study.city, @flows, @allocation.buses, percent)
-}
-
-fn is_real_saving(before: F64, after: F64) -> Bool {
-  after < before and after < before * (1.0 - least_saving)
-}
-
-pub fn Plan.is_fully_searched(self, tries: Tries) -> Bool { @moves_between_routes() <= tries }
+pub fn is_fully_searched(plan: Plan, tries: Tries) -> Bool { moves_between_routes(plan) <= tries }
 
 // How many ways there are to move a single bus from one route to another.
-pub fn Plan.moves_between_routes(self) -> Size {
-  @possible_moves(1).count(move => move.is_between_routes())
+pub fn moves_between_routes(plan: Plan) -> Size {
+  possible_moves(plan, 1).count(move => move.is_between_routes())
 }
 
-fn Plan.possible_moves(self, count: Size) -> List<Move> {
-  claim every move in result { move.count == count and @allocation.allows(move) }
+fn possible_moves(plan: Plan, count: Size) -> List<Move> {
+  claim every move in result { move.count == count and plan.allocation.allows(move) }
   claim every move: Move {
-    if move.count == count and @allocation.allows(move) { result.has(move) }
+    if move.count == count and plan.allocation.allows(move) { result.has(move) }
   }
 
   var places: List<Place> = [:spares], moves = List<Move>()
-  for route in 0..@allocation.buses.size {
+  for route in 0..plan.allocation.buses.size {
     invariant every place: Place {
       places.has(place) == not (place is :route(at) and at >= route)
     }
@@ -738,39 +670,39 @@ fn Plan.possible_moves(self, count: Size) -> List<Move> {
 
   for done, from in places {
     invariant every move: Move {
-      if move.count == count and @allocation.allows(move) and places[..done].has(move.from) {
+      if move.count == count and plan.allocation.allows(move) and places[..done].has(move.from) {
         moves.has(move)
       }
     }
 
-    if @allocation.surplus(from) < count { continue }
+    if plan.allocation.surplus(from) < count { continue }
     for at, to in places {
       invariant every move: Move {
         if move.count == count
             and move.from == from
             and places[..at].has(move.to)
-            and @allocation.allows(move) {
+            and plan.allocation.allows(move) {
           moves.has(move)
         }
       }
 
-      if from != to and not @allocation.is_frozen(to) { moves.push(Move { from, to, count }) }
+      if from != to and not plan.allocation.is_frozen(to) { moves.push(Move { from, to, count }) }
     }
   }
 
   moves
 }
 
-fn Plan.estimated_saving(self, move: Move) -> F64 {
-  @estimated_saving_on(move.to, move.count) + @estimated_saving_on(move.from, -move.count)
+fn estimated_saving(plan: Plan, move: Move) -> F64 {
+  estimated_saving_on(plan, move.to, move.count) + estimated_saving_on(plan, move.from, -move.count)
 }
 
 // Supposes that the minutes at stake on a route vary inversely with its buses, as they do if its
 // riders have no other choice.
-fn Plan.estimated_saving_on(self, place: Place, added_buses: Int) -> F64 {
+fn estimated_saving_on(plan: Plan, place: Place, added_buses: Int) -> F64 {
   :route(route) = place else return 0.0
-  at_stake = @flows.routes[route].minutes_at_stake
-  at_stake * F64(added_buses) / F64(@allocation.buses[route] + added_buses)
+  at_stake = plan.flows.routes[route].minutes_at_stake
+  at_stake * F64(added_buses) / F64(plan.allocation.buses[route] + added_buses)
 }
 
 // The overload that moving a batch of buses would leave, if riders stayed on their routes.
@@ -782,13 +714,13 @@ data Forecast {
   with_fewer: List<Overload>,
 }
 
-fn Plan.forecast(self, city: Network, batch: Size, limit: LoadLimit) -> Forecast {
-  buses = @allocation.buses
+fn forecast_for(plan: Plan, city: Network, batch: Size, limit: LoadLimit) -> Forecast {
+  buses = plan.allocation.buses
   Forecast {
-    total: crowding.overload(city, @flows, buses, limit),
-    now: crowding.overload_by_route(city, @flows, buses, 0, limit),
-    with_more: crowding.overload_by_route(city, @flows, buses, batch, limit),
-    with_fewer: crowding.overload_by_route(city, @flows, buses, -batch, limit),
+    total: crowding.overload(city, plan.flows, buses, limit),
+    now: crowding.overload_by_route(city, plan.flows, buses, 0, limit),
+    with_more: crowding.overload_by_route(city, plan.flows, buses, batch, limit),
+    with_fewer: crowding.overload_by_route(city, plan.flows, buses, -batch, limit),
   }
 }
 

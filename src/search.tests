@@ -156,12 +156,12 @@ fn try_once(
 ) -> OneTry {
   trial = Trial { lines, trips, available: random_fleet(buses, edit rng, extra: 3), limit }
   study = trial.study()
-  start = evaluate(study, start_at(study, copy buses, trial.available))
+  start = Plan(study, start_at(study, copy buses, trial.available))
   batch = each(1, 2, 5)
-  moved = start.possible_moves(batch).map(move => start.after(move, study).allocation.buses)
+  moved = possible_moves(start, batch).map(move => start.after(move, study).allocation.buses)
   OneTry {
     trial,
-    plan: start.improved(study, batch, 1, limit) else start,
+    plan: improved(start, study, batch, 1, limit) else start,
     rivals: moved + [copy buses],
   }
 }
@@ -303,7 +303,7 @@ test "a move to or from a frozen route isn't a possible move" {
   allocation = Allocation(Fleet { size: 12, reserve: 0 }, [1, 7], frozen: [1])
       .after(Move { from: :spares, to: :route(0), count: 2 })
     else panic("four are free")
-  expect evaluate(separate_routes(9.0, 1.0), allocation).possible_moves(1) == [
+  expect possible_moves(Plan(separate_routes(9.0, 1.0), allocation), 1) == [
     Move { from: :spares, to: :route(0), count: 1 },
     Move { from: :route(0), to: :spares, count: 1 },
   ]
@@ -445,7 +445,7 @@ test "by the model, a route that nobody boards gains only what its guarantee nee
 }
 
 fn Study.plan_of(self, buses: List<Size>) -> Plan {
-  evaluate(self, start_at(self, buses, Fleet { size: buses.sum(), reserve: 0 }))
+  Plan(self, start_at(self, buses, Fleet { size: buses.sum(), reserve: 0 }))
 }
 
 test "the buses that come off an empty route go where they help" {
