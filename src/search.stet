@@ -7,6 +7,7 @@
 import ./assignment { Assignment, assign }
 import ./crowding { LoadLimit, Overload }
 import ./demand { Destination }
+import ./estimates { Forecast }
 import ./fleet { Allocation, Fleet, Move, Place }
 import ./network { Network, Route }
 import ./plan { Plan }
@@ -583,10 +584,10 @@ fn improved(plan: Plan, study: Study, batch: Size, tries: Tries, limit: LoadLimi
   claim if result is none and batch == 1 { has_no_bus_to_park(plan, study, limit) }
 
   is_limit_kept = plan.overload(study, limit).is_limit_kept()
-  var moves = possible_moves(plan, batch).sorted_by(move => -estimated_saving(plan, move))
+  var moves = possible_moves(plan, batch).sorted_by(move => -estimates.minutes_saved(plan, move))
   if limit is some(percent) {
     // The sort is stable, so time still decides between moves that leave the same overload.
-    forecast = forecast_for(plan, study.city, batch, percent)
+    forecast = Forecast(plan, study.city, batch, percent)
     moves = moves.sorted_by(move => forecast.after(move).rank())
   }
 
@@ -612,7 +613,9 @@ fn improved(plan: Plan, study: Study, batch: Size, tries: Tries, limit: LoadLimi
 
     // Long shots, even for spares, are left until buses move one at a time. Under a limit, a move
     // that saves no time may be just what's needed.
-    if limit is none and batch > 1 and (done >= tries or estimated_saving(plan, move) <= 0.0) {
+    if limit is none
+        and batch > 1
+        and (done >= tries or estimates.minutes_saved(plan, move) <= 0.0) {
       break
     }
 
@@ -691,42 +694,4 @@ fn possible_moves(plan: Plan, count: Size) -> List<Move> {
   }
 
   moves
-}
-
-fn estimated_saving(plan: Plan, move: Move) -> F64 {
-  estimated_saving_on(plan, move.to, move.count) + estimated_saving_on(plan, move.from, -move.count)
-}
-
-// Supposes that the minutes at stake on a route vary inversely with its buses, as they do if its
-// riders have no other choice.
-fn estimated_saving_on(plan: Plan, place: Place, added_buses: Int) -> F64 {
-  :route(route) = place else return 0.0
-  at_stake = plan.flows.routes[route].minutes_at_stake
-  at_stake * F64(added_buses) / F64(plan.allocation.buses[route] + added_buses)
-}
-
-// The overload that moving a batch of buses would leave, if riders stayed on their routes.
-data Forecast {
-  total: Overload,
-  // For each route: with the buses that it has, with a batch more, and with a batch fewer.
-  now: List<Overload>,
-  with_more: List<Overload>,
-  with_fewer: List<Overload>,
-}
-
-fn forecast_for(plan: Plan, city: Network, batch: Size, limit: LoadLimit) -> Forecast {
-  buses = plan.allocation.buses
-  Forecast {
-    total: crowding.overload(city, plan.flows, buses, limit),
-    now: crowding.overload_by_route(city, plan.flows, buses, 0, limit),
-    with_more: crowding.overload_by_route(city, plan.flows, buses, batch, limit),
-    with_fewer: crowding.overload_by_route(city, plan.flows, buses, -batch, limit),
-  }
-}
-
-fn Forecast.after(self, move: Move) -> Overload {
-  var total = @total
-  if move.to is :route(route) { total = total.replacing(@now[route], @with_more[route]) }
-  if move.from is :route(route) { total = total.replacing(@now[route], @with_fewer[route]) }
-  total
 }
