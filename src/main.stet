@@ -5,6 +5,7 @@ import system
 import ./crowding { LoadLimit }
 import ./fleet { Fleet, FleetTooSmall }
 import ./input { Sheet, Sheets }
+import ./moves { Tries }
 import ./network { StopId }
 import ./report
 import ./search
@@ -17,7 +18,7 @@ data Options {
   reserve: Size = 0,          // keep at least N buses as spares
   max_load: LoadLimit?,       // prefer a plan in which no segment is over P percent full
   freeze: List<Text>,         // keep ROUTE at today's buses
-  tries: search.Tries = 100,  // stop each search after N moves between routes fail in a row
+  tries: Tries = 100,         // stop each search after N moves between routes fail in a row
   top: report.RowLimit = 10,  // list up to N transfer stops and crowded segments
   riders_to: Text?,           // also list the routes that riders to STOP accept at each stop
 }

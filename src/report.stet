@@ -4,9 +4,10 @@ import unicode
 import ./assignment { Assignment }
 import ./crowding { LoadLimit, Overload }
 import ./fleet { Allocation, Fleet }
+import ./moves { Tries }
 import ./network { Minutes, Network, StopId }
 import ./plan { Plan }
-import ./search { Outcome, Tries }
+import ./search { Outcome }
 import ./strategy
 import ./study { Study }
 
@@ -104,12 +105,12 @@ fn frozen_line(study: Study) -> Text {
 }
 
 fn search_line(outcome: Outcome, tries: Tries) -> Text {
-  if search.is_fully_searched(outcome.plan, tries) {
+  if moves.is_fully_searched(outcome.plan, tries) {
     help = if outcome.limit is none { "lower total travel time" } else { "give a better plan" }
     return "No move of a single bus would {help}.\n"
   }
 
-  possible = search.moves_between_routes(outcome.plan)
+  possible = moves.count_between_routes(outcome.plan)
   "The search stopped after trying {tries} of the {possible} possible moves. --tries sets how many.\n"
 }
 

@@ -7,22 +7,14 @@
 import ./assignment { Assignment, assign }
 import ./crowding { LoadLimit, Overload }
 import ./demand { Destination }
-import ./estimates { Forecast }
 import ./fleet { Allocation, Fleet, Move, Place }
+import ./moves { Tries, could_make, has_move, is_fully_searched, moves_to_try }
 import ./network { Network, Route }
 import ./plan { Plan }
 import ./study { FrozenBelowGuarantee, Study, guaranteed_buses, keeps_rules }
 
-pub type Tries = Int where it >= 1
-
 // The plan to print, and what it would have been without its load limit, if it has one.
 pub data Outcome { plan: Plan, limit: LoadLimit?, no_limit: Plan }
-
-// Parking buses among the spares only counts as a move while the limit is exceeded.
-spec fn has_move(plan: Plan, move: Move, study: Study, limit: LoadLimit?) -> Bool {
-  plan.allocation.allows(move)
-    and (move.to != :spares or study.overload(plan.allocation.buses, limit).segments != 0)
-}
 
 spec fn is_best_of_single_moves(plan: Plan, study: Study, limit: LoadLimit?) -> Bool {
   every move: Move {
@@ -83,26 +75,6 @@ spec fn sends_no_bus_empty(plan: Plan, study: Study, limit: LoadLimit?) -> Bool 
       kept == buses
     }
   }
-}
-
-// Whether the move takes a bus from the spares beyond the reserve, or from an unfrozen route that
-// still keeps its guarantee, and puts it on another unfrozen route or among the spares.
-spec fn could_make(plan: Plan, move: Move, study: Study, available: Fleet) -> Bool {
-  routes = study.city.routes
-  can_give = match move.from {
-    :spares => plan.allocation.spares > available.reserve
-    :route(from) => from < routes.size
-      and from < plan.allocation.buses.size
-      and not study.frozen.has(from)
-      and routes[from].is_guarantee_met(plan.allocation.buses[from] - 1)
-  }
-
-  can_take = match move.to {
-    :spares => true
-    :route(to) => to < routes.size and not study.frozen.has(to)
-  }
-
-  move.count == 1 and can_give and can_take and move.from != move.to
 }
 
 spec fn unfrozen_count(route_count: Int, frozen: [Size]) -> Int {
@@ -195,7 +167,8 @@ pub fn plan_service(study: Study, available: Fleet, tries: Tries, limit: LoadLim
   // The possible moves are exactly those that keep the rules and leave the frozen routes alone.
   claim every move: Move {
     if succeeds and move.count == 1 {
-      result.plan.allocation.allows(move) == could_make(result.plan, move, study, available)
+      result.plan.allocation.allows(move)
+        == could_make(result.plan.allocation, move, study, available)
     }
   }
 
@@ -564,8 +537,8 @@ fn starting_point(take at_floors: Allocation, buses_today: List<Size>?) -> Alloc
   start
 }
 
-// Returns the plan after the first move of `batch` buses that helps. It tries at most `tries` moves
-// from one route to another.
+// Returns the plan after the first move of `batch` buses that helps, or none if `moves_to_try`
+// has no such move.
 fn improved(plan: Plan, study: Study, batch: Size, tries: Tries, limit: LoadLimit?) -> Plan? {
   proved require plan.allocation.buses.size == study.city.routes.size, plan.is_worked_out_for(study)
 
@@ -583,59 +556,33 @@ fn improved(plan: Plan, study: Study, batch: Size, tries: Tries, limit: LoadLimi
   claim if result is none and batch == 1 { has_no_use_for_a_spare(plan, study, limit) }
   claim if result is none and batch == 1 { has_no_bus_to_park(plan, study, limit) }
 
-  is_limit_kept = plan.overload(study, limit).is_limit_kept()
-  var moves = possible_moves(plan, batch).sorted_by(move => -estimates.minutes_saved(plan, move))
-  if limit is some(percent) {
-    // The sort is stable, so time still decides between moves that leave the same overload.
-    forecast = Forecast(plan, study.city, batch, percent)
-    moves = moves.sorted_by(move => forecast.after(move).rank())
-  }
-
-  // Sorting loses no move.
-  prove every move: Move {
-    if move.count == batch and plan.allocation.allows(move) { moves.has(move) }
-  }
-
-  var between_routes = 0
-  for done, move in moves {
-    invariant between_routes == moves[..done].count(earlier => earlier.is_between_routes())
-
-    // No move that has been tried helps.
-    invariant every earlier in moves[..done] {
-      if has_move(plan, earlier, study, limit)
-          and (between_routes <= tries or not earlier.is_between_routes()) {
-        not plan.is_helped_by(earlier, study, limit)
-      }
-    }
-
-    // Parking buses never saves time, but it can send riders away from a full route.
-    if move.to == :spares and is_limit_kept { continue }
-
-    // Long shots, even for spares, are left until buses move one at a time. Under a limit, a move
-    // that saves no time may be just what's needed.
-    if limit is none
-        and batch > 1
-        and (done >= tries or estimates.minutes_saved(plan, move) <= 0.0) {
-      break
-    }
-
-    if move.is_between_routes() {
-      between_routes += 1
-      if between_routes > tries { continue }
-    }
+  moves = moves_to_try(plan, study, batch, tries, limit)
+  for at, move in moves {
+    invariant every tried in moves[..at] { not plan.is_helped_by(tried, study, limit) }
 
     moved = plan.after(move, study)
     if not moved.is_better_than(plan, study, limit) { continue }
-    if move.from != :spares or is_limit_kept or moved.is_less_overloaded(plan, study, limit) {
-      return moved
-    }
+    if not spends_spares_without_relief(plan, move, moved, study, limit) { return moved }
 
     // Once spares are spent on saving time, the tries may run out before they're moved again. So
     // first see if they'd relieve a full route, as they can by drawing its riders to another.
-    return relieved_by_spares(plan, moves[done + 1..], study, limit) else moved
+    return relieved_by_spares(plan, moves[at + 1..], study, limit) else moved
   }
 
   none
+}
+
+// Whether the move takes spares while the limit is exceeded, and doesn't lower the overload.
+fn spends_spares_without_relief(
+  plan: Plan,
+  move: Move,
+  moved: Plan,
+  study: Study,
+  limit: LoadLimit?,
+) -> Bool {
+  move.from == :spares
+    and not plan.overload(study, limit).is_limit_kept()
+    and not moved.is_less_overloaded(plan, study, limit)
 }
 
 // Returns the plan after the first of these moves that uses spares to lower the overload.
@@ -647,51 +594,4 @@ fn relieved_by_spares(plan: Plan, moves: [Move], study: Study, limit: LoadLimit?
   }
 
   none
-}
-
-pub fn is_fully_searched(plan: Plan, tries: Tries) -> Bool { moves_between_routes(plan) <= tries }
-
-// How many ways there are to move a single bus from one route to another.
-pub fn moves_between_routes(plan: Plan) -> Size {
-  possible_moves(plan, 1).count(move => move.is_between_routes())
-}
-
-fn possible_moves(plan: Plan, count: Size) -> List<Move> {
-  claim every move in result { move.count == count and plan.allocation.allows(move) }
-  claim every move: Move {
-    if move.count == count and plan.allocation.allows(move) { result.has(move) }
-  }
-
-  var places: List<Place> = [:spares], moves = List<Move>()
-  for route in 0..plan.allocation.buses.size {
-    invariant every place: Place {
-      places.has(place) == not (place is :route(at) and at >= route)
-    }
-
-    places.push(:route(route))
-  }
-
-  for done, from in places {
-    invariant every move: Move {
-      if move.count == count and plan.allocation.allows(move) and places[..done].has(move.from) {
-        moves.has(move)
-      }
-    }
-
-    if plan.allocation.surplus(from) < count { continue }
-    for at, to in places {
-      invariant every move: Move {
-        if move.count == count
-            and move.from == from
-            and places[..at].has(move.to)
-            and plan.allocation.allows(move) {
-          moves.has(move)
-        }
-      }
-
-      if from != to and not plan.allocation.is_frozen(to) { moves.push(Move { from, to, count }) }
-    }
-  }
-
-  moves
 }

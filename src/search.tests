@@ -1,6 +1,7 @@
 import random
 import ./demand { Trip }
 import ./model
+import ./moves
 import ./network { Minutes, Span }
 import ./samples { Line, is_near, network_of, random_corridor, random_lines, random_trips, trip }
 import ./trials { Trial, minimums_of, random_fleet, random_mixed_town, random_service, study_of }
@@ -158,7 +159,8 @@ fn try_once(
   study = trial.study()
   start = Plan(study, start_at(study, copy buses, trial.available))
   batch = each(1, 2, 5)
-  moved = possible_moves(start, batch).map(move => start.after(move, study).allocation.buses)
+  moved = moves.possible_moves(start.allocation, batch)
+    .map(move => start.after(move, study).allocation.buses)
   OneTry {
     trial,
     plan: improved(start, study, batch, 1, limit) else start,
@@ -297,16 +299,6 @@ test "under a load limit that can't be kept, today's buses stay if no plan is be
       expect Study { ..twins, buses_today: today }.allocate(20, limit: 100).buses == today
     }
   }
-}
-
-test "a move to or from a frozen route isn't a possible move" {
-  allocation = Allocation(Fleet { size: 12, reserve: 0 }, [1, 7], frozen: [1])
-      .after(Move { from: :spares, to: :route(0), count: 2 })
-    else panic("four are free")
-  expect possible_moves(Plan(separate_routes(9.0, 1.0), allocation), 1) == [
-    Move { from: :spares, to: :route(0), count: 1 },
-    Move { from: :route(0), to: :spares, count: 1 },
-  ]
 }
 
 // With no route frozen, these get 30 and 10.

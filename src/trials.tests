@@ -5,9 +5,10 @@ import ./crowding { LoadLimit }
 import ./demand { Trip }
 import ./fleet { Allocation, Fleet }
 import ./model { Score }
+import ./moves { Tries }
 import ./network { Minutes, Span }
 import ./samples { Line, network_of, trip }
-import ./search { Outcome, Tries }
+import ./search { Outcome }
 import ./study { Study }
 
 pub fn study_of(lines: [Line], trips: [Trip]) -> Study {
