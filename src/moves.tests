@@ -1,5 +1,5 @@
 import ./samples { Line, trip }
-import ./trials { study_of }
+import ./trials { allocation_of, study_of }
 
 test "a move to or from a frozen route isn't a possible move" {
   allocation = Allocation(Fleet { size: 12, reserve: 0 }, [1, 7], frozen: [1])
@@ -20,12 +20,7 @@ fn tried(batch: Size, tries: Tries, limit: LoadLimit?) -> List<Text> {
     trip("CD", 180.0),
     trip("EF", 10.0),
   ])
-  var allocation = Allocation(Fleet { size: 20, reserve: 0 }, [1, 1, 1])
-  for route in 0..3 {
-    allocation = allocation.after(Move { from: :spares, to: :route(route), count: 5 })
-      else panic("the spares cover it")
-  }
-
+  allocation = allocation_of([6, 6, 6], study, Fleet { size: 20, reserve: 0 })
   moves_to_try(Plan(study, allocation), study, batch, tries, limit)
     .map(move => "{name_of(move.from, pairs)} to {name_of(move.to, pairs)}")
 }

@@ -4,6 +4,7 @@ import ./model
 import ./moves
 import ./network { Minutes, Span }
 import ./samples { Line, is_near, network_of, random_corridor, random_lines, random_trips, trip }
+import ./study { FrozenBelowGuarantee }
 import ./trials { Trial, minimums_of, random_fleet, random_mixed_town, random_service, study_of }
 
 // The plan that main would print.
@@ -63,12 +64,6 @@ test "today's service may break a guarantee, or use more or fewer buses than the
     == [30, 10]
 }
 
-test "the largest counts that are allowed are cut without overflow" {
-  most = 1 << 56
-  at_floors = Allocation(Fleet { size: most, reserve: 0 }, List.filled(256, 1))
-  expect starting_point(at_floors, List.filled(256, most)).buses == List.filled(256, most / 256)
-}
-
 // The way through C is quicker only if both of its routes come often, which no single move can do.
 // With eight more routes that nobody rides, the even share is only each route's minimum.
 test "the search starts from today's buses, so it keeps a service that it wouldn't have found" {
@@ -84,28 +79,6 @@ test "the search starts from today's buses, so it keeps a service that it wouldn
   expect is_near(assign(study.city, study.destinations, today).total_minutes, 100.0 * 30.0)
   expect study.plan(21).flows.total_minutes > 100.0 * 35.0
   expect Study { ..study, buses_today: today }.allocate(21).buses == today
-}
-
-// Today's service may be above or below each minimum, and the fleet larger or smaller than today's.
-test "a route starts with the same buses wherever it's listed" (seed: u64) {
-  var rng = random.new(seed)
-  floors: List<Size> = List.filled_by(rng.between(1, 8), _ => rng.between(1, 5))
-  today: List<Size> = floors.map(_ => rng.below(20))
-  available = Fleet { size: floors.sum() + 2 + rng.below(60), reserve: rng.below(3) }
-  start = starting_point(Allocation(available, floors), today)
-
-  var order = List.filled_by(floors.size, route => route)
-  rng.shuffle(edit order)
-  shuffled = Allocation(available, order.map(route => floors[route]))
-  expect starting_point(shuffled, order.map(route => today[route])).buses
-    == order.map(route => start.buses[route])
-
-  // No route starts with more than it has or needs, and only rounding leaves one short of buses
-  // that the spares could give it.
-  for route, buses in start.buses {
-    wanted = max(today[route], floors[route])
-    expect buses == wanted or buses < wanted and start.surplus(:spares) < floors.size
-  }
 }
 
 test "a move that saves nothing isn't made" {
@@ -157,7 +130,7 @@ fn try_once(
 ) -> OneTry {
   trial = Trial { lines, trips, available: random_fleet(buses, edit rng, extra: 3), limit }
   study = trial.study()
-  start = Plan(study, start_at(study, copy buses, trial.available))
+  start = Plan(study, trials.allocation_of(buses, study, trial.available))
   batch = each(1, 2, 5)
   moved = moves.possible_moves(start.allocation, batch)
     .map(move => start.after(move, study).allocation.buses)
@@ -204,7 +177,8 @@ test "on a corridor, neither the even share nor a search from it beats the plan"
   expect is_near(plan.flows.total_minutes, trial.score(plan.allocation.buses).total_minutes)
 
   even = trial.dealt_evenly()
-  from_even = plan_from(trial.study(), even, trial.available, tries, none)
+  study = trial.study()
+  from_even = search_from(study, trials.allocation_of(even, study, trial.available), tries, none)
   trial.expect_none_better([even, from_even.allocation.buses], than: plan.allocation.buses)
 }
 
@@ -235,7 +209,8 @@ test "by the model, no move of one bus gives a better plan under a load limit" (
 test "a fleet of the largest size is shared under a load limit" {
   size = 1 << 56
   study = Study { ..separate_routes(900.0, 100.0), buses_today: [size - 3, 3] }
-  for plan in [study.plan(size, limit: 1), best_plan(study, Fleet { size, reserve: 0 }, 100, 1)] {
+  starts = Starts(study, Fleet { size, reserve: 0 })
+  for plan in [study.plan(size, limit: 1), better_of_two_searches(study, starts, 100, 1)] {
     expect plan.overload(study, 1).is_limit_kept()
   }
 }
@@ -269,7 +244,8 @@ test "the search from the no-limit plan can find what the usual two miss" {
   available = Fleet { size: 15, reserve: 0 }
   outcome = plan_service(study, available, 100, 90)
   expect outcome.no_limit.allocation.buses == [10, 5]
-  expect best_plan(study, available, 100, 90).allocation.buses == [12, 3]
+  expect better_of_two_searches(study, Starts(study, available), 100, 90).allocation.buses
+    == [12, 3]
   expect outcome.plan.allocation.buses == [14, 1]
 }
 
@@ -332,7 +308,7 @@ test "only the unfrozen routes share a cut, or the even share" {
   }
 
   expect study.allocate(20, reserve: 1).buses == [7, 9, 3]
-  expect even_share(study, Fleet { size: 20, reserve: 1 }) == [5, 9, 5]
+  expect Starts(study, Fleet { size: 20, reserve: 1 }).even.buses == [5, 9, 5]
 }
 
 // The other routes may be below their guarantees today, and the fleet smaller or larger than
@@ -436,13 +412,14 @@ test "by the model, a route that nobody boards gains only what its guarantee nee
   }
 }
 
-fn Study.plan_of(self, buses: List<Size>) -> Plan {
-  Plan(self, start_at(self, buses, Fleet { size: buses.sum(), reserve: 0 }))
+fn plan_of(study: Study, buses: [Size]) -> Plan {
+  Plan(study, trials.allocation_of(buses, study, Fleet { size: buses.sum(), reserve: 0 }))
 }
 
 test "the buses that come off an empty route go where they help" {
   study = Study { ..separate_routes(900.0, 0.0), buses_today: [2, 5] }
-  expect without_empty_buses(study, study.plan_of([2, 20]), [], 1, none).allocation.buses == [19, 3]
+  expect without_empty_buses(study, plan_of(study, [2, 20]), [], 1, none).allocation.buses
+    == [19, 3]
 }
 
 // From D, the first two routes are equally quick. Which is added up first depends on the third.
@@ -455,7 +432,7 @@ test "empty buses come off even if the total is then rounded a little higher" {
   trips = [trip("DA", 127.5)]
   study = Study { ..study_of(lines, trips), buses_today: [4, 4, 1], frozen: [0, 1] }
 
-  found = study.plan_of([4, 4, 5])
+  found = plan_of(study, [4, 4, 5])
   plan = without_empty_buses(study, found, [], 1, none)
   expect plan.allocation.buses == [4, 4, 1] and plan.flows.total_minutes > found.flows.total_minutes
 }

@@ -9,10 +9,15 @@ import ./moves { Tries }
 import ./network { Minutes, Span }
 import ./samples { Line, network_of, trip }
 import ./search { Outcome }
+import ./starts
 import ./study { Study }
 
 pub fn study_of(lines: [Line], trips: [Trip]) -> Study {
   Study { city: network_of(lines), destinations: demand.by_destination(trips) }
+}
+
+pub fn allocation_of(buses: [Size], study: Study, available: Fleet) -> Allocation {
+  starts.starting_point(Allocation(available, study.floors(), study.frozen), copy buses)
 }
 
 // The buses that each line's guarantee needs.
