@@ -43,17 +43,6 @@ pub fn Plan.is_less_overloaded(self, rival: Plan, study: Study, limit: LoadLimit
   @overload(study, limit).rank() < rival.overload(study, limit).rank()
 }
 
-pub fn Plan.compare(self, rival: Plan, study: Study, limit: LoadLimit?) -> Int {
-  proved require @allocation.buses.size == study.city.routes.size, @is_worked_out_for(study)
-  proved require rival.allocation.buses.size == study.city.routes.size,
-    rival.is_worked_out_for(study)
-
-  claim result == @standing(rival.allocation.buses, study, limit)
-
-  if @is_better_than(rival, study, limit) { return 1 }
-  if rival.is_better_than(self, study, limit) { -1 } else { 0 }
-}
-
 fn is_real_saving(before: F64, after: F64) -> Bool {
   after < before and after < before * (1.0 - least_saving)
 }
@@ -73,10 +62,4 @@ pub spec fn Plan.is_beaten_by(self, buses: [Size], study: Study, limit: LoadLimi
 
 pub spec fn Plan.is_helped_by(self, move: Move, study: Study, limit: LoadLimit?) -> Bool {
   @allocation.after(move) is some(moved) and @is_beaten_by(moved.buses, study, limit)
-}
-
-// 1 if this plan is better than these buses, -1 if they're better, and 0 in a tie.
-pub spec fn Plan.standing(self, buses: [Size], study: Study, limit: LoadLimit?) -> Int {
-  if study.is_better(@allocation.buses, buses, limit) { return 1 }
-  if study.is_better(buses, @allocation.buses, limit) { -1 } else { 0 }
 }

@@ -7,12 +7,13 @@
 import ./assignment { Assignment, assign }
 import ./crowding { LoadLimit, Overload }
 import ./demand { Destination }
+import ./empty_buses { is_finished_from, sends_no_bus_empty, without_empty_buses }
 import ./fleet { Allocation, Fleet, Move, Place }
 import ./moves { Tries, could_make, has_move, is_fully_searched, moves_to_try }
 import ./network { Network, Route }
 import ./plan { Plan }
 import ./starts { Starts, equal_part, is_even_share }
-import ./study { Study, guaranteed_buses, keeps_rules }
+import ./study { Study, keeps_rules }
 
 // The plan to print, and what it would have been without its load limit, if it has one.
 pub data Outcome { plan: Plan, limit: LoadLimit?, no_limit: Plan }
@@ -37,43 +38,6 @@ spec fn has_no_bus_to_park(plan: Plan, study: Study, limit: LoadLimit?) -> Bool 
   every move: Move {
     if move.count == 1 and move.to == :spares and has_move(plan, move, study, limit) {
       not plan.is_helped_by(move, study, limit)
-    }
-  }
-}
-
-// The buses that a route would keep if it had none to send out empty. An unfrozen route that nobody
-// boards keeps no more than it has today, or than its guarantee needs if that's more.
-spec fn buses_to_keep(plan: Plan, at: Int, study: Study) -> Int {
-  buses = plan.allocation.buses.get(at) else return 0
-  route = study.city.routes.get(at) else return buses
-  usage = plan.flows.routes.get(at) else return buses
-  if study.frozen.has(at) or usage.boardings != 0.0 { return buses }
-  today = study.buses_today?.get(at) else 0
-  min(buses, max(today, guaranteed_buses(route)))
-}
-
-spec fn has_no_empty_buses(plan: Plan, study: Study) -> Bool {
-  every at, buses in plan.allocation.buses { buses == buses_to_keep(plan, at, study) }
-}
-
-// What the searches found is only changed if it has empty buses, and then not for a worse plan.
-spec fn is_finished_from(plan: Plan, found: Plan, study: Study, limit: LoadLimit?) -> Bool {
-  identical(plan, found)
-    or not has_no_empty_buses(found, study)
-      and not plan.is_beaten_by(found.allocation.buses, study, limit)
-}
-
-// Whether any empty buses stay only because taking them off would change the plan's time or its
-// overload, as nothing but rounding could.
-spec fn sends_no_bus_empty(plan: Plan, study: Study, limit: LoadLimit?) -> Bool {
-  buses = plan.allocation.buses
-  every kept: List<Size> {
-    if kept.size == buses.size
-        and kept.size == study.city.routes.size
-        and (every at in 0..kept.size { kept[at] == buses_to_keep(plan, at, study) })
-        and identical(study.total_minutes(kept), study.total_minutes(buses))
-        and identical(study.overload(kept, limit), study.overload(buses, limit)) {
-      kept == buses
     }
   }
 }
@@ -176,73 +140,6 @@ pub fn plan_service(study: Study, available: Fleet, tries: Tries, limit: LoadLim
   Outcome { plan: limited_plan(study, starts, no_limit.allocation, tries, limit), limit, no_limit }
 }
 
-// Makes the empty buses spare, and searches on from there in case they'd help elsewhere. That can
-// empty another route, so it repeats. The result does as well as `found` against each rival.
-fn without_empty_buses(
-  study: Study,
-  found: Plan,
-  rivals: [Allocation],
-  tries: Tries,
-  limit: LoadLimit?,
-) -> Plan {
-  proved require study.sets_rules_of(found.allocation), found.is_worked_out_for(study)
-  proved require every rival in rivals { rival.buses.size == study.city.routes.size }
-
-  claim result.allocation.has_rules_of(found.allocation) and result.is_worked_out_for(study)
-  claim identical(result, found) or is_settled(result, study, tries, limit)
-  claim sends_no_bus_empty(result, study, limit)
-  claim is_finished_from(result, found, study, limit)
-  claim every rival in rivals {
-    result.standing(rival.buses, study, limit) >= found.standing(rival.buses, study, limit)
-  }
-
-  kept = needed_buses(found, study)
-  if kept == found.allocation.buses { return found }
-  cut = Plan(study, found.allocation.cut_to(kept))
-  prove every buses: List<Size> {
-    if buses.size == cut.allocation.buses.size
-        and (every at in 0..buses.size { buses[at] == buses_to_keep(found, at, study) }) {
-      buses == cut.allocation.buses
-    }
-  }
-
-  // No rider's choice changes, but their totals may be rounded differently. That mustn't put the
-  // plan behind one that it had matched or beaten, or the searches could go round in circles.
-  earlier = rivals + [found.allocation]
-  for done, allocation in earlier {
-    invariant every other in earlier[..done] {
-      cut.standing(other.buses, study, limit) >= found.standing(other.buses, study, limit)
-    }
-
-    rival = Plan(study, allocation)
-    if cut.compare(rival, study, limit) < found.compare(rival, study, limit) { return found }
-  }
-
-  without_empty_buses(
-    study,
-    search_from(study, cut.allocation, tries, limit),
-    earlier,
-    tries,
-    limit,
-  )
-}
-
-// Each route's buses, less those that it has gained though nobody boards it and its guarantee
-// doesn't need them.
-fn needed_buses(plan: Plan, study: Study) -> List<Size> {
-  proved require study.sets_rules_of(plan.allocation)
-
-  claim result.size == plan.allocation.buses.size
-  claim every at in 0..result.size { result[at] == buses_to_keep(plan, at, study) }
-
-  List.filled_by(plan.allocation.buses.size, route => {
-    buses = plan.allocation.buses[route]
-    if plan.flows.routes[route].boardings != 0.0 { return buses }
-    today = if study.buses_today is some(all) { all[route] } else { 0 }
-    min(buses, max(today, plan.allocation.floors[route]))
-  })
-}
-
 fn no_limit_plan(study: Study, starts: Starts, tries: Tries) -> Plan {
   proved require starts.are_for(study)
 
@@ -317,7 +214,7 @@ spec fn is_searched_from(
 }
 
 // Whether a search would stop at this plan.
-spec fn is_settled(plan: Plan, study: Study, tries: Tries, limit: LoadLimit?) -> Bool {
+pub spec fn is_settled(plan: Plan, study: Study, tries: Tries, limit: LoadLimit?) -> Bool {
   has_no_use_for_a_spare(plan, study, limit)
     and has_no_bus_to_park(plan, study, limit)
     and (not is_fully_searched(plan, tries) or is_best_of_single_moves(plan, study, limit))
@@ -325,7 +222,7 @@ spec fn is_settled(plan: Plan, study: Study, tries: Tries, limit: LoadLimit?) ->
 
 // Stops once no move of a single bus to or from the spares helps, and nor do the `tries` most
 // promising from one route to another.
-fn search_from(study: Study, start: Allocation, tries: Tries, limit: LoadLimit?) -> Plan {
+pub fn search_from(study: Study, start: Allocation, tries: Tries, limit: LoadLimit?) -> Plan {
   claim result.allocation.has_rules_of(start) and result.is_worked_out_for(study)
   claim study.is_same_or_better(result.allocation.buses, start.buses, limit)
   claim is_settled(result, study, tries, limit)

@@ -5,7 +5,9 @@ import ./moves
 import ./network { Minutes, Span }
 import ./samples { Line, is_near, network_of, random_corridor, random_lines, random_trips, trip }
 import ./study { FrozenBelowGuarantee }
-import ./trials { Trial, minimums_of, random_fleet, random_mixed_town, random_service, study_of }
+import ./trials {
+  Trial, minimums_of, random_fleet, random_mixed_town, random_service, separate_routes, study_of,
+}
 
 // The plan that main would print.
 fn Study.plan(
@@ -20,14 +22,6 @@ fn Study.plan(
 
 fn Study.allocate(self, size: Size, reserve: Size = 0, limit: LoadLimit? = none) -> Allocation {
   @plan(size, reserve, limit).allocation
-}
-
-// Two routes that don't meet, each with a round trip of an hour.
-fn separate_routes(busy_trips: F64, quiet_trips: F64) -> Study {
-  study_of(
-    [Line { path: "AB", minutes: [30] }, Line { path: "CD", minutes: [30], max_headway: 20 }],
-    [trip("AB", busy_trips), trip("CD", quiet_trips)],
-  )
 }
 
 test "separate routes share buses by the square root of their demand" {
@@ -410,31 +404,6 @@ test "by the model, a route that nobody boards gains only what its guarantee nee
       }
     }
   }
-}
-
-fn plan_of(study: Study, buses: [Size]) -> Plan {
-  Plan(study, trials.allocation_of(buses, study, Fleet { size: buses.sum(), reserve: 0 }))
-}
-
-test "the buses that come off an empty route go where they help" {
-  study = Study { ..separate_routes(900.0, 0.0), buses_today: [2, 5] }
-  expect without_empty_buses(study, plan_of(study, [2, 20]), [], 1, none).allocation.buses
-    == [19, 3]
-}
-
-// From D, the first two routes are equally quick. Which is added up first depends on the third.
-test "empty buses come off even if the total is then rounded a little higher" {
-  lines: List<Line> = [
-    Line { path: "AED", minutes: [6, 8], layover: 3 },
-    Line { path: "CDEA", minutes: [9, 4, 10], layover: 6 },
-    Line { path: "AB", minutes: [5], layover: 2 },
-  ]
-  trips = [trip("DA", 127.5)]
-  study = Study { ..study_of(lines, trips), buses_today: [4, 4, 1], frozen: [0, 1] }
-
-  found = plan_of(study, [4, 4, 5])
-  plan = without_empty_buses(study, found, [], 1, none)
-  expect plan.allocation.buses == [4, 4, 1] and plan.flows.total_minutes > found.flows.total_minutes
 }
 
 // Riders from A take the feeder or the direct route, whichever comes first. At any scale, the trunk

@@ -16,6 +16,14 @@ pub fn study_of(lines: [Line], trips: [Trip]) -> Study {
   Study { city: network_of(lines), destinations: demand.by_destination(trips) }
 }
 
+// Two routes that don't meet, each with a round trip of an hour.
+pub fn separate_routes(busy_trips: F64, quiet_trips: F64) -> Study {
+  study_of(
+    [Line { path: "AB", minutes: [30] }, Line { path: "CD", minutes: [30], max_headway: 20 }],
+    [trip("AB", busy_trips), trip("CD", quiet_trips)],
+  )
+}
+
 pub fn allocation_of(buses: [Size], study: Study, available: Fleet) -> Allocation {
   starts.starting_point(Allocation(available, study.floors(), study.frozen), copy buses)
 }
