@@ -7,8 +7,8 @@ import ./fleet { Fleet, FleetTooSmall }
 import ./input { Sheet, Sheets }
 import ./moves { Tries }
 import ./network { StopId }
+import ./planner
 import ./report
-import ./search
 import ./study { FrozenBelowGuarantee }
 
 // Shares a fleet of buses among routes, to lower the riders' total travel time.
@@ -74,7 +74,7 @@ fn main() -> u8 {
 
   study.frozen = frozen
   available = Fleet { size: options.fleet, reserve: options.reserve }
-  outcome = search.plan_service(study, available, options.tries, options.max_load) catch e {
+  outcome = planner.plan_service(study, available, options.tries, options.max_load) catch e {
     refusal = match e {
       FleetTooSmall(_) => report.shortfall_report(study, available)
       FrozenBelowGuarantee(_) => report.frozen_below_guarantee_report(study)

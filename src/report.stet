@@ -7,7 +7,7 @@ import ./fleet { Allocation, Fleet }
 import ./moves { Tries }
 import ./network { Minutes, Network, StopId }
 import ./plan { Plan }
-import ./search { Outcome }
+import ./planner { Outcome }
 import ./strategy
 import ./study { Study }
 

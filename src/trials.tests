@@ -7,8 +7,8 @@ import ./fleet { Allocation, Fleet }
 import ./model { Score }
 import ./moves { Tries }
 import ./network { Minutes, Span }
+import ./planner { Outcome }
 import ./samples { Line, network_of, trip }
-import ./search { Outcome }
 import ./starts
 import ./study { Study }
 
@@ -45,7 +45,7 @@ pub fn Trial.study(self) -> Study {
 }
 
 pub fn Trial.outcome(self, tries: Tries = 100) -> Outcome {
-  search.plan_service(@study(), @available, tries, @limit)
+  planner.plan_service(@study(), @available, tries, @limit)
 }
 
 pub fn Trial.score(self, buses: [Size]) -> Score {
