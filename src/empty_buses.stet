@@ -34,6 +34,8 @@ pub fn without_empty_buses(
 
 // Returns none if the plan has no empty buses.
 fn with_empty_buses_spare(plan: Plan, study: Study) -> Plan? {
+  proved require study.sets_rules_of(plan.allocation)
+
   kept = needed_buses(plan, study)
   if kept == plan.allocation.buses { none } else { Plan(study, plan.allocation.cut_to(kept)) }
 }

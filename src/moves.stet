@@ -45,6 +45,13 @@ pub fn moves_to_try(
 // Every possible move, by the overload that it's expected to leave, and then by the time that it's
 // expected to save. The sorts are stable, so a tie goes in the order of the routes.
 fn ranked_moves(plan: Plan, study: Study, batch: Size, limit: LoadLimit?) -> List<Move> {
+  claim every move: Move {
+    if move.count == batch and plan.allocation.allows(move) { result.has(move) }
+  }
+
+  claim result.count(move => move.is_between_routes())
+    == possible_moves(plan.allocation, batch).count(move => move.is_between_routes())
+
   by_time = possible_moves(plan.allocation, batch).sorted_by(move => -minutes_saved(plan, move))
   percent = limit else return by_time
   forecast = Forecast(plan, study.city, batch, percent)
@@ -59,8 +66,19 @@ fn without_long_shots(ranked: [Move], plan: Plan, tries: Tries) -> List<Move> {
 
 // The first `tries` moves from one route to another, and every move to or from the spares.
 fn within_tries(ranked: [Move], tries: Tries) -> List<Move> {
+  claim every move in ranked {
+    if not move.is_between_routes() or ranked.count(other => other.is_between_routes()) <= tries {
+      result.has(move)
+    }
+  }
+
   var moves = List<Move>(), between_routes = 0
-  for move in ranked {
+  for at, move in ranked {
+    invariant between_routes == ranked[..at].count(other => other.is_between_routes())
+    invariant every earlier in ranked[..at] {
+      if between_routes <= tries or not earlier.is_between_routes() { moves.has(earlier) }
+    }
+
     if move.is_between_routes() { between_routes += 1 }
     if between_routes <= tries or not move.is_between_routes() { moves.push(move) }
   }

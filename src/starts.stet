@@ -53,6 +53,10 @@ pub fn starting_point(take at_floors: Allocation, buses_today: List<Size>?) -> A
     result.buses == today
   }
 
+  claim every at, buses in result.buses {
+    buses <= max(buses_today?.get(at) else 0, (old at_floors).buses[at])
+  }
+
   today = buses_today else return at_floors
   extras = List.filled_by(today.size, route => max(today[route] - at_floors.buses[route], 0))
   wanted = extras.sum(extra => i128(extra))
@@ -62,6 +66,10 @@ pub fn starting_point(take at_floors: Allocation, buses_today: List<Size>?) -> A
   for route, extra in extras {
     invariant if (old at_floors).can_grow_to(today) {
       start.buses == today[..route] + (old at_floors).buses[route..]
+    }
+
+    invariant every at, buses in start.buses {
+      buses <= (old at_floors).buses[at] + if at < route { extras[at] } else { 0 }
     }
 
     if extra == 0 { continue }

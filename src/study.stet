@@ -25,7 +25,9 @@ pub fn Study.frozen_at(self, route: Size) -> Size? {
 pub fn Study.floors(self) -> List<Size> {
   claim result.size == @city.routes.size and @is_freeze_kept(result)
   claim every at, route in @city.routes {
-    if not @frozen.has(at) { result[at] == route.minimum_buses() }
+    if not @frozen.has(at) {
+      result[at] == route.minimum_buses() and result[at] == guaranteed_buses(route)
+    }
   }
 
   claim if @frozen.is_empty() { result == @city.minimum_buses() }
