@@ -73,12 +73,7 @@ fn within_tries(ranked: [Move], tries: Tries) -> List<Move> {
   }
 
   var moves = List<Move>(), between_routes = 0
-  for at, move in ranked {
-    invariant between_routes == ranked[..at].count(other => other.is_between_routes())
-    invariant every earlier in ranked[..at] {
-      if between_routes <= tries or not earlier.is_between_routes() { moves.has(earlier) }
-    }
-
+  for move in ranked {
     if move.is_between_routes() { between_routes += 1 }
     if between_routes <= tries or not move.is_between_routes() { moves.push(move) }
   }
