@@ -1,14 +1,34 @@
 # buses
 
-Divides a fixed fleet among overlapping bus routes, to lower the riders' total travel time. Riders board whichever useful bus comes first, and change their choices as frequencies change. The report gives buses and waits for each route, transfers, the most crowded segments and the trips that have no path.
+This command is for transit planners who have more routes than their fleet can serve well. It divides the fleet among the routes so as to lower the riders' total travel time, and it keeps each route's guaranteed service. It allows for riders who board whichever useful bus comes first, and who change their choices as frequencies change.
+
+## Making a plan
+
+Build the command, and give it a folder that describes a town. This shares 36 buses among the five routes in [example/](example), and keeps 2 of them spare:
 
     stet build -o tmp/buses
-    tmp/buses example --fleet 36 --reserve 2
+    tmp/buses example --fleet 36 --reserve 2 --top 3
 
-That report begins:
+| Option | Meaning |
+|-|-|
+| `--fleet N` | There are N buses, with the spares. This option is required. |
+| `--reserve N` | Keep at least N of them spare. The default is 0. |
+| `--max-load P` | Look for a plan in which no segment is over P% full. P is a whole number, at least 1. See [A load limit](#a-load-limit). |
+| `--freeze ROUTE` | Keep ROUTE at the buses that it has today. Repeat it for several routes. See [Frozen routes](#frozen-routes). |
+| `--riders-to STOP` | Also list, for each stop, the routes that riders to STOP accept, their shares and where they get off. |
+| `--top N` | List up to N transfer stops and N crowded segments. The default is 10, and other lists are never shortened. |
+| `--tries N` | Stop searching after N moves in a row from one route to another that don't help. The default is 100, and fewer is quicker. |
+
+If the fleet can't cover the guarantees, the frozen routes and the reserve, or a frozen route would break its guarantee, there's no plan. The command then says what the routes need, and exits with 1. It exits with 2 for a mistake in the input, and with 3 if the report couldn't be written.
+
+## Reading the report
+
+The example prints the parts below, in this order. Every figure is for one hour. An amount that's above 0 but would round to 0.0 prints as `<0.1`, and an average over nobody as `-`.
 
     Fleet of 36: 34 on routes, 2 spare.
     No move of a single bus would lower total travel time.
+
+The second line says that every way to move one bus was tried on this plan. In a larger town, it may say that the search stopped after trying some of the *possible moves*, which are those from one route to another. A higher `--tries` may then find a better plan.
 
     Routes (times in minutes)
     Route       Today  Buses  Min buses  Headway  Max headway  Avg wait  Boardings/h
@@ -18,71 +38,71 @@ That report begins:
     Circuito        7      4          2      8.8         20.0       6.7        247.1
     Rural           7      3          3     29.3         30.0       9.1         81.6
 
-A route's *headway* is the average gap between its buses: its round trip divided by their number. *Avg wait* is for the riders who board it, and is shorter where they'd have taken another route too.
+*Buses* is the plan, and *Today* is the service that you entered, if any. A route's *headway* is the average gap between its buses, which is its round trip divided by their number. *Max headway* is its guarantee, and *Min buses* is how many that needs. *Avg wait* is for the riders who board the route, and is shorter than the headway where they'd have taken another route too.
 
-| Option | Meaning |
-|-|-|
-| `--fleet N` | How many buses there are, with the spares. Required. |
-| `--reserve N` | Keep at least N of them spare (0 by default). |
-| `--max-load P` | Look for a plan in which no segment is over P% full. P is a whole number, at least 1. See [A load limit](#a-load-limit). |
-| `--freeze ROUTE` | Keep ROUTE at the buses that it has today. Repeat it for several routes. See [Frozen routes](#frozen-routes). |
-| `--riders-to STOP` | Also list the routes that riders to STOP accept at each stop. |
-| `--top N` | List up to N transfer stops and crowded segments (10). |
-| `--tries N` | Stop each search after N moves in a row from one route to another that don't help (100). It never limits moves to or from the spares. |
+    Riders
+                                 Today    Plan
+    Trips served/h              1972.0  1972.0
+    Trips with no path/h          25.0    25.0
+    Total travel time (hours)   1096.1  1009.5
+    Average trip (minutes)        33.4    30.7
+      waiting                      7.8     6.7
+      on the bus                  25.6    24.0
+    Transfers/h                  554.4   446.6
+    Trips with no transfer (%)    73.9    78.3
 
-It exits with 1 if the fleet can't cover the guarantees, the frozen routes and the reserve, or if a frozen route would break its guarantee. It exits with 2 for a mistake in the input, and with 3 if the report couldn't be written.
+*Total travel time* adds up everyone's waiting and riding, and is what the plan tries to lower. Here it saves the average rider 2.7 minutes. A trip that changes buses twice counts as two transfers. Each column leaves its own trips with no path out of its other figures, so if a route has no buses today, Today can look quicker just because it serves fewer trips.
 
-## Input
+    Busiest transfer stops
+    Stop            Transfers/h
+    Zócalo                348.6
+    Mercado Juárez         98.0
 
-A study is a folder of four UTF-8 CSV files, like [example/](example). It describes one hour, such as the morning peak. Times are in minutes, with up to three decimal places. Other columns are ignored.
+These are the stops where the most riders change buses under the plan.
+
+    Most crowded segments
+    Route       From            To              Riders/h  Per bus  % full
+    Industrial  Mercado Juárez  Zócalo             723.2     83.4   138.9
+    Industrial  Las Águilas     Mercado Juárez     647.0     74.6   124.3
+    Rural       Las Águilas     Mercado Juárez      75.0     36.6   122.2
+    Warning: buses are over capacity on 3 segments, so real waits will be longer.
+
+A *segment* is a route's run from one stop to the next, in one direction. *Per bus* is the riders on its average bus, and *% full* is that as a share of the route's capacity. The fullest come first. The warning counts every segment that's above 100%, whatever `--top` and `--max-load` are.
+
+    Trips with no path (left out of the averages)
+    From        To      Trips/h
+    El Mirador  Zócalo     25.0
+
+People want to make these trips, but no chain of routes takes them there. Those with the most riders come first.
+
+## Describing your town
+
+A study is a folder of four UTF-8 CSV files. It describes one hour, such as the morning peak. Times are in minutes, with up to three decimal places.
 
 | File | Columns |
 |-|-|
-| stops.csv | `stop`, its name. Riders can only change routes at a stop that both serve, so give stops that are a short walk apart one name. |
-| routes.csv | `route`; `max_headway`, its guaranteed service; `layover`, the rest in each round trip; `capacity`, in riders per bus; and optionally `buses_today`, which the first search starts from and the plan is compared with. |
-| running_times.csv | `route`, `from`, `to`, `minutes`: a row for each run between two stops, in order. |
-| demand.csv | `from`, `to`, `trips_per_hour`. |
+| stops.csv | `stop` is its name. Riders can only change routes at a stop that both serve, so give one name to stops that are a short walk apart. |
+| routes.csv | `route` is its name, `max_headway` its guaranteed service, `layover` the rest in each round trip, and `capacity` the riders that a bus holds. `buses_today` is optional. |
+| running_times.csv | `route`, `from`, `to` and `minutes` give a row for each run between two stops, in order. |
+| demand.csv | `from`, `to` and `trips_per_hour` give the trips that people want to make. |
 
-If a route's rows end somewhere other than where they began, its buses come back the same way in the same times. For a loop, one-way streets or a slower return, write out the whole round trip. A loop that's entered twice is read as two laps of one round trip, with no warning, so its guarantee needs about twice the buses.
+Names match whatever their case and surrounding spaces, but accents count. Other columns are ignored with no warning, even a misspelled `buses_today`. Every route has a guarantee, so the plan never closes one. To try closing a route, remove it from the files.
 
-## How it works
-
-Riders follow the *optimal strategies* of Spiess and Florian (1989). At each stop they accept every route that beats waiting on, and so board those routes in proportion to their frequencies. Buses are taken to arrive at random, so the wait for a single route is its whole headway. A minute of waiting counts the same as one of riding, and a transfer costs only its wait. Crowding deters nobody, and changes the plan only with `--max-load`.
-
-A route's two directions count as independent, which understates some waits. One minute from the end of a line, a rider who can use the bus either way is given half the wait, though it's the same bus two minutes later.
-
-**Any bus is taken to be able to run any route, with that route's capacity.** So a bus that's moved can change size, and a planner with a mixed fleet must check the plan against it. On the example town, `--fleet 34 --max-load 110` puts 28 buses on routes of 60 places or more, where there are 20 today.
-
-A search moves buses, and keeps a move only if total travel time falls once every rider has chosen again. There are two searches, and both begin by giving each route the buses that its guarantee needs.
-
-1. The first adds the rest of today's buses, if the study has them. If the fleet is too small for that, the routes share the cut in proportion.
-2. The second starts from the *even share*, which divides the other buses, less the reserve, equally among the routes, rounded down. That can find a route that's only worth taking when it comes often, such as an express that riders must change to.
-
-The second plan is chosen only if it saves over a ten-billionth of the first one's total. So in a tie, today's buses stay where they are, and buses that help nobody stay spare. However low `--tries` is, a bus beyond the reserve stays spare only if it gives no better plan on any unfrozen route. The report says whether every move of a single bus was tried on the plan that it prints, and only counts moves from one route to another as *possible moves*.
-
-An unfrozen route that nobody boards in the plan gets no more than its `buses_today`, or its minimum if that's more or the study has no such column. If the chosen plan has buses above that, these *empty buses* become spare, and one more search looks for a use for them.
-
-A much better plan may exist even if every move was tried, and a larger fleet can get a worse one. Both searches can miss a route that needs more than its even share before it's worth taking. If the plan leaves such a route empty, give it plenty of buses in `buses_today`, and compare the totals.
-
-On four cores, 30 routes with 6,000 pairs of stops in demand.csv take 4 seconds. 100 routes of about 60 stops each, with 90,000 pairs, take about 7 minutes and 35 MB. A lower `--tries` is quicker.
+If a route's rows end somewhere other than where they began, its buses come back the same way in the same times. For a loop, one-way streets or a slower return, write out the whole round trip. A route may pass its first stop again, so a loop that's entered twice is read as two laps of one round trip, with no warning, and its guarantee needs about twice the buses.
 
 ## A load limit
 
-The quickest plan may not hold its riders. Above, Industrial runs 139% full. With `--max-load 110` it gets 16 buses and not 12, and total travel time goes from 1,009.5 hours to 1,027.1.
+The quickest plan may not hold its riders. Above, Industrial runs 139% full. With `--max-load 110` it gets 16 buses and not 12, and total travel time goes from 1,009.5 hours to 1,027.1. So a limit can make the plan slower, even than today's service.
 
-A segment is *over* if its % full, before rounding, is above the limit. Its *overload* is its riders per hour, times its running time in hours, times (% full − limit) / 100. A plan's overload sums the segments that are over, in each direction.
-
-With a limit, the searches look for a *better* plan, and not just a quicker one:
+A segment is *over* if its % full, before rounding, is above the limit. Its *overload* is its riders per hour, times its running time in hours, times (% full − limit) / 100. A plan's overload is the sum for the segments that are over. Wherever this page calls one plan *better* than another, it means this:
 
 1. A plan that keeps the limit, with no segment over, is better than one that doesn't.
-2. Of two that don't, the lower overload is better, to the nearest thousandth of an hour.
-3. Otherwise total travel time decides, by over a ten-billionth.
+2. Of two that don't, the one with the lower overload is better, to the nearest thousandth of an hour.
+3. Otherwise, or with no limit, the better plan is the one that saves over a ten-billionth of the total travel time.
 
-While the limit is exceeded, *parking* a bus is also a move: it goes from an unfrozen route to the spares, within that route's guarantee. Fewer buses on a feeder can send riders away from a full trunk. A bus is parked if that gives a better plan, however low `--tries` is, and the report counts it as spare.
+The report says whether the limit is kept. Its table of riders gains a row for overload, and a column for the *no-limit plan*, which the same command gives without this option. It also lists the routes that are over, in the order of routes.csv, each with its fullest segment's % full. A plan that exceeds the limit is still printed, with exit code 0.
 
-So the plan may be slower than today's service or the even share. If the *no-limit plan*, which the same command gives without the option, keeps the limit, it's the plan. Otherwise both searches are run again under the limit, and then a third from the no-limit plan. A later one is chosen only if it's better. That makes five searches, so a city of 50 routes that takes 13 seconds without a limit takes about a minute with one.
-
-The report says whether the limit is kept, shows the no-limit plan's figures beside the plan's, and lists the routes that are over. A plan that exceeds the limit is still printed, with exit code 0.
+While the limit is exceeded, the plan may *park* a bus, which the report counts as spare. Fewer buses on a feeder can send riders away from a full trunk.
 
 - **A plan that keeps the limit may exist though none was found.** If the search stopped early, a higher `--tries` may find one.
 - **"Buses needed" is an estimate.** It's the fewest buses with which none of a route's segments would be over if its riders stayed the same, but more buses can draw more riders.
@@ -95,58 +115,71 @@ A contract may fix a route's buses. Above, the plan takes Rural from 7 buses to 
     Frozen at today's buses: Rural.
     No move of a single bus would lower total travel time.
 
-A frozen route gets its `buses_today`, so the study needs that column. Names match as they do in the files, and one that's no route exits with 2.
+The study needs the column `buses_today` for this, and each name has to be a route's, or the command exits with 2. The report's sentence on the search then speaks only of moves that leave the frozen routes alone. If every route is frozen, the remaining buses are spare.
 
-- No move takes a bus from a frozen route or gives it one. The sentence on the search speaks only of the other moves.
-- The even share is among the other routes alone, and so is any cut from today's service. If every route is frozen, the remaining buses are spare.
-- Riders use a frozen route like any other, and it has its usual rows. Its *Min buses* is still what its guarantee needs.
-- With `--max-load`, a frozen route gets no more buses even if it's over the limit. Its overload counts, and it's listed as usual. The no-limit plan freezes the same routes. Such a run can be slower: with a third of its routes frozen, a city of 50 took five minutes to plan under a limit, and not one.
-- **Freezing never breaks a guarantee or uses the reserve.** If a frozen route has too few buses today for its own guarantee, or the frozen routes leave too few for the others and the reserve, there's no plan. The command says what the routes need, and exits with 1.
+Riders use a frozen route like any other, and it has its usual rows, with the *Min buses* that its guarantee needs. It gets no more buses even if it's over a load limit, and its overload counts as usual.
 
-## What's proved, and what's tested
+## What the figures take for granted
 
-The proofs begin with the options, stops, routes and trips once they've been read, and end with the plan before it's printed. They cover every run that finishes, but don't show that it does.
+Riders follow the *optimal strategies* of Spiess and Florian (1989). At each stop they accept every route that beats waiting on, and so they board those routes in proportion to their frequencies.
 
-Proved, with or without a load limit or frozen routes:
-- **The fleet.** Each route has a whole number of buses, and with the spares they add up exactly to the fleet. The spares cover the reserve.
-- **The guarantees.** Each route has at least one bus, and a headway no longer than its guarantee. Its round trip is its layover plus its running times, which count twice unless it's a loop.
-- **Frozen routes.** Each has today's buses, both in the plan and in the no-limit plan.
-- **Refusals.** A fleet is refused exactly when no way of sharing it meets the guarantees and the reserve while the frozen routes keep today's buses.
-- **Trips with no path.** A trip that somebody wants to make is listed exactly when no chain of routes leads to its destination. So the search can't lower its total by stranding riders.
-- **The figures.** The plan's figures are worked out for its own buses.
-- **Today's service.** If it keeps the guarantees and fits the fleet and the reserve, the plan is either that service or a better one. Otherwise the plan may be worse than today's.
-- **Moving buses.** A search keeps a move only if it gives a better plan once riders have chosen again. When it finds that it has tried every move of a single bus, none of them would give a better plan. Such a move takes a bus from the spares or a route and puts it on another route, or parks it if the load limit is exceeded, without using the reserve, breaking a guarantee or changing a frozen route.
-- **The spares.** Whatever `--tries` is, no spare beyond the reserve would give a better plan on any unfrozen route.
-- **Empty buses.** Neither the plan nor the no-limit plan has any, unless taking them off would change the total travel time or the overload that the program works out. Only rounding should do that, and that they come off even then is only tested.
-- **The even share** is never better than the plan.
+- **Any bus is taken to be able to run any route, with that route's capacity.** So a bus that's moved can change size, and a planner with a mixed fleet must check the plan against it. On the example town, `--fleet 34 --max-load 110` puts 28 buses on routes of 60 places or more, where there are 20 today.
+- Buses are taken to arrive at random, so the wait for a single route is its whole headway.
+- A minute of waiting counts the same as one of riding, and a transfer costs only its wait. On a dense network, that predicts more transfers than people really make.
+- A full bus leaves nobody behind and deters nobody, so crowding changes the plan only with `--max-load`.
+- A route's two directions count as independent, which understates some waits. One minute from the end of a line, a rider who can use the bus either way is given half the wait, though it's the same bus two minutes later.
 
-Proved without a load limit:
-- The plan that's chosen is the first search's or a better one, and the second search's is never better than it. It's printed as it is unless it has empty buses, and then it's never better than the plan that's printed. Here *better* means saving over a ten-billionth of the total travel time.
+## How the plan is found
 
-Proved with a load limit:
-- A plan counts as keeping the limit exactly when no segment is above it, allowing a ten-billionth of the limit for rounding.
-- Whatever `--tries` is, a plan that exceeds the limit wouldn't be better with one bus parked.
-- If the no-limit plan keeps the limit, it's the plan. Otherwise the plan that's chosen is what the two searches find under the limit, unless the third finds a better one. Again it's only changed if it has empty buses, and not for a worse one. The no-limit plan is never better than the plan.
+A search moves buses to a route from the spares or from another route, or parks them, for as long as that gives a better plan. There are two searches. Both begin by giving each frozen route today's buses, and each other route the buses that its guarantee needs.
 
-Where the proofs stop:
-- They compare plans by the times, loads and overloads that the program works out. That those are right is only tested.
-- They don't show that the plan is the best one. If the search stopped early, a move from one route to another that it didn't try may help.
-- They don't cover parking a bus when there's no limit or it's kept. That can't save time, so it isn't tried.
+1. One then adds the rest of today's buses, if the study has them. If the fleet is too small for that, the unfrozen routes share the cut in proportion.
+2. The other starts from the *even share*, which divides the remaining buses, less the reserve, equally among the unfrozen routes, rounded down. That can find a route that's only worth taking when it comes often, such as an express that riders must change to.
 
-Only tested:
-- Riders' choices, travel times, boardings, waits, transfers and loads match a slow model that tries every set of routes, on small random networks with many ties. Every trip that has a path reaches its destination, and the others stay out of the averages. Boardings and transfers also match Spiess and Florian's worked example.
-- On those networks, the model agrees that no move of a single bus improves the plan, and that it's no worse than today's service.
-- On random corridors with a local and some expresses, the model agrees that neither the even share nor a search from it beats the plan.
-- The segments and routes that are over a load limit, their overload and "Buses needed" match the model. How an overload is rounded is tested on examples. The model agrees that no move of a single bus gives a better plan under the limit, and that neither the no-limit plan, the even share nor today's service is better.
-- With some routes frozen, with or without a load limit, the model agrees that neither a move of a single bus among the others, their even share nor the no-limit plan is better. That only the others share a cut is tested on an example.
-- In random towns where vans and large buses share roads, with one to three tries, the model agrees that no spare would help, that no plan is better with one bus fewer, and that a route that nobody boards gains no buses.
-- Where the first search starts doesn't depend on the order of the routes.
-- On routes that don't meet, the first move that's tried is the best one, with or without a load limit.
-- The riders to many destinations add up, as do rows of demand for the same two stops. On a made-up city of 400 stops and 30 routes, the printed trips and total travel time match a second model, in test/city.py. That city has more moves than `--tries`, keeps a load limit a tenth below its peak, and is planned again with a third of its routes frozen.
-- Headway and Max headway are rounded as whole-number arithmetic says, on random times at and beside a half.
-- Reading the options and the files, and writing the report, on examples. That includes finding the routes that `--freeze` names, printing the whole list of trips with no path, in order, and printing the right sentences about the search and the load limit.
+If the plan from these exceeds a load limit, both are run again under the limit, and then one more starts from the no-limit plan. If a plan would send buses out empty, they become spare, and a further search looks for a use for them.
 
-Checked at run time, where a failure would stop the program:
-- A travel time never overflows, which could make a trip seem to have no path.
-- Each of a route's runs starts where the one before it ended. The reader refuses other input first.
-- Indexes and arithmetic that aren't proved safe.
+**A much better plan may exist even if every move was tried, and a larger fleet can get a worse one.** The searches can miss a route that needs more than its even share before it's worth taking. If the plan leaves such a route empty, give it plenty of buses in `buses_today`, and compare the totals.
+
+On four cores, 30 routes with 6,000 pairs of stops in demand.csv take 4 seconds. 100 routes of about 60 stops each, with 90,000 pairs, take about 7 minutes and 35 MB. A load limit can take longer, and more so with frozen routes. A city of 50 routes took 13 seconds without a limit, about a minute with one, and five minutes with a third of its routes frozen as well.
+
+## What's proved, and what's only tested
+
+These are proved for every study, with any load limit, frozen routes and `--tries`:
+
+- **The fleet adds up.** Each route has a whole number of buses, and with the spares they add up exactly to the fleet. The spares cover the reserve.
+- **Guarantees are kept.** Each route has at least one bus, and a headway no longer than its guarantee. Its round trip is its layover plus its running times, which count twice unless it's a loop.
+- **Frozen routes keep today's buses,** in the no-limit plan too.
+- **A fleet is refused exactly when** no way of sharing it keeps the guarantees, the reserve and the frozen routes.
+- **A trip is listed as having no path exactly when** somebody wants to make it and no chain of routes leads there. So no plan gains by stranding riders.
+- **The figures are worked out for the plan's own buses.** The plan counts as keeping a load limit exactly when no segment is above it, allowing a ten-billionth of the limit for rounding.
+- **Today's service is only changed for a better one,** if it keeps the guarantees and fits the fleet and the reserve. Otherwise the plan may be worse than today's.
+- **Neither the even share nor the no-limit plan is better than the plan.** If the no-limit plan keeps the limit, it's the plan.
+- **Nothing is changed for a tie.** A search keeps a move only if it gives a better plan once riders have chosen again, and a later search's plan replaces an earlier one's only if it's better. After that, a plan is changed only if it has empty buses, and never for a worse one.
+- **If every move of a single bus was tried, none would give a better plan.** That covers each move that keeps the guarantees, the reserve and the frozen routes, except for parking a bus when no limit is exceeded. That can't save time, so it isn't tried.
+- **The right buses are spare, even if the search stopped early.** No spare beyond the reserve would give a better plan on any unfrozen route, and a plan that exceeds its limit wouldn't be better with one more bus parked.
+- **No buses are added to run empty.** An unfrozen route that nobody boards gets no more than it has today, or than its guarantee needs if that's more, in the no-limit plan too. The proof leaves out the case where taking the others off would change the total travel time or the overload, as only rounding should. That they come off even then is only tested.
+
+The proofs begin once the options and the files have been read, and end with the plan before it's printed. They cover every run that finishes, but don't show that it does, or that the plan is the best one. They compare plans by the times, loads and overloads that the program works out, and that those are right is only tested.
+
+These are only tested:
+
+- **The riders' figures.** On small random networks with many ties, the choices, times, boardings, waits, transfers, loads, overloads and "Buses needed" match a slow model that tries every set of routes. Every trip that has a path arrives, and the others stay out of the averages. Boardings and transfers also match Spiess and Florian's worked example.
+- **The plan, as that model judges it.** In random towns, with and without load limits and frozen routes, the model agrees with what's proved above about today's service, the even share, the no-limit plan, single moves, spares and empty buses.
+- **The order of the search.** Where it starts doesn't depend on the order of the routes, and only unfrozen routes share a cut. On routes that don't meet, the first move that's tried is the best one.
+- **A whole city.** On a made-up city of 400 stops and 30 routes, the printed trips and total travel time match a second model, in test/city.py. That city is also planned under a load limit, and with a third of its routes frozen.
+- **Reading and printing.** Examples cover the options, the files, adding up rows of demand, finding the routes to freeze, rounding an overload and every part of the report. The rounding of headways is also tested on random times.
+
+A few things are checked as the program runs, and a failure would stop it. One is that a travel time never overflows, which could make a trip seem to have no path. Another is that each of a route's runs starts where the one before it ended, though the reader refuses other input first. The rest are indexes and arithmetic that aren't proved safe.
+
+## Working on the code
+
+`stet prove --thorough` checks the proofs, and `stet test --thorough --scripts` runs the tests. [NOTES.md](NOTES.md) has the rules that a change has to keep. Start reading at `plan_service` in src/planner.stet, whose claims are the promises to the planner.
+
+| In src/ | What's there |
+|-|-|
+| main, input, report | The command, its files and what it prints |
+| study, network, demand, fleet | What the planner enters, and the count of buses |
+| strategy, assignment, paths, crowding | What riders do, and how full the buses get |
+| planner, starts, search, moves, estimates, empty_buses, plan | How plans are found and compared |
+| scenes/ | Tests of the whole command, with a file for each subject |
+| model.tests, trials.tests, samples.tests | The slow model, and the random towns that it judges |
